@@ -1,0 +1,15 @@
+# Notes
+
+## Open questions
+- The spec gives no number for "its share" or "a stated tolerance". Every cell gets an equal share
+  of the tile, and may miss it by 0.01% of that share unless `--tolerance` says otherwise.
+
+## Rules that must always hold
+1. The cells cover the tile, with no gaps and no overlaps, apart from rounding.
+2. Every cell's area is within the stated tolerance of its share. If not, the command says that it
+   failed to converge, and saves no tile.
+3. The same message gives exactly the same tile, on any number of threads.
+4. Each facet sends its light to its own point of the lettering.
+5. The tile writes the message that I typed. No character is dropped or swapped without a word.
+6. The preview shows what the saved height map does to sunlight, and not what it was meant to do.
+7. A pass over a million cells takes seconds, and so does a whole solve of tens of thousands.
