@@ -1,0 +1,37 @@
+test "the whole tile has an area of 1" {
+  expect Polygon.whole_tile().extent() == Extent { area: 1.0, centroid: vec2(0.0, 0.0) }
+}
+
+test "a cut leaves one edge that faces the neighbor" {
+  var polygon = Polygon.whole_tile(), shared = List<(Point, Point)>()
+  polygon.cut(vec2(1.0, 0.0), 0.25, 7)
+  polygon.each_edge((from, to) => if from.neighbor == 7 { shared.push((from.at, to)) })
+  expect shared == [(vec2(0.25, -0.5), vec2(0.25, 0.5))]
+  expect polygon.extent() == Extent { area: 0.75, centroid: vec2(-0.125, 0.0) }
+}
+
+test "a cut can miss, pass through corners or take everything" {
+  (normal, limit, area) = each(
+    (vec2(1.0, 0.0), 0.5, 1.0),
+    (vec2(1.0, 1.0), 0.0, 0.5),
+    (vec2(1.0, 0.0), -0.5, 0.0),
+    (vec2(0.0, 1.0), -2.0, 0.0),
+  )
+
+  var polygon = Polygon.whole_tile()
+  polygon.cut(normal, limit, 1)
+  expect polygon.extent().area == area
+}
+
+test "the two sides of a cut add up to the whole" (cuts: List<(i8, i8, i8)>) {
+  var polygon = Polygon.whole_tile()
+  for (x, y, offset) in cuts {
+    if x == 0 and y == 0 { continue }  // That isn't a line.
+    (normal, limit) = (vec2(F64(x), F64(y)), F64(offset) / 4.0)
+    whole = polygon.extent().area
+    var other_side = copy polygon
+    polygon.cut(normal, limit, 1)
+    other_side.cut(-normal, -limit, 0)
+    expect (polygon.extent().area + other_side.extent().area).is_near(whole, 1e-14)
+  }
+}
