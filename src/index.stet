@@ -1,0 +1,183 @@
+// A spatial index of a power diagram's sites.
+//
+// A site's cell is where its power, |x - point|² - weight, is least. That's where its score,
+// x · point - lift, is highest, with lift = (|point|² - weight) / 2. Scores are linear in x, so the
+// index works with those.
+//
+// Here a cell can be half a tile away from its site, so distance says little about which sites
+// matter. Each node of the tree has a box around its points, and also a tilted floor under their
+// lifts. Together they give a tight limit on the node's scores anywhere on the tile.
+import parallel
+import sorted
+import vectors { vec2 }
+import ./geometry { Point, Polygon }
+
+const max_leaf_size = 8
+
+type Site { point: Point, lift: F64 }
+
+inline fn Site.score(self, at: Point) -> F64 { at.dot(@point) - @lift }
+
+// Every site of a node is within `reach` of `center` along each axis, and has a lift of at least
+// floor + slope · (point - center).
+type Bound { center: Point, reach: Point, slope: Point, floor: F64 }
+
+// No site of the node scores more than this.
+inline fn Bound.top_score(self, at: Point) -> F64 {
+  tilt = at - @slope
+  at.dot(@center) - @floor + tilt.x.abs() * @reach.x + tilt.y.abs() * @reach.y
+}
+
+fn box_around<T: Any>(items: [T], point_of: fn(T) -> Point) -> (Point, Point) {
+  var low = point_of(items[0]), high = low
+  for item in items {
+    point = point_of(item)
+    low = vec2(min(low.x, point.x), min(low.y, point.y))
+    high = vec2(max(high.x, point.x), max(high.y, point.y))
+  }
+
+  (low, high)
+}
+
+// Fits a plane to the lifts by least squares. Any slope would be safe, and this one prunes well.
+fn fitted_slope(sites: [Site]) -> Point {
+  var sum = vec2(0.0, 0.0)
+  for site in sites { sum += site.point }
+  mean = sum / F64(sites.size)
+
+  var xx = 0.0, xy = 0.0, yy = 0.0, rise = vec2(0.0, 0.0)
+  for site in sites {
+    offset = site.point - mean
+    xx += offset.x * offset.x
+    xy += offset.x * offset.y
+    yy += offset.y * offset.y
+    rise += offset * (site.lift - sites[0].lift)
+  }
+
+  // Points on one line leave the slope across it open, so lean toward none.
+  ridge = 1e-6 * (xx + yy)
+  (xx, yy) = (xx + ridge, yy + ridge)
+  determinant = xx * yy - xy * xy
+  if determinant <= 0.0 { return vec2(0.0, 0.0) }
+  vec2(rise.x * yy - rise.y * xy, rise.y * xx - rise.x * xy) / determinant
+}
+
+fn Bound.of(sites: [Site]) -> Bound {
+  (low, high) = box_around(sites, site => site.point)
+  center = (low + high) / 2.0
+  slope = fitted_slope(sites)
+  var floor = F64.infinity()
+  for site in sites {
+    floor = min(floor, site.lift - slope.dot(site.point - center))
+  }
+
+  Bound { center, reach: high - center, slope, floor }
+}
+
+// Returns where one of `parts` equal runs of `count` items starts. Each run splits into two runs of
+// twice as many parts, so those for the powers of two form a tree.
+pub inline fn run_start(run: Int, parts: Int, count: Int) -> Int { run * count / parts }
+
+// Orders the points so that each run of that tree is a compact patch. An index is right in any
+// order, but only quick in one like this.
+pub fn arrange(edit points: [Point]) {
+  count = points.size
+  var parts = 1
+  while parts < count {
+    starts = List.filled_by(parts + 1, run => run_start(run, parts, count))
+    parallel.parts(edit points, starts, (run, edit patch) => {
+      if patch.size > 1 {
+        halve(edit patch, run_start(2 * run + 1, 2 * parts, count) - starts[run])
+      }
+    })
+
+    parts *= 2
+  }
+}
+
+// Splits a patch across its longer side.
+fn halve(edit patch: [Point], middle: Int) {
+  (low, high) = box_around(patch, point => point)
+  if high.x - low.x > high.y - low.y {
+    sorted.select_nth(edit patch, middle, (a, b) => (a.x, a.y) < (b.x, b.y))
+  } else {
+    sorted.select_nth(edit patch, middle, (a, b) => (a.y, a.x) < (b.y, b.x))
+  }
+}
+
+// Node 1 is the root, node k has the children 2k and 2k + 1, and the leaves start at node 2^depth.
+pub type Index { sites: List<Site>, bounds: List<Bound>, depth: Int }
+
+// No two points may be the same.
+pub fn Index.new(points: [Point], weights: [F64]) -> Index {
+  require points.size > 0, weights.size == points.size
+
+  sites = parallel.filled_by(points.size, i => {
+    Site { point: points[i], lift: (points[i].length_squared() - weights[i]) / 2.0 }
+  })
+
+  var depth = 0
+  while max_leaf_size << depth < sites.size { depth += 1 }
+
+  var bounds: List<Bound> = [Bound.of(sites[..1])]  // There's no node 0.
+  for level in 0..=depth {
+    parts = 1 << level
+    bounds.append(parallel.filled_by(parts, run => {
+      Bound.of(sites[run_start(run, parts, sites.size)..run_start(run + 1, parts, sites.size)])
+    }))
+  }
+
+  Index { sites, bounds, depth }
+}
+
+inline fn Index.first_leaf(self) -> Int { 1 << @depth }
+
+// This is `run_start`, without the division.
+inline fn Index.leaf_start(self, node: Int) -> Int {
+  ((node - @first_leaf()) * @sites.size) >> @depth
+}
+
+// Replaces `cell` with the part of the tile that belongs to a site.
+pub fn Index.cut_cell(self, site: Int, edit cell: Polygon) {
+  cell.reset()
+
+  // The nearest sites go first, so that little of the cell is left for the far ones to threaten.
+  var node = @first_leaf() + (((site + 1) << @depth) - 1) / @sites.size
+  @cut_by(node, site, edit cell)
+  while node > 1 {
+    if @threat(node ^ 1, site, cell) > 0.0 { @cut_by(node ^ 1, site, edit cell) }
+    node /= 2
+  }
+}
+
+// Returns the most that a node's sites might outscore this one by, in its cell. The difference is
+// convex, so it's enough to try the corners.
+inline fn Index.threat(self, node: Int, site: Int, cell: Polygon) -> F64 {
+  (bound, own) = (@bounds[node], @sites[site])
+  var most = 0.0
+  for corner in cell.corners {
+    lead = bound.top_score(corner.at) - own.score(corner.at)
+    most = if lead > most { lead } else { most }
+  }
+
+  most
+}
+
+fn Index.cut_by(self, node: Int, site: Int, edit cell: Polygon) {
+  if node >= @first_leaf() {
+    own = @sites[site]
+    for other in @leaf_start(node)..@leaf_start(node + 1) {
+      rival = @sites[other]
+      cell.cut(rival.point - own.point, rival.lift - own.lift, u32(other))
+    }
+
+    return
+  }
+
+  (left, right) = (@threat(2 * node, site, cell), @threat(2 * node + 1, site, cell))
+  first = 2 * node + Int(right > left)
+  if left > 0.0 or right > 0.0 { @cut_by(first, site, edit cell) }
+  if left > 0.0 and right > 0.0 and @threat(first ^ 1, site, cell) > 0.0 {
+    @cut_by(first ^ 1, site, edit cell)
+  }
+}
