@@ -23,3 +23,17 @@ pub fn Laplacian.append_rows(edit self, other: Laplacian) {
   for start in other.starts[1..] { @starts.push(@links.size + start) }
   @links.extend(other.links)
 }
+
+// One row of the product with x.
+pub inline fn Laplacian.outflow(self, node: Int, x: [F64]) -> F64 {
+  var total = 0.0
+  for link in @row(node) { total += F64(link.strength) * (x[node] - x[link.to]) }
+  total
+}
+
+// The matrix's diagonal.
+pub fn Laplacian.degree(self, node: Int) -> F64 {
+  var total = 0.0
+  for link in @row(node) { total += F64(link.strength) }
+  total
+}
