@@ -1,0 +1,41 @@
+import vectors { vec2 }
+import ./samples { Layout }
+
+type Count = Int where 1 <= it <= 60
+
+fn balanced_from_zero(targets: Targets, tolerance: F64) -> Trial {
+  var effort = Effort {}
+  var trial = Trial(targets, List.filled(targets.points.size, 0.0), edit effort)
+  balance(targets, edit trial, tolerance, edit effort)
+  trial
+}
+
+test "every cell gets its share, even if the shares differ" (
+  layout: Layout,
+  count: Count,
+  seed: u16,
+) {
+  parts = List.filled_by(count, i => 1 + i % 3)
+  total = F64(parts.sum())
+  targets = Targets {
+    points: samples.points(layout, count, seed),
+    shares: parts.map(part => F64(part) / total),
+  }
+
+  trial = balanced_from_zero(targets, 1e-6)
+  for i, share in targets.shares {
+    area = samples.plain_cell(targets.points, trial.weights, i).extent().area
+    expect area.is_near(share, 1.01e-6 * share)
+  }
+}
+
+test "two sites split the tile where their shares say" {
+  targets = Targets { points: [vec2(0.1, 0.0), vec2(0.3, 0.0)], shares: [0.25, 0.75] }
+  left = balanced_from_zero(targets, 1e-9).diagram.cells[0].centroid else panic("it's empty")
+  expect left.x.is_near(-0.375, 1e-9)
+}
+
+test "it stops when rounding is all that's left" {
+  targets = Targets { points: samples.points(:scattered, 50, 1), shares: List.filled(50, 0.02) }
+  expect 0.0 < balanced_from_zero(targets, 0.0).fit.worst_error < 1e-12
+}
