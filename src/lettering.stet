@@ -1,0 +1,146 @@
+// Lays a message out on the wall, and scatters points over it. The lettering goes inside the tile's
+// shadow, where the wall is dark, and is measured in the tile's own coordinates.
+import parallel
+import vectors { vec2 }
+import ./font { Glyph }
+import ./geometry { Point }
+
+// How much of the shadow's width or height the lettering may span.
+const span = 0.86
+
+// These are in font units, between the middles of strokes.
+const letter_gap = 3
+const word_gap = 7
+const line_pitch = 12
+const capital_height = 8
+const tail_depth = 1
+
+pub type MessageError = blank | no_glyph(Char)
+
+data Word { text: Str, width: Int }
+
+fn glyph_for(symbol: Char) -> Glyph { Glyph.of(symbol) else fail MessageError.no_glyph(symbol) }
+
+fn Word.new(text: Str) -> Word {
+  var width = -letter_gap
+  for symbol in text.chars { width += glyph_for(symbol).width + letter_gap }
+  Word { text, width }
+}
+
+fn line_width(line: [Word]) -> Int { line.sum(word => word.width + word_gap) - word_gap }
+
+// Breaks a paragraph into lines. A word that's wider than the room gets a line of its own.
+fn wrap(words: [Word], room: Int) -> List<List<Word>> {
+  // No word is lost, repeated or moved.
+  claim result.flatten() == words
+
+  var lines = List<List<Word>>(), line = List<Word>(), used = 0
+  for word in words {
+    if not line.is_empty() and used + word.width > room {
+      lines.push(replace(edit line, []))
+      used = 0
+    }
+
+    line.push(word)
+    used += word.width + word_gap
+  }
+
+  if not line.is_empty() { lines.push(line) }
+  lines
+}
+
+// A comma or a Q has a tail below the line. As much is left above, to keep the capitals centered.
+fn block_height(lines: [List<Word>]) -> Int {
+  (lines.size - 1) * line_pitch + capital_height + 2 * tail_depth
+}
+
+// The side of the smallest square that holds these lines.
+fn block_side(lines: [List<Word>]) -> Int {
+  var side = block_height(lines)
+  for line in lines { side = max(side, line_width(line)) }
+  side
+}
+
+// Tries wider and wider lines, and keeps those that let the letters be largest.
+fn best_lines(paragraphs: [List<Word>]) -> List<List<Word>> {
+  var best = paragraphs.flat_map(words => wrap(words, 0)), room = 0
+  while room < block_side(best) {
+    room += 1 + room / 32
+    lines = paragraphs.flat_map(words => wrap(words, room))
+    if block_side(lines) <= block_side(best) { best = lines }
+  }
+
+  best
+}
+
+// `origin` is in font units, from the middle of the wall.
+type Letter { glyph: Glyph, origin: Point }
+
+// `scale` is the size of a font unit on the wall.
+pub type Lettering { letters: List<Letter>, scale: F64 } where letters.size > 0
+
+// A line break in the message starts a new line, and long lines wrap between words.
+pub fn Lettering.new(message: Str) -> Lettering {
+  // Phones put an invisible mark after a heart, to ask for it in color.
+  plain = message.replace("\u{fe0f}", "")
+  paragraphs = plain.lines().map(line => line.words().map(word => Word(word)))
+  lines = best_lines(paragraphs)
+  if lines.is_empty() { fail MessageError.blank }
+
+  var letters = List<Letter>()
+  top = F64((lines.size - 1) * line_pitch) / 2.0 - font.middle_height
+  for row, line in lines {
+    var pen = vec2(-F64(line_width(line)) / 2.0, top - F64(row * line_pitch))
+    for word in line {
+      for symbol in word.text.chars {
+        glyph = glyph_for(symbol)
+        letters.push(Letter { glyph, origin: pen })
+        pen.x += F64(glyph.width + letter_gap)
+      }
+
+      pen.x += F64(word_gap - letter_gap)
+    }
+  }
+
+  Lettering { letters, scale: span / (F64(block_side(lines)) + 2.0 * font.pen_radius) }
+}
+
+pub fn Lettering.letter_count(self) -> Int { @letters.size }
+
+pub fn Lettering.letter_height(self) -> F64 { F64(capital_height) * @scale }
+
+// Returns a point of the R2 sequence, whose every stretch covers the unit square evenly. Its steps
+// are the powers of the plastic number's inverse, as 64-bit fractions.
+fn even_point(number: u64) -> Point {
+  (x, y) = (number *% 0xc13f_a9a9_02a6_328f, number *% 0x91e1_0da5_c79e_7b1d)
+  vec2(F64(x >> 11), F64(y >> 11)) / F64(1 << 53)
+}
+
+// Returns `count` points that are spread evenly over the ink. In each round, every letter tries one
+// place in a box of the same size, so each gets points in proportion to its ink.
+pub fn Lettering.scatter(self, count: Size) -> List<Point> {
+  claim result.size == count
+
+  var points = List<Point>(), tried = 0
+  while points.size < count {
+    found = parallel.filled_by(max(count - points.size, 256), i => @try_place(tried + i))
+    for place in found {
+      if place is some(point) { points.push(point) }
+    }
+
+    tried += found.size
+  }
+
+  points.truncate(count)
+  points
+}
+
+fn Lettering.try_place(self, number: Int) -> Point? {
+  (round, which) = (number / @letters.size, number % @letters.size)
+  letter = @letters[which]
+
+  // Each letter starts at its own place in the sequence, so that their points don't line up.
+  fraction = even_point(u64(round + 7919 * which))
+  at = font.box_low + fraction.times(font.box_high - font.box_low)
+  if letter.glyph.has_ink(at) { (letter.origin + at) * @scale } else { none }
+}

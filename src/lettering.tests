@@ -1,0 +1,58 @@
+fn lines_of(message: Str) -> List<Text> {
+  paragraphs = message.lines().map(line => line.words().map(word => Word(word)))
+  best_lines(paragraphs).map(line => line.map(word => word.text).join(" "))
+}
+
+test lines_of {
+  "hello"              => ["hello"]
+  "happy birthday mum" => ["happy", "birthday", "mum"]
+  "will you marry me?" => ["will", "you", "marry", "me?"]
+  "I am so happy"      => ["I am", "so", "happy"]
+  "a\n\n  b \t c \n"   => ["a", "b c"]
+}
+
+expect Lettering(" \n ") fails MessageError.blank
+expect Lettering("50%") fails MessageError.no_glyph('%')
+expect Lettering("I ❤\u{fe0f} U").letter_count() == 3
+
+test "letters read from left to right, and lines from the top" {
+  letters = Lettering("IL\nM").letters
+  expect letters.map(letter => letter.glyph.width) == [0, 5, 8]
+  expect letters.map(letter => letter.origin)
+    == [vec2(-4.0, 1.0), vec2(-1.0, 1.0), vec2(-4.0, -11.0)]
+}
+
+table Piece | text: Str {
+  wide      | "W"
+  dot       | "."
+  comma     | ","
+  heart     | "♥"
+  space     | " "
+  newline   | "\n"
+}
+
+test "the points are all different, on the ink and inside the shadow" (
+  pieces: List<Piece>,
+  count: u8,
+) {
+  lettering = Lettering("Q" + pieces.map(piece => piece.text).join(""))
+  points = lettering.scatter(count)
+  expect Set.of(points.map(point => (point.x.bits(), point.y.bits()))).size == count
+  for point in points {
+    expect max(point.x.abs(), point.y.abs()) < 0.5
+    expect lettering.letters.any(
+      letter => letter.glyph.has_ink(point / lettering.scale - letter.origin)
+    )
+  }
+}
+
+test "a tail stays inside the shadow" {
+  expect Lettering("Q").scatter(500).all(point => point.y > -0.5)
+}
+
+test "each letter gets points in proportion to its ink" {
+  // An I is a bar of 8 by 1.1 with round ends, and a period is just the ends.
+  ends = 3.14159 * 0.55 * 0.55
+  on_period = Lettering("I.").scatter(5000).count(point => point.x > 0.0)
+  expect F64(on_period).is_near(5000.0 * ends / (8.8 + 2.0 * ends), 15.0)
+}
