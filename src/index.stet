@@ -181,3 +181,47 @@ fn Index.cut_by(self, node: Int, site: Int, edit cell: Polygon) {
     @cut_by(first ^ 1, site, edit cell)
   }
 }
+
+// Returns the site whose cell holds a point. A hint whose cell is nearby makes that quicker.
+pub fn Index.owner(self, at: Point, hint: Int) -> Int {
+  var best = hint
+  @improve(1, at, edit best)
+  best
+}
+
+fn Index.improve(self, node: Int, at: Point, edit best: Int) {
+  if node >= @first_leaf() {
+    for site in @leaf_start(node)..@leaf_start(node + 1) {
+      if @score(site, at) > @score(best, at) { best = site }
+    }
+
+    return
+  }
+
+  (left, right) = (@bounds[2 * node].top_score(at), @bounds[2 * node + 1].top_score(at))
+  first = 2 * node + Int(right > left)
+  if max(left, right) > @score(best, at) { @improve(first, at, edit best) }
+  if min(left, right) > @score(best, at) { @improve(first ^ 1, at, edit best) }
+}
+
+pub inline fn Index.score(self, site: Int, at: Point) -> F64 { @sites[site].score(at) }
+
+// Replaces `scores` with every site's score at a point, apart from those of `least` or less.
+pub fn Index.scores_above(self, at: Point, least: F64, edit scores: List<F64>) {
+  scores.clear()
+  @collect_scores(1, at, least, edit scores)
+}
+
+fn Index.collect_scores(self, node: Int, at: Point, least: F64, edit scores: List<F64>) {
+  if node >= @first_leaf() {
+    for site in @sites[@leaf_start(node)..@leaf_start(node + 1)] {
+      if site.score(at) > least { scores.push(site.score(at)) }
+    }
+
+    return
+  }
+
+  for child in 2 * node..2 * node + 2 {
+    if @bounds[child].top_score(at) > least { @collect_scores(child, at, least, edit scores) }
+  }
+}
