@@ -32,10 +32,12 @@ fn line_width(line: [Word]) -> Int { line.sum(word => word.width + word_gap) - w
 // Breaks a paragraph into lines. A word that's wider than the room gets a line of its own.
 fn wrap(words: [Word], room: Int) -> List<List<Word>> {
   // No word is lost, repeated or moved.
-  claim result.flatten() == words
+  claim result.flat_map(line => line) == words
 
   var lines = List<List<Word>>(), line = List<Word>(), used = 0
-  for word in words {
+  for at, word in words {
+    invariant lines.flat_map(done => done) + line == words[..at]
+
     if not line.is_empty() and used + word.width > room {
       lines.push(replace(edit line, []))
       used = 0
