@@ -1,0 +1,89 @@
+// Shares the tile equally among target points, working from coarse to fine.
+import ./diagram { Diagram }
+import ./geometry { Point }
+import ./index
+import ./levels
+import ./newton { Effort, Targets, Trial }
+
+// So few cells are quick to solve from no weights at all.
+const coarsest_size = 32
+
+// A coarse solution is only a starting point.
+const coarse_tolerance = 0.02
+
+// How far rounding may take the cells' total area from the tile's.
+const cover_tolerance = 1e-9
+
+// How far a cell's area may be from its share, as a fraction of that share.
+pub type Tolerance = F64 where 0.0 <= it < 1.0
+
+pub type SolveError = not_converged(worst_error: F64) | not_covered(total_area: F64)
+
+// Only `solve` makes one of these. `diagram` has the cells that the weights give.
+pub type Solution {
+  pub readonly points: List<Point>,
+  pub readonly weights: List<F64>,
+  pub readonly diagram: Diagram,
+  pub readonly worst_error: F64,
+}
+
+// Finds weights that give each point's cell an equal share of the tile. The points have to be
+// different and inside the tile, and come back in another order. `report` is told the number of
+// cells in each level as it's finished, and the effort that it took.
+pub fn solve(take points: List<Point>, tolerance: Tolerance, report: fn(Int, Effort)) -> Solution {
+  require points.size > 0
+
+  // There's a cell for each point, each one is within the tolerance of an equal share, and together
+  // they have the tile's area.
+  claim if succeeds { result.diagram.cells.size == (old points).size }
+  claim if succeeds {
+    every cell in result.diagram.cells {
+      (cell.area / (1.0 / F64(result.diagram.cells.size)) - 1.0).abs() <= tolerance
+    }
+  }
+
+  claim if succeeds { (result.diagram.total_area() - 1.0).abs() <= 1e-9 }
+
+  count = points.size
+  share = 1.0 / F64(count)
+  index.arrange(edit points)
+  targets = Targets { points, shares: List.filled(count, share) }
+  trial = solve_level(targets, tolerance, report)
+
+  // The solver only proposes. These checks decide, and they refuse a NaN too.
+  if trial.diagram.cells.size != count { panic("a pass cuts a cell for each point") }
+  total_area = trial.diagram.total_area()
+  if not ((total_area - 1.0).abs() <= cover_tolerance) { fail SolveError.not_covered(total_area) }
+  worst_error = trial.fit.worst_error
+  if not trial.diagram.cells.all(cell => (cell.area / share - 1.0).abs() <= tolerance) {
+    fail SolveError.not_converged(worst_error)
+  }
+
+  Solution { points: targets.points, weights: trial.weights, diagram: trial.diagram, worst_error }
+}
+
+fn solve_level(targets: Targets, tolerance: F64, report: fn(Int, Effort)) -> Trial {
+  var guess = List.filled(targets.points.size, 0.0)
+  if targets.points.size > coarsest_size {
+    coarse = levels.coarsen(targets)
+    guess = levels.refine(coarse, solve_level(coarse, coarse_tolerance, report), targets.points)
+  }
+
+  var effort = Effort {}
+  var trial = first_trial(targets, guess, edit effort)
+  newton.balance(targets, edit trial, tolerance, edit effort)
+  report(targets.points.size, effort)
+  trial
+}
+
+// A guess can have cells so thin that rounding empties them. With no weights, each cell holds its
+// own point, and any blend with that thickens them all. So this blends in a little, and then more.
+fn first_trial(targets: Targets, guess: [F64], edit effort: Effort) -> Trial {
+  var blend = 0.1 / F64(guess.size).sqrt()
+  loop {
+    trial = Trial(targets, guess.map(weight => weight * (1.0 - blend)), edit effort)
+    if trial.fit.smallest_area > 0.0 { return trial }
+    if blend == 1.0 { panic("a point inside the tile is in its own cell") }
+    blend = min(4.0 * blend, 1.0)
+  }
+}

@@ -1,0 +1,53 @@
+import vectors { vec2 }
+import ./lettering { Lettering }
+import ./samples { Layout }
+
+type Count = Int where 1 <= it <= 200
+
+fn solve_quietly(points: [Point], tolerance: Tolerance) -> Solution {
+  solve(points, tolerance, (_, _) => {})
+}
+
+// Measures the cells without the index.
+fn expect_equal_shares(points: [Point]) {
+  solution = solve_quietly(points, 1e-4)
+  expect solution.points.sorted_by(p => (p.x, p.y)) == points.sorted_by(p => (p.x, p.y))
+  for i in 0..points.size {
+    area = samples.plain_cell(solution.points, solution.weights, i).extent().area
+    expect (area * F64(points.size)).is_near(1.0, 1.0001e-4)
+  }
+}
+
+test "every cell ends with its share" (layout: Layout, count: Count, seed: u16) {
+  expect_equal_shares(samples.points(layout, count, seed))
+}
+
+test "every cell of a message ends with its share" (count: Count) {
+  expect_equal_shares(Lettering(each("I", ". .", "I ♥ you", "Congratulations")).scatter(count))
+}
+
+test "it works from coarse to fine, in a few steps at each level" {
+  var sizes = List<Int>(), most_steps = 0
+  _ = solve(Lettering("Happy birthday").scatter(3000), 1e-4, (size, effort) => {
+    sizes.push(size)
+    most_steps = max(most_steps, effort.steps)
+  })
+
+  expect sizes == [16, 64, 256, 1024, 3000]
+  expect most_steps <= 8
+}
+
+test "it recovers from a guess that empties a cell" {
+  targets = Targets { points: [vec2(-0.1, 0.0), vec2(0.1, 0.0)], shares: [0.5, 0.5] }
+  var effort = Effort {}
+  expect first_trial(targets, [9.0, 0.0], edit effort).fit.smallest_area > 0.0
+  expect effort.passes > 1
+}
+
+test "a tolerance that rounding can't meet fails to converge" {
+  expect solve_quietly(samples.points(:scattered, 100, 1), 1e-17) fails :not_converged(_)
+}
+
+test "cells that overlap are refused" {
+  expect solve_quietly([vec2(0.1, 0.1), vec2(0.1, 0.1)], 0.5) fails :not_covered(_)
+}
