@@ -1,0 +1,45 @@
+import ./samples { Layout }
+
+type Count = Int where 1 <= it <= 12
+
+test "one cell makes a lens" {
+  // A thin lens of focal length f rises r² / (2 * (n - 1) * f) from its edge to its middle.
+  map = HeightMap.carve([vec2(0.0, 0.0)], [0.0], 3)
+  expect map.height_mm(0, 0) == 0.0
+  expect map.height_mm(1, 1).is_near(5000.0 / (2.0 * 0.49 * 300.0), 0.001)
+}
+
+test "the map is a mirror image of the wall, the same way up" {
+  // The lens is thickest in front of its point, which is at the top right of the wall.
+  map = HeightMap.carve([vec2(0.25, 0.25)], [0.0], 5)
+  expect map.levels.find_max_by(level => level) == 1 * 5 + 1
+}
+
+test "each facet slopes toward its own point" (layout: Layout, count: Count, noise: u8, seed: u16) {
+  side = 24
+  points = samples.points(layout, count, seed)
+  weights = samples.weights(points, -20, noise, seed)
+  map = HeightMap.carve(points, weights, side)
+  owners = List.filled_by(side * side, i => {
+    at = sample_place(side, i % side, i / side)
+    List
+      .filled_by(count, site => samples.power(at, points[site], weights[site]))
+      .find_min_by(power => power)
+  })
+
+  for row in 1..side - 1 {
+    for column in 1..side - 1 {
+      i = row * side + column
+      owner = owners[i] else panic("there's a site")
+      if [i - 1, i + 1, i - side, i + side].any(beside => owners[beside] != owner) { continue }
+      rise = vec2(
+        map.height_mm(column - 1, row) - map.height_mm(column + 1, row),
+        map.height_mm(column, row - 1) - map.height_mm(column, row + 1),
+      )
+
+      slope = rise / (200.0 / F64(side - 1))
+      landing_mm = sample_place(side, column, row) * 100.0 + slope * (0.49 * 300.0)
+      expect (landing_mm - points[owner] * 100.0).length() < 0.05
+    }
+  }
+}
