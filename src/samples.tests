@@ -4,7 +4,12 @@ import vectors { vec2 }
 import ./geometry { Point, Polygon }
 
 // Grids and lines are here for their ties, and islands for their long, thin cells.
-pub table Layout { scattered; grid; line; islands }
+pub table Layout {
+  scattered
+  grid
+  line
+  islands
+}
 
 // Returns different points, all inside the tile.
 pub fn points(layout: Layout, count: Int, seed: Int) -> List<Point> {
