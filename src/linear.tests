@@ -51,3 +51,8 @@ test "it leaves out the mean of what's wanted" {
   x = solve(grid(2, 1, 2.0), [11.0, 9.0], 1e-10)
   expect (x[0] - x[1]).is_near(0.5, 1e-9)
 }
+
+test "a long, stretched grid is solved well within the iterations allowed" {
+  // Without the layers, a change would need 3,000 iterations just to cross it.
+  expect_solves(grid(3, 3000, 100.0), 1)
+}
