@@ -11,10 +11,18 @@ const batch_size = 256
 // `rates` times a small change in the weights is the change in the areas.
 pub data Diagram { cells: List<Extent>, rates: Laplacian }
 
-pub fn Diagram.cut(points: [Point], weights: [F64]) -> Diagram {
+// `earlier` is a diagram of the same points with similar weights. Its neighbors are tried first,
+// which leaves the index little to search.
+pub fn Diagram.cut(points: [Point], weights: [F64], earlier: read Diagram? = none) -> Diagram {
   index = Index(points, weights)
   batches = parallel.filled_by(points.size.ceil_div(batch_size), batch => {
-    cut_batch(index, points, batch * batch_size, min((batch + 1) * batch_size, points.size))
+    cut_batch(
+      index,
+      points,
+      earlier,
+      batch * batch_size,
+      min((batch + 1) * batch_size, points.size),
+    )
   })
 
   var whole = Diagram { cells: [], rates: Laplacian() }
@@ -26,9 +34,20 @@ pub fn Diagram.cut(points: [Point], weights: [F64]) -> Diagram {
   whole
 }
 
-fn cut_batch(index: Index, points: [Point], start: Int, end: Int) -> Diagram {
+fn cut_batch(
+  index: Index,
+  points: [Point],
+  earlier: read Diagram?,
+  start: Int,
+  end: Int,
+) -> Diagram {
   var cells = List<Extent>(), rates = Laplacian(), cell = Polygon.whole_tile()
   for site in start..end {
+    cell.reset()
+    if earlier is some(before) {
+      for link in before.rates.row(site) { index.cut_by_rival(link.to, site, edit cell) }
+    }
+
     index.cut_cell(site, edit cell)
     cells.push(cell.extent())
 

@@ -64,3 +64,22 @@ test "the rates predict how a weight changes the areas" (seed: u16, which: u16) 
     expect change.is_near(predicted, 0.01 * (nudge + predicted.abs()))
   }
 }
+
+test "an earlier diagram changes nothing but the speed, even if it's far off" (
+  layout: Layout,
+  count: Count,
+  stretch: i8,
+  noise: u8,
+  seed: u16,
+) {
+  points = samples.points(layout, count, seed)
+  weights = samples.weights(points, stretch, noise, seed)
+  fresh = Diagram.cut(points, weights)
+  earlier = Diagram.cut(points, samples.weights(points, stretch, each(noise, 0), seed))
+  hinted = Diagram.cut(points, weights, earlier)
+  for i in 0..count {
+    expect hinted.cells[i].area.is_near(fresh.cells[i].area, 1e-11)
+    neighbors = hinted.rates.row(i).map(link => link.to)
+    expect Set.of(neighbors).size == neighbors.size
+  }
+}

@@ -27,7 +27,7 @@ pub fn Polygon.reset(edit self) {
   }
 }
 
-// Gives the part where `normal.dot(x) > limit` away to a neighbor.
+// Gives the part where `normal.dot(x) > limit` away to a neighbor. Each neighbor has one line.
 pub inline fn Polygon.cut(edit self, normal: Point, limit: F64, neighbor: u32) {
   var crosses = false
   for corner in @corners { crosses = crosses | (normal.dot(corner.at) > limit) }
@@ -35,6 +35,9 @@ pub inline fn Polygon.cut(edit self, normal: Point, limit: F64, neighbor: u32) {
 }
 
 fn Polygon.cut_across(edit self, normal: Point, limit: F64, neighbor: u32) {
+  // Rounding can leave a corner just past a line that has already been cut.
+  if @corners.any(corner => corner.neighbor == neighbor) { return }
+
   @spare.clear()
   var from = @corners.last() else return
   var from_excess = normal.dot(from.at) - limit

@@ -25,13 +25,13 @@ test "a cut can miss, pass through corners or take everything" {
 
 test "the two sides of a cut add up to the whole" (cuts: List<(i8, i8, i8)>) {
   var polygon = Polygon.whole_tile()
-  for (x, y, offset) in cuts {
+  for neighbor, (x, y, offset) in cuts {
     if x == 0 and y == 0 { continue }  // That isn't a line.
     (normal, limit) = (vec2(F64(x), F64(y)), F64(offset) / 4.0)
     whole = polygon.extent().area
     var other_side = copy polygon
-    polygon.cut(normal, limit, 1)
-    other_side.cut(-normal, -limit, 0)
+    polygon.cut(normal, limit, u32(neighbor))
+    other_side.cut(-normal, -limit, u32(neighbor))
     expect (polygon.extent().area + other_side.extent().area).is_near(whole, 1e-14)
   }
 }

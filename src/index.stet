@@ -12,7 +12,7 @@ import sorted
 import vectors { vec2 }
 import ./geometry { Point, Polygon }
 
-const max_leaf_size = 8
+const max_leaf_size = 16
 
 type Site { point: Point, lift: F64 }
 
@@ -137,10 +137,14 @@ inline fn Index.leaf_start(self, node: Int) -> Int {
   ((node - @first_leaf()) * @sites.size) >> @depth
 }
 
-// Replaces `cell` with the part of the tile that belongs to a site.
-pub fn Index.cut_cell(self, site: Int, edit cell: Polygon) {
-  cell.reset()
+// Gives a rival the part of a site's cell where it scores higher. A site takes nothing from itself.
+pub inline fn Index.cut_by_rival(self, rival: Int, site: Int, edit cell: Polygon) {
+  (theirs, own) = (@sites[rival], @sites[site])
+  cell.cut(theirs.point - own.point, theirs.lift - own.lift, u32(rival))
+}
 
+// Cuts `cell` down to the part that belongs to a site.
+pub fn Index.cut_cell(self, site: Int, edit cell: Polygon) {
   // The nearest sites go first, so that little of the cell is left for the far ones to threaten.
   var node = @first_leaf() + (((site + 1) << @depth) - 1) / @sites.size
   @cut_by(node, site, edit cell)
@@ -165,12 +169,7 @@ inline fn Index.threat(self, node: Int, site: Int, cell: Polygon) -> F64 {
 
 fn Index.cut_by(self, node: Int, site: Int, edit cell: Polygon) {
   if node >= @first_leaf() {
-    own = @sites[site]
-    for other in @leaf_start(node)..@leaf_start(node + 1) {
-      rival = @sites[other]
-      cell.cut(rival.point - own.point, rival.lift - own.lift, u32(other))
-    }
-
+    for rival in @leaf_start(node)..@leaf_start(node + 1) { @cut_by_rival(rival, site, edit cell) }
     return
   }
 

@@ -14,8 +14,8 @@ test "the index finds every cut that trying all the sites does" (
   if is_arranged { arrange(edit points) }
   weights = samples.weights(points, stretch, noise, seed)
   index = Index(points, weights)
-  var cell = Polygon.whole_tile()
   for site in 0..count {
+    var cell = Polygon.whole_tile()
     index.cut_cell(site, edit cell)
     expect cell.extent().area
       .is_near(samples.plain_cell(points, weights, site).extent().area, 1e-11)

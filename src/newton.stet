@@ -26,9 +26,14 @@ pub data Fit { smallest_area: F64, worst_error: F64, typical_error: F64 }
 
 pub data Effort { steps: Int = 0, passes: Int = 0 }
 
-pub fn Trial.new(targets: Targets, take weights: List<F64>, edit effort: Effort) -> Trial {
+pub fn Trial.new(
+  targets: Targets,
+  take weights: List<F64>,
+  edit effort: Effort,
+  earlier: read Diagram? = none,
+) -> Trial {
   effort.passes += 1
-  diagram = Diagram.cut(targets.points, weights)
+  diagram = Diagram.cut(targets.points, weights, earlier)
   var smallest_area = F64.infinity(), worst_error = 0.0, squares = 0.0
   for i, cell in diagram.cells {
     ratio = cell.area / targets.shares[i]
@@ -57,7 +62,7 @@ pub fn balance(targets: Targets, edit trial: Trial, tolerance: F64, edit effort:
     length = min(2.0 * length, 1.0)
     loop {
       weights = List.filled_by(direction.size, i => trial.weights[i] + length * direction[i])
-      next = Trial(targets, weights, edit effort)
+      next = Trial(targets, weights, edit effort, trial.diagram)
       is_better = next.fit.typical_error <= (1.0 - length / 2.0) * trial.fit.typical_error
       if is_better and next.fit.smallest_area >= least_area {
         trial = next
