@@ -55,7 +55,7 @@ table strokes(symbol: Char) -> Str? {
   '!'                => "0904 01"
   '?'                => "07~0929~5957~5635~2524 21"
   '\'' or '‘' or '’' => "0907"
-  '"' or '“' or '”'  => "0907 2927"
+  '"' or '“' or '”'  => "0907 3937"
   '-'                => "0535"
   '+'                => "0565 3238"
   '='                => "0454 0757"

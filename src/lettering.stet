@@ -9,9 +9,9 @@ import ./geometry { Point }
 const span = 0.86
 
 // These are in font units, between the middles of strokes.
-const letter_gap = 3
-const word_gap = 7
-const line_pitch = 12
+const letter_gap = 4
+const word_gap = 9
+const line_pitch = 13
 const capital_height = 8
 const tail_depth = 1
 

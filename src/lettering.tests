@@ -19,7 +19,7 @@ test "letters read from left to right, and lines from the top" {
   letters = Lettering("IL\nM").letters
   expect letters.map(letter => letter.glyph.width) == [0, 5, 8]
   expect letters.map(letter => letter.origin)
-    == [vec2(-4.0, 1.0), vec2(-1.0, 1.0), vec2(-4.0, -11.0)]
+    == [vec2(-4.5, 1.5), vec2(-0.5, 1.5), vec2(-4.0, -11.5)]
 }
 
 table Piece | text: Str {
