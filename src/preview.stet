@@ -116,10 +116,16 @@ pub fn light_on_wall(map: HeightMap) -> List<F64> {
   })
 }
 
-// Draws the wall as a PNG file. The letters can be many times brighter than open sunlight, so the
-// brightest light is compressed, as it is by film.
+// Returns a shade for each amount of light. The letters can be many times brighter than open
+// sunlight, so this exposes for them as a camera would, or small ones would burn out into blobs.
+fn expose(lights: [F64]) -> List<u8> {
+  // The typical brightness of the places where the light lands, which isn't taken below open sun.
+  exposure = max(1.0, math.dot(lights, lights) / max(1.0, math.sum(lights)))
+  parallel.map(lights, light => byte_for(1.0 - (-light / exposure).exp()))
+}
+
+// Draws the wall as a PNG file.
 pub fn picture(map: HeightMap) -> List<u8> {
-  shades = parallel.map(light_on_wall(map), light => byte_for(light / (light + 1.5)))
   var palette = [Color { red: 0, green: 0, blue: 0 }; 256]
   for shade, edit color in palette {
     // This runs from the blue of a shadow, through gold, to white.
@@ -131,7 +137,7 @@ pub fn picture(map: HeightMap) -> List<u8> {
     }
   }
 
-  png.indexed(map.side, shades, palette)
+  png.indexed(map.side, expose(light_on_wall(map)), palette)
 }
 
 fn byte_for(fraction: F64) -> u8 {

@@ -61,3 +61,11 @@ test "a solved tile lights its lettering, and each part of it equally" {
     expect lit.is_near(25.0 * F64(points), 250.0)
   }
 }
+
+test "bright letters keep their contrast" {
+  peak = each(4.0, 40.0, 400.0)
+  shades = expose([0.0, peak / 2.0, peak])
+  expect shades[0] == 0 and shades[2] - shades[1] > 50
+}
+
+expect expose([0.0, 0.0]) == [0, 0]
