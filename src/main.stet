@@ -6,6 +6,7 @@ import cli
 import cores
 import io
 import system
+import ./legibility
 import ./lettering { Lettering, MessageError }
 import ./png
 import ./preview
@@ -69,6 +70,10 @@ fn run(options: Options) {
   claim never uses files except [io.save, io.make_folders]
 
   lettering = Lettering(options.message)
+  for warning in legibility.warnings(lettering, options.cells) {
+    io.print_error("sunlight-tile: warning: {warning}")
+  }
+
   solution = solve(lettering, options)
   map = HeightMap.carve(solution.points, solution.weights, options.pixels)
   heights = png.gray(map.side, map.levels, description(map))

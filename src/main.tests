@@ -17,6 +17,7 @@ test "it saves both pictures, and says how to use the tile" with scenarios {
     expect result.stdout.contains(
       "Saved heights.png and wall.png in tile.\nThe tile is 100 mm square"
     )
+    expect result.stderr.starts_with("sunlight-tile: warning: with so few cells")
     expect result.stderr.contains("100 cells: ")
     expect saved("tile/heights.png").contains("mm higher than black")
     expect saved("tile/wall.png")[1..4] == "PNG".bytes
