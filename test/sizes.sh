@@ -1,0 +1,18 @@
+#!/bin/sh
+# Runs the built program, $PROGRAM, at the sizes that the spec names. Each limit is about twenty
+# times what four cores need, since other scripts run beside this one.
+set -eu
+
+timeout 20 "$PROGRAM" 'Happy birthday mum' --cells 50000 > report
+grep -q '^Every cell is within 0.01% ' report
+
+# A line of the log reads "1,000,000 cells: 4 steps, 5 passes, 6.00 s". That time includes the
+# solver's other work, so a pass takes less than its part of it.
+"$PROGRAM" 'Happy birthday mum' --cells 1000000 > report 2> log
+cat log
+grep -q '^Every cell is within 0.01% ' report
+awk '$1 == "1,000,000" && $7 / $5 < 20 { quick = 1 } END { exit !quick }' log
+
+# One long word puts all the points nearly in a line, which is the solver's hardest case.
+"$PROGRAM" "$(printf '%05000d' 0)" > report
+grep -q '^Every cell is within 0.01% ' report
