@@ -6,7 +6,7 @@ import ./geometry { Point }
 import ./linear
 
 const max_steps = 200
-const shortest_step = 1e-6
+const shortest_step = 1e-9
 
 // A rough direction does nearly as well as an exact one, for a fraction of the work.
 const direction_accuracy = 0.01

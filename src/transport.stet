@@ -11,6 +11,9 @@ const coarsest_size = 32
 // A coarse solution is only a starting point.
 const coarse_tolerance = 0.02
 
+// A cell with less than this fraction of its share would allow only the very shortest steps.
+const least_starting_area = 1e-6
+
 // How far rounding may take the cells' total area from the tile's.
 const cover_tolerance = 1e-9
 
@@ -76,14 +79,14 @@ fn solve_level(targets: Targets, tolerance: F64, report: fn(Int, Effort)) -> Tri
   trial
 }
 
-// A guess can have cells so thin that rounding empties them. With no weights, each cell holds its
-// own point, and any blend with that thickens them all. So this blends in a little, and then more.
+// A guess can have cells that are empty, or too thin to work with. With no weights, each cell holds
+// its own point, and any blend with that thickens them all. So this blends in a little, and then
+// more.
 fn first_trial(targets: Targets, guess: [F64], edit effort: Effort) -> Trial {
   var blend = 0.1 / F64(guess.size).sqrt()
   loop {
     trial = Trial(targets, guess.map(weight => weight * (1.0 - blend)), edit effort)
-    if trial.fit.smallest_area > 0.0 { return trial }
-    if blend == 1.0 { panic("a point inside the tile is in its own cell") }
+    if trial.fit.smallest_area >= least_starting_area or blend == 1.0 { return trial }
     blend = min(4.0 * blend, 1.0)
   }
 }

@@ -44,6 +44,15 @@ test "it recovers from a guess that empties a cell" {
   expect effort.passes > 1
 }
 
+test "it doesn't start from a cell that's all but empty" {
+  targets = Targets { points: [vec2(-0.1, 0.0), vec2(0.1, 0.0)], shares: [0.5, 0.5] }
+  var effort = Effort {}
+
+  // After the first blend, this weight puts the edge a hair inside the rim.
+  weight = (0.2 - 1e-10) / (1.0 - 0.1 / F64(2).sqrt())
+  expect first_trial(targets, [weight, 0.0], edit effort).fit.smallest_area > 0.01
+}
+
 test "a tolerance that rounding can't meet fails to converge" {
   expect solve_quietly(samples.points(:scattered, 100, 1), 1e-17) fails :not_converged(_)
 }

@@ -16,3 +16,8 @@ awk '$1 == "1,000,000" && $7 / $5 < 20 { quick = 1 } END { exit !quick }' log
 # One long word puts all the points nearly in a line, which is the solver's hardest case.
 "$PROGRAM" "$(printf '%05000d' 0)" > report
 grep -q '^Every cell is within 0.01% ' report
+
+# This random message once failed to converge, since its last level began with a cell that had four
+# billionths of its share.
+"$PROGRAM" --cells 26447 -- "$(cat "$(dirname "$0")/thin_start.txt")" > report
+grep -q '^Every cell is within 0.01% ' report

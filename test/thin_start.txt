@@ -1,0 +1,325 @@
+:-'
+.
+' -
+.. -
+ 
+
+ .-----.'-.- '--
+..
+..-.
+--.
+
+--- .'-'-
+-' 
+ .
+.'
+.-'
+ 
+.'.' 
+ .'
+
+-- -
+'-'  .'
+'
+.
+
+---
+
+ -'.'.
+. .'
+ 
+   
+-' .-''
+' .
+''.. ' .-.-.
+
+ 
+.
+
+-. -.
+ -'...
+ . '''' '
+.
+ .'-'-.
+
+.-..
+-- 
+-..-' - .
+-. 
+
+ '-'
+
+ '.-.....'
+ 
+ 
+
+
+'.
+..-.
+-'
+.''
+ ..'..-.-'. .
+-. .'''-
+- -'
+.
+' .''''-' ' .''-
+--'-
+ 
+ ' -'
+.'
+--
+.-' 
+ ' 
+ ''
+
+    --
+---'  .-.
+..'.- 
+... '.
+
+'' .
+.
+'
+' 
+-
+.'
+''.
+
+
+-  - 
+'. .''.
+-.'
+'
+''
+ . --
+-.--.--'- -''.-
+   .'- '- -
+
+'.
+
+
+
+-'- '.--  -
+.
+ - -....
+.--'   '. -
+
+.---.
+... '
+ 
+ '' . ---' .''  '  
+ '-
+  
+
+'  .
+
+ .- '
+-'.
+
+
+  --'- . -.
+-'..
+
+. .- ''.--.
+.  -' 
+
+    .
+ 
+- 
+'
+
+ -  '' '' .
+'.-'  -''' .
+--.  '-
+.
+'-----
+
+'-' ---.
+-..
+...'-. 
+.
+.-.' .'.
+  ' 
+-
+  '
+
+ 
+
+- -
+
+ -'- '..--.
+
+'. 
+' .-- .-' '...'
+ .--'
+-- 
+  
+-.
+
+-  '.'.-
+-
+
+-
+ ' '
+  
+. '-
+-
+  
+
+
+--
+' 
+
+
+
+ ' '.
+.'
+.'. 
+ 
+.-'   .
+''----..-'.'.
+'
+''    ..
+. 
+ '
+ ' . . .'''-.-.''
+  '- -'
+. ..    
+ --.'--' . . 
+''' '-'---'''.- .  -- ' '--
+
+.'' 
+
+.--
+
+
+...'
+
+ --'''-.  
+
+-
+'.
+-.-
+.-. --'-.-.' 
+ -.
+  
+'
+   -
+- - 
+
+ .'.-
+ ..  ' . ...''--
+
+-
+-
+.
+
+
+-.--------
+'
+-.'.
+ 
+
+
+'.'
+..''- '.'--'.  
+...
+.
+'
+.'
+- ' - '--''.
+ ''  
+'- 
+ '-
+.- .
+''-' 
+- '..
+.  '-
+  -  .
+
+ 
+' '- 
+ .' '.
+
+' '-'.
+
+''-'.''.
+.'.
+--  ----  
+
+. . 
+ 
+ .  . ' ' .
+-
+'
+.--
+
+-''-
+ . -'
+ -.'
+ .''-.
+
+.-..'. .
+
+-
+-
+
+  '.'-
+'..'
+
+-  .
+'..'-
+'..-
+-''
+-'' . ..
+'
+-'. 
+
+..'
+
+
+  '. ..'
+
+-'--'
+
+''.'-
+'-..'
+
+'
+ 
+'-.  .--.'
+--
+'
+' '-  .- .- 
+ 
+.
+.'
+
+ ..'.-  .-
+' 
+'.'.'.-  --   '' -.
+ 
+-. 
+.
+'  '
+
+  - .  .-
+''.'  ''
+-'
+.-.
+
+-.-'
+'' .-
+ '--
+.'.'-..'
+
+- - -
+' '''.---' .'''-' ..-  
+'.-.-.. .' 
+ '
+ -
+ .'.
+' . 
+'
+ -
+-.
