@@ -13,3 +13,15 @@
 5. The tile writes the message that I typed. No character is dropped or swapped without a word.
 6. The preview shows what the saved height map does to sunlight, and not what it was meant to do.
 7. A pass over a million cells takes seconds, and so does a whole solve of tens of thousands.
+
+## Other rules
+- A character that the lettering lacks, such as é, is refused by name. So is a blank message.
+- A line break starts a new line. Blank lines are dropped, and a run of spaces counts as one.
+- Lines are centred, and wrap where that makes the letters largest. A word is never split.
+- Curly quotes are drawn as straight ones, and ❤ and ♡ as ♥.
+- Letters under 7 mm tall, or with fewer than 200 cells each, get a warning. The tile is still made.
+- The tolerance is about the cells. The height map samples them, so a patch between samples that
+  crosses a crease scatters a little light, which the preview shows.
+- Progress, warnings and errors go to standard error. Standard output has no timings.
+- The files don't hold the message as text.
+- Each file is saved whole, heights.png first. After exit code 3, wall.png may be from an older run.
