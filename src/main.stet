@@ -65,10 +65,6 @@ fn description(map: HeightMap) -> Text {
 }
 
 fn run(options: Options) {
-  // Nothing is saved unless the cells have passed their checks.
-  claim before io.save(_, _, _) { transport.solve returned _ }
-  claim never uses files except [io.save, io.make_folders]
-
   lettering = Lettering(options.message)
   for warning in legibility.warnings(lettering, options.cells) {
     io.print_error("sunlight-tile: warning: {warning}")
@@ -115,6 +111,10 @@ fn solve_problem(problem: SolveError, tolerance: Percent) -> Text {
 }
 
 fn main() -> u8 {
+  // Nothing is saved unless the cells have passed their checks.
+  claim before io.save(_, _, _) { transport.solve returned _ }
+  claim never uses files except [io.save, io.make_folders]
+
   options = cli.read<Options>("sunlight-tile") catch e { return cli.report(e) }
   if options.threads is some(threads) { cores.at_most(threads) }
   run(options) catch failure {
