@@ -1,127 +1,118 @@
-// Traces sunlight through a height map to the wall. It knows nothing of the cells or the message,
-// and uses Snell's law in full, so it shows the errors of the small-angle design too.
-import math { pi }
+// Draws the wall as the sun lights it, through the tile and around it.
+import math
 import parallel
-import random
-import vectors { Vec3, vec2, vec3 }
-import ./geometry { Point }
+import ./approximate
 import ./png { Color }
-import ./relief { HeightMap, refractive_index, tile_mm, wall_distance_mm }
-
-// The width of the piece of wall that's shown.
-const view_mm = 130.0
-
-// The tangent of the angle from the sun's center to its edge.
-const sun_radius = 0.00465
+import ./rays { Hits, rays_per_patch, sun_radius, sun_samples, view_mm }
+import ./relief { HeightMap, tile_mm, wall_distance_mm }
 
 // The width of the spot that the sun makes of each point.
 pub const blur_mm = 2.0 * sun_radius * wall_distance_mm
 
-const sun_samples = 128
-const rays_per_patch = 16
-const batches = 8
+const rows_in_band = 16
 
-// Space is in millimetres. x and y are as the wall's reader sees them, and z runs toward the wall
-// from the lowest point of the shaped face.
-type Direction = Vec3<F64>
+// A set of sunbeams, with a bit for each.
+type Beams = [u64; sun_samples / 64]
 
-// Directions of light from all over the sun's disc, in a sunflower's pattern.
-fn sunbeams() -> List<Direction> {
-  List.filled_by(sun_samples, i => {
-    radius = sun_radius * ((F64(i) + 0.5) / F64(sun_samples)).sqrt()
-    angle = F64(i) * pi * (3.0 - F64(5).sqrt())
-    unit(vec3(radius * angle.cos(), radius * angle.sin(), 1.0))
+inline fn share_of_sun(beams: Beams, more: Beams) -> F64 {
+  F64((beams[0] | more[0]).count_ones() + (beams[1] | more[1]).count_ones()) / F64(sun_samples)
+}
+
+// Returns the beams that pass beside the tile along one axis, for each pixel along that axis.
+fn beams_beside(side: Int, shifts_mm: [F64]) -> List<Beams> {
+  List.filled_by(side, pixel => {
+    spot = (F64(pixel) + 0.5) * (view_mm / F64(side)) - view_mm / 2.0
+    var beams: Beams = [0, 0]
+    for beam, shift in shifts_mm {
+      beams[beam / 64] |= u64((spot - shift).abs() > tile_mm / 2.0) << (beam % 64)
+    }
+
+    beams
   })
 }
 
-inline fn unit(direction: Direction) -> Direction { direction / direction.length() }
-
-// `normal` points the way that the ray is going, and `ratio` is the index that it leaves over the
-// one that it enters. Returns none if the ray is reflected instead.
-inline fn refract(ray: Direction, normal: Direction, ratio: F64) -> Direction? {
-  cosine = ray.dot(normal)
-  out_squared = 1.0 - ratio * ratio * (1.0 - cosine * cosine)
-  if out_squared < 0.0 { return none }
-  ray * ratio + normal * (out_squared.sqrt() - ratio * cosine)
+// The light on a picture of the wall that has as many pixels as the map, where open sunlight is 1.
+// `open_sun` is what passes beside the tile in a row that's neither above it nor below it.
+type Wall {
+  hits: Hits,
+  ray_light: F64,
+  beside_columns: List<Beams>,
+  beside_rows: List<Beams>,
+  open_sun: List<F64>,
 }
 
-// Follows a ray from inside the tile to the wall. It leaves through the patch between four samples,
-// at the fractions `within` of the way across it and down it.
-inline fn landing(map: HeightMap, column: Int, row: Int, within: Point, ray: Direction) -> Point? {
-  (top_left, top_right) = (map.height_mm(column, row), map.height_mm(column + 1, row))
-  (low_left, low_right) = (map.height_mm(column, row + 1), map.height_mm(column + 1, row + 1))
-  twist = (low_right - low_left) - (top_right - top_left)
-  rise = vec2(top_right - top_left + twist * within.y, low_left - top_left + twist * within.x)
-  height = top_left + (top_right - top_left) * within.x + rise.y * within.y
-
-  // The map's columns run against x, and its rows against y.
-  pitch = tile_mm / F64(map.side - 1)
-  at = vec2(tile_mm, tile_mm) / 2.0 - (vec2(F64(column), F64(row)) + within) * pitch
-  out = try refract(ray, unit(vec3(rise.x, rise.y, pitch)), refractive_index)
-  at + out.xy() * ((wall_distance_mm - height) / out.z)
-}
-
-// Counts the rays that reach each pixel through the tile. Each row of patches has its own random
-// numbers, and the counts are integers, so the threads can't change the result.
-fn count_rays(map: HeightMap) -> List<u32> {
+fn Wall.new(map: HeightMap) -> Wall {
   side = map.side
-  inside = sunbeams().map(beam => {
-    refract(beam, vec3(0.0, 0.0, 1.0), 1.0 / refractive_index) else panic("light can always enter")
+  shifts = List.filled_by(sun_samples, beam => rays.sunbeam(beam) * wall_distance_mm)
+  beside_columns = beams_beside(side, shifts.map(shift => shift.x))
+  Wall {
+    hits: Hits.trace(map),
+    ray_light: (tile_mm / F64(side - 1) / (view_mm / F64(side))).powi(2) / F64(rays_per_patch),
+    beside_rows: beams_beside(side, shifts.map(shift => shift.y)).reversed(),
+    open_sun: beside_columns.map(beams => share_of_sun(beams, [0, 0])),
+    beside_columns,
+  }
+}
+
+// Replaces `light` with that of one row, counting from the top.
+simd fn Wall.read_row(self, row: Int, edit light: [F64]) {
+  require light.size == @open_sun.size, light.size == @beside_columns.size
+
+  above_or_below = @beside_rows[row]
+  if above_or_below == [0, 0] {
+    light.copy_from(@open_sun)
+  } else if above_or_below == [u64.max_value(); 2] {
+    light.fill(1.0)
+  } else {
+    for column, beams in @beside_columns { light[column] = share_of_sun(beams, above_or_below) }
+  }
+
+  @hits.add_row(row, @ray_light, edit light)
+}
+
+// The letters can be many times brighter than open sunlight, so this exposes for them as a camera
+// would, or small ones would burn out into blobs. It returns the typical brightness of the places
+// where the light lands, which isn't taken below open sun.
+fn exposure_for(total: F64, squares: F64) -> F64 { max(1.0, squares / max(1.0, total)) }
+
+fn Wall.exposure(self) -> F64 {
+  side = @open_sun.size
+  bands = parallel.filled_by(side.ceil_div(rows_in_band), band => {
+    var light = List.filled(side, 0.0), total = 0.0, squares = 0.0
+    for row in band * rows_in_band..min((band + 1) * rows_in_band, side) {
+      @read_row(row, edit light)
+      total += math.sum(light)
+      squares += math.dot(light, light)
+    }
+
+    (total, squares)
   })
 
-  parallel.fold(
-    side - 1,
-    batches,
-    List.filled(side * side, u32(0)),
-    (edit counts, row) => {
-      var rng = random.stream(0, row)
-      for column in 0..side - 1 {
-        for _ in 0..rays_per_patch {
-          within = vec2(rng.float(), rng.float())
-          spot = landing(map, column, row, within, inside[rng.below(sun_samples)]) else continue
-          if pixel_at(side, spot) is some(pixel) { counts[pixel] += 1 }
-        }
-      }
-    },
-    (edit counts, take more) => {
-      for pixel, count in more { counts[pixel] += count }
-    },
-  )
+  exposure_for(bands.sum(band => band.0), bands.sum(band => band.1))
 }
 
-inline fn pixel_at(side: Int, spot: Point) -> Int? {
-  column = try ((0.5 + spot.x / view_mm) * F64(side)).floor().to_int(0, side - 1)
-  row = try ((0.5 - spot.y / view_mm) * F64(side)).floor().to_int(0, side - 1)
-  row * side + column
+// Sets each shade to 255 * (1 - exp(-light / exposure)), rounded.
+simd fn expose(lights: [F64], exposure: F64, edit shades: [u8]) {
+  require shades.size == lights.size
+
+  scale = -1.0 / (exposure * F64(2).ln())
+  for i, light in lights {
+    shades[i] = u8((255.5 - 255.0 * approximate.exp2(F32(light * scale))).to_int_clamped(0, 255))
+  }
 }
 
-// Returns the light on each pixel of the wall, from the top row down, where open sunlight is 1. The
-// picture has as many pixels as the map.
-pub fn light_on_wall(map: HeightMap) -> List<F64> {
-  side = map.side
-  counts = count_rays(map)
-  pixel_mm = view_mm / F64(side)
-  ray_light = (tile_mm / F64(side - 1) / pixel_mm).powi(2) / F64(rays_per_patch)
-  shifts = sunbeams().map(beam => beam.xy() * (wall_distance_mm / beam.z))
-  parallel.filled_by(side * side, pixel => {
-    corner = vec2(F64(pixel % side), F64(side - 1 - pixel / side))
-    spot = (corner + vec2(0.5, 0.5)) * pixel_mm - vec2(view_mm, view_mm) / 2.0
-
-    // Trace back toward the sun, for the light that passes beside the tile.
-    clear = shifts.count(shift => {
-      max((spot.x - shift.x).abs(), (spot.y - shift.y).abs()) > tile_mm / 2.0
-    })
-
-    F64(counts[pixel]) * ray_light + F64(clear) / F64(sun_samples)
+fn Wall.shades(self) -> List<u8> {
+  (side, exposure) = (@open_sun.size, @exposure())
+  var shades = List.filled(side * side, u8(0))
+  shades.parallel_chunks(rows_in_band * side, (start, edit band) => {
+    var light = List.filled(side, 0.0)
+    for row in 0..band.size / side {
+      @read_row(start / side + row, edit light)
+      expose(light, exposure, edit band.chunk(row, side))
+    }
   })
-}
 
-// Returns a shade for each amount of light. The letters can be many times brighter than open
-// sunlight, so this exposes for them as a camera would, or small ones would burn out into blobs.
-fn expose(lights: [F64]) -> List<u8> {
-  // The typical brightness of the places where the light lands, which isn't taken below open sun.
-  exposure = max(1.0, math.dot(lights, lights) / max(1.0, math.sum(lights)))
-  parallel.map(lights, light => byte_for(1.0 - (-light / exposure).exp()))
+  shades
 }
 
 // Draws the wall as a PNG file.
@@ -137,7 +128,7 @@ pub fn picture(map: HeightMap) -> List<u8> {
     }
   }
 
-  png.indexed(map.side, expose(light_on_wall(map)), palette)
+  png.indexed(map.side, Wall(map).shades(), palette)
 }
 
 fn byte_for(fraction: F64) -> u8 {

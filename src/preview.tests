@@ -1,7 +1,31 @@
+import random
+import vectors { vec2, vec3 }
+import ./geometry { Point }
 import ./lettering { Lettering }
+import ./plain_preview
 import ./transport
 
 const side = 65  // A pixel of the wall is then 2 mm wide.
+
+fn light_on_wall(map: HeightMap) -> List<F64> {
+  wall = Wall(map)
+  var light = List.filled(map.side * map.side, 0.0)
+  for row in 0..map.side { wall.read_row(row, edit light.chunk(row, map.side)) }
+  light
+}
+
+fn count_rays(map: HeightMap) -> List<F64> {
+  hits = Hits.trace(map)
+  var counts = List.filled(map.side * map.side, 0.0)
+  for row in 0..map.side { hits.add_row(row, 1.0, edit counts.chunk(row, map.side)) }
+  counts
+}
+
+fn shades_for(lights: [F64]) -> List<u8> {
+  var shades = List.filled(lights.size, u8(0))
+  expose(lights, exposure_for(math.sum(lights), math.dot(lights, lights)), edit shades)
+  shades
+}
 
 fn pixel_center(pixel: Int) -> Point { vec2(F64(pixel % side - 32), F64(32 - pixel / side)) * 2.0 }
 
@@ -23,11 +47,14 @@ fn prism(slope: F64) -> HeightMap {
 test "a prism bends light toward its thick side, by Snell's law" {
   angle = F64(0.3).atan()
   bend = (1.49 * angle.sin()).asin() - angle
-  spot = landing(prism(0.3), 0, 0, vec2(0.5, 0.5), vec3(0.0, 0.0, 1.0)) else panic("it's lost")
+  spot = plain_preview.landing(prism(0.3), 0, 0, vec2(0.5, 0.5), vec3(0.0, 0.0, 1.0))
+    else panic("it's lost")
   expect (spot - vec2(bend.tan() * (300.0 - 15.0), 0.0)).length() < 1e-9
 }
 
-test "a face that's too steep lets no light out" { expect count_rays(prism(1.0)) == [0, 0, 0, 0] }
+test "a face that's too steep lets no light out" {
+  expect count_rays(prism(1.0)) == [0.0, 0.0, 0.0, 0.0]
+}
 
 test "a flat tile casts no shadow" {
   light = light_on_wall(HeightMap { side, levels: List.filled(side * side, u16(0)), depth_mm: 1.0 })
@@ -64,8 +91,37 @@ test "a solved tile lights its lettering, and each part of it equally" {
 
 test "bright letters keep their contrast" {
   peak = each(4.0, 40.0, 400.0)
-  shades = expose([0.0, peak / 2.0, peak])
+  shades = shades_for([0.0, peak / 2.0, peak])
   expect shades[0] == 0 and shades[2] - shades[1] > 50
 }
 
-expect expose([0.0, 0.0]) == [0, 0]
+expect shades_for([0.0, 0.0]) == [0, 0]
+
+// The fast version traces the same rays with fewer digits, so one that lands on the line between
+// two pixels may be counted in the other. This allows that for one ray in 10,000.
+fn expect_plain_picture(map: HeightMap) {
+  (counts, plain_counts) = (count_rays(map), plain_preview.count_rays(map))
+  (light, plain_light) = (light_on_wall(map), plain_preview.light_on_wall(map))
+  (shades, plain_shades) = (Wall(map).shades(), plain_preview.expose(light))
+  var differences = 0.0
+  for pixel, count in counts {
+    differences += (count - F64(plain_counts[pixel])).abs()
+    if count == F64(plain_counts[pixel]) { expect light[pixel].is_near(plain_light[pixel], 1e-9) }
+    expect (Int(shades[pixel]) - Int(plain_shades[pixel])).abs() <= 1
+  }
+
+  expect differences <= 2.0 + 2.0 * F64(rays_per_patch * (map.side - 1).pow(2)) / 10_000.0
+}
+
+type SmallSide = Int where 2 <= it <= 36
+
+test "any map gives the plain version's picture" (size: SmallSide, depth: u8, seed: u16) {
+  var rng = random.new(seed)
+  levels = List.filled_by(size * size, _ => u16(rng.below(65536)))
+  expect_plain_picture(HeightMap { side: size, levels, depth_mm: F64(depth) / F64(size) })
+}
+
+test "a message's tile gives the plain version's picture" {
+  solution = transport.solve(Lettering("I ♥ you").scatter(400), 1e-3, (_, _) => {})
+  expect_plain_picture(HeightMap.carve(solution.points, solution.weights, 150))
+}
