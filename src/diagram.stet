@@ -1,70 +1,137 @@
-// One pass over a power diagram, which cuts and measures every cell.
+// The cells of a power diagram, and the passes that cut and measure them.
+import math
 import parallel
-import ./geometry { Extent, Point, Polygon }
+import ./geometry { Point, Sites, first_side }
 import ./index { Index }
 import ./laplacian { Laplacian, Link }
+import ./patch { Patch, Workbench }
 
-// Each cell is cut from the whole tile, and reads nothing that another one writes. So the result
-// doesn't depend on how the batches are shared among threads.
-const batch_size = 256
+// A cell that has missed a rival overlaps it. So if the areas add up to the tile's, to within this
+// much rounding, none has.
+const overlap_tolerance = 1e-13
 
-// `rates` times a small change in the weights is the change in the areas.
-pub data Diagram { cells: List<Extent>, rates: Laplacian }
+// Tips that are still crossing between patches after this many rounds may never stop.
+const max_rounds = 200
 
-// `earlier` is a diagram of the same points with similar weights. Its neighbors are tried first,
-// which leaves the index little to search.
-pub fn Diagram.cut(points: [Point], weights: [F64], earlier: read Diagram? = none) -> Diagram {
-  index = Index(points, weights)
-  batches = parallel.filled_by(points.size.ceil_div(batch_size), batch => {
-    cut_batch(
-      index,
-      points,
-      earlier,
-      batch * batch_size,
-      min((batch + 1) * batch_size, points.size),
-    )
-  })
-
-  var whole = Diagram { cells: [], rates: Laplacian() }
-  for batch in take batches {
-    whole.cells.extend(batch.cells)
-    whole.rates.append_rows(batch.rates)
-  }
-
-  whole
+// Cell i is in the patch `i >> patch_bits`. Patches trade tips only between rounds, so the result
+// doesn't depend on how they're shared among threads. `rings_agree` says that each corner is known
+// to all the cells that meet there.
+pub type Diagram {
+  pub readonly areas: List<F64>,
+  patches: List<Patch>,
+  patch_bits: Int,
+  rings_agree: Bool = false,
 }
 
-fn cut_batch(
-  index: Index,
-  points: [Point],
-  earlier: read Diagram?,
-  start: Int,
-  end: Int,
-) -> Diagram {
-  var cells = List<Extent>(), rates = Laplacian(), cell = Polygon.whole_tile()
-  for site in start..end {
-    cell.reset()
-    if earlier is some(before) {
-      for link in before.rates.row(site) { index.cut_by_rival(link.to, site, edit cell) }
+// Large patches trade fewer tips, but there have to be enough to keep the threads busy.
+fn patch_bits_for(count: Int) -> Int { (u64(count).bit_width() - 6).clamp(7, 12) }
+
+// Cuts each cell from the whole tile.
+pub fn Diagram.cut(points: [Point], weights: [F64]) -> Diagram {
+  (count, patch_bits) = (points.size, patch_bits_for(points.size))
+  size = 1 << patch_bits
+  patches =
+    parallel.filled_by(count.ceil_div(size), k => Patch(k * size, min(size, count - k * size)))
+  var diagram = Diagram { areas: List.filled(count, 0.0), patches, patch_bits }
+  diagram.cut_afresh(Sites { points, weights })
+  diagram
+}
+
+fn Diagram.cut_afresh(edit self, sites: Sites) {
+  index = Index(sites.points, sites.weights)
+  @each_patch((edit patch, edit areas) => patch.cut_afresh(index, edit areas))
+  @rings_agree = false
+}
+
+inline fn Diagram.each_patch(edit self, work: pure fn(edit Patch, edit [F64])) {
+  size = 1 << @patch_bits
+  edit patches = @patches[..]
+  edit areas = @areas[..]
+  parallel.each_index(patches.size, k => work(edit patches[k], edit areas.chunk_up_to(k, size)))
+}
+
+// Cuts the cells again for new weights, starting from their last neighbors, and searches the index
+// only if those lead astray. Returns false if a cell is empty. It stops as soon as it knows that,
+// and the areas then mean nothing until the next pass.
+pub fn Diagram.recut(edit self, sites: Sites) -> Bool {
+  rings_agreed = replace(edit @rings_agree, false)
+  @each_patch((edit patch, edit areas) => patch.recut(sites, rings_agreed, edit areas))
+  for _ in 0..max_rounds {
+    if @patches.any(patch => patch.outcome is :found_empty_cell) { return false }
+    if @patches.any(patch => patch.outcome is :gave_up) { break }
+    if not @deliver_tips() {
+      @rings_agree = (@total_area() - 1.0).abs() <= overlap_tolerance
+      break
     }
 
-    index.cut_cell(site, edit cell)
-    cells.push(cell.extent())
-
-    // Raising a weight by w moves an edge out by w over twice the distance between its two sites.
-    cell.each_edge((from, to) => if from.neighbor is some(neighbor) {
-      ratio = (to - from.at).length_squared() / (points[neighbor] - points[site]).length_squared()
-      rates.add_link(Link { to: neighbor, strength: F32(ratio.sqrt() / 2.0) })
-    })
-
-    rates.end_row()
+    @each_patch((edit patch, edit areas) => patch.follow_tips(sites, edit areas))
   }
 
-  Diagram { cells, rates }
+  if @rings_agree { return true }
+  @cut_afresh(sites)
+  @areas.all(area => area > 0.0)
+}
+
+// Returns whether any tip was news to its cell.
+fn Diagram.deliver_tips(edit self) -> Bool {
+  (patches, bits) = (@patches[..], @patch_bits)
+  news = parallel.map(patches, patch => patch.outbox.filter(tip => {
+    theirs = patches[Int(tip.to) >> bits]
+    not theirs.rings.has(Int(tip.to) - theirs.first, tip.rival)
+  }))
+
+  for k, tips in news {
+    @patches[k].outbox = []
+    for tip in tips { @patches[Int(tip.to) >> bits].inbox.push(tip) }
+  }
+
+  news.any(tips => not tips.is_empty())
 }
 
 pub fn Diagram.total_area(self) -> F64 {
-  var total = 0.0
-  for cell in @cells { total += cell.area }
-  total
+  parallel.map(@areas.chunks(16384).list(), areas => math.sum(areas)).sum()
+}
+
+// A cell's neighbors in counterclockwise order, including any sides of the rim.
+pub inline fn Diagram.ring(self, site: Int) -> [u32] {
+  @patches[site >> @patch_bits].rings.of(site & ((1 << @patch_bits) - 1))
+}
+
+// No cell may be empty.
+pub fn Diagram.centroids(self, sites: Sites) -> List<Point> {
+  parallel
+    .map(@patches, patch => {
+      var bench = Workbench()
+      List.filled_by(patch.size(), cell => {
+        bench.load(sites, patch.first + cell, patch.rings.of(cell))
+        bench.shape.extent().centroid else panic("no cell is empty")
+      })
+    })
+    .flatten()
+}
+
+// This matrix times a small change in the weights is the change in the areas.
+pub fn Diagram.rates(self, sites: Sites) -> Laplacian {
+  batches = parallel.map(@patches, patch => {
+    var rates = Laplacian(), bench = Workbench()
+    for cell in 0..patch.size() {
+      site = patch.first + cell
+      bench.load(sites, site, patch.rings.of(cell))
+
+      // Raising a weight by w moves an edge out by w over twice the distance between its two sites.
+      bench.shape.each_edge((from, to) => if from.neighbor < first_side {
+        apart = sites.points[from.neighbor] - sites.points[site]
+        ratio = (to - from.at).length_squared() / apart.length_squared()
+        rates.add_link(Link { to: from.neighbor, strength: F32(ratio.sqrt() / 2.0) })
+      })
+
+      rates.end_row()
+    }
+
+    rates
+  })
+
+  var whole = Laplacian()
+  for batch in take batches { whole.append_rows(batch) }
+  whole
 }

@@ -1,4 +1,5 @@
 import vectors { vec2 }
+import ./geometry { Polygon }
 import ./samples { Layout }
 
 type Count = Int where 1 <= it <= 600
@@ -44,7 +45,7 @@ test "the cells cover the tile, with no gaps and no overlaps" (
 
 test "a heavier site takes more of the tile" {
   diagram = Diagram.cut([vec2(-0.25, 0.0), vec2(0.25, 0.0)], [0.25, 0.0])
-  expect diagram.cells.map(cell => cell.area) == [0.75, 0.25]
+  expect diagram.areas == [0.75, 0.25]
 }
 
 test "the rates predict how a weight changes the areas" (seed: u16, which: u16) {
@@ -52,15 +53,16 @@ test "the rates predict how a weight changes the areas" (seed: u16, which: u16) 
   points = samples.points(:scattered, count, seed)
   var weights = List.filled(count, 0.0)
   before = Diagram.cut(points, weights)
+  rates = before.rates(Sites { points, weights })
   weights[Int(which) % count] = nudge
   after = Diagram.cut(points, weights)
   for i in 0..count {
     var predicted = 0.0
-    for link in before.rates.row(i) {
+    for link in rates.row(i) {
       predicted += F64(link.strength) * (weights[i] - weights[link.to])
     }
 
-    change = after.cells[i].area - before.cells[i].area
+    change = after.areas[i] - before.areas[i]
     expect change.is_near(predicted, 0.01 * (nudge + predicted.abs()))
   }
 }
@@ -75,11 +77,40 @@ test "an earlier diagram changes nothing but the speed, even if it's far off" (
   points = samples.points(layout, count, seed)
   weights = samples.weights(points, stretch, noise, seed)
   fresh = Diagram.cut(points, weights)
-  earlier = Diagram.cut(points, samples.weights(points, stretch, each(noise, 0), seed))
-  hinted = Diagram.cut(points, weights, earlier)
-  for i in 0..count {
-    expect hinted.cells[i].area.is_near(fresh.cells[i].area, 1e-11)
-    neighbors = hinted.rates.row(i).map(link => link.to)
-    expect Set.of(neighbors).size == neighbors.size
+  var hinted = Diagram.cut(points, samples.weights(points, stretch, each(noise, 0), seed))
+  if not hinted.recut(Sites { points, weights }) {
+    expect fresh.areas.any(area => area < 1e-11)
+    return
   }
+
+  for i in 0..count {
+    expect hinted.areas[i].is_near(fresh.areas[i], 1e-11)
+    expect Set.of(hinted.ring(i)).size == hinted.ring(i).size
+  }
+}
+
+test "tips alone keep the cells right as the weights change" (count: Count, seed: u16) {
+  var points = samples.points(:scattered, count, seed)
+  index.arrange(edit points)
+  var diagram = Diagram.cut(points, List.filled(count, 0.0))
+
+  // These weights stretch the diagram along one axis, which changes many edges and empties no cell.
+  for stretch in [0.1, 0.5, 0.9, 0.0] {
+    weights = points.map(point => stretch * point.x * point.x)
+    expect diagram.recut(Sites { points, weights }) and diagram.rings_agree
+    for i in 0..count by 7 {
+      expect diagram.areas[i].is_near(samples.plain_cell(points, weights, i).area(), 1e-11)
+    }
+  }
+}
+
+test "a pass that found an empty cell doesn't spoil the next" {
+  points = samples.points(:scattered, 300, 1)
+  var weights = List.filled(300, 0.0), diagram = Diagram.cut(points, weights)
+  before = copy diagram.areas
+  weights[7] = 0.05
+  expect not diagram.recut(Sites { points, weights })
+  weights[7] = 0.0
+  expect diagram.recut(Sites { points, weights })
+  for i, area in before { expect diagram.areas[i].is_near(area, 1e-14) }
 }

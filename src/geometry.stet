@@ -6,9 +6,42 @@ pub type Point = Vec2<F64>
 
 pub const half_side = 0.5
 
-// `neighbor` is the cell across the edge that runs from this corner to the next, or none on the
-// tile's rim.
-pub data Corner { at: Point, neighbor: u32? }
+// The four sides of the tile's rim are numbered like cells, counterclockwise from the bottom.
+pub const first_side: u32 = 0xffff_fffc
+
+// A cell keeps the side of this line where `normal.dot(x) <= limit`, and its neighbor has the
+// other.
+pub data Border { normal: Point, limit: F64, neighbor: u32 }
+
+// A power diagram. A site's cell is where its power, |x - point|² - weight, is least.
+pub data Sites { points: [Point], weights: [F64] }
+
+// Two cells get exactly the same line, with opposite signs.
+pub inline fn Sites.border(self, site: Int, neighbor: u32) -> Border {
+  if neighbor >= first_side {
+    outward = [vec2(0.0, -1.0), vec2(1.0, 0.0), vec2(0.0, 1.0), vec2(-1.0, 0.0)]
+    return Border { normal: outward[neighbor - first_side], limit: half_side, neighbor }
+  }
+
+  (own, theirs) = (@points[site], @points[neighbor])
+  limit = ((theirs - own).dot(theirs + own) + (@weights[site] - @weights[neighbor])) / 2.0
+  Border { normal: theirs - own, limit, neighbor }
+}
+
+// Two borders that turn by less than this, in radians, are too nearly parallel to say where they
+// meet. A corner may be outside the tile by `rim_margin`, for rounding.
+pub const least_turn = 1e-6
+pub const rim_margin = 1e-12
+
+// Returns where two borders meet. Working from an `origin` near there keeps a tiny cell's digits.
+inline fn meeting(a: Border, b: Border, origin: Point) -> Point {
+  (to_a, to_b) = (a.limit - a.normal.dot(origin), b.limit - b.normal.dot(origin))
+  across = b.normal * to_a - a.normal * to_b
+  origin + vec2(across.y, -across.x) / a.normal.cross(b.normal)
+}
+
+// `neighbor` is across the edge that runs from this corner to the next.
+pub data Corner { at: Point, neighbor: u32 }
 
 // The corners run counterclockwise. `spare` is kept so that a cut needn't allocate.
 pub type Polygon { pub readonly corners: List<Corner>, spare: List<Corner> }
@@ -22,24 +55,68 @@ pub fn Polygon.whole_tile() -> Polygon {
 // Makes this the whole tile again.
 pub fn Polygon.reset(edit self) {
   @corners.clear()
-  for (x, y) in [(-1.0, -1.0), (1.0, -1.0), (1.0, 1.0), (-1.0, 1.0)] {
-    @corners.push(Corner { at: vec2(x, y) * half_side, neighbor: none })
+  for side, (x, y) in [(-1.0, -1.0), (1.0, -1.0), (1.0, 1.0), (-1.0, 1.0)] {
+    @corners.push(Corner { at: vec2(x, y) * half_side, neighbor: first_side + u32(side) })
   }
 }
 
-// Gives the part where `normal.dot(x) > limit` away to a neighbor. Each neighbor has one line.
-pub inline fn Polygon.cut(edit self, normal: Point, limit: F64, neighbor: u32) {
-  var crosses = false
-  for corner in @corners { crosses = crosses | (normal.dot(corner.at) > limit) }
-  if crosses { @cut_across(normal, limit, neighbor) }
+// Makes this the part of the tile that's inside the borders, and may remove some that don't touch
+// it. They have to run once around counterclockwise, as the edges of some polygon did.
+pub fn Polygon.enclose(edit self, edit borders: List<Border>) {
+  while @join_corners(borders) {
+    // An edge that runs backward has been squeezed out by those on either side.
+    var squeezed = -1, to = @corners[0].at
+    for i, border in reverse borders {
+      squeezed = if border.normal.cross(to - @corners[i].at) < 0.0 { i } else { squeezed }
+      to = @corners[i].at
+    }
+
+    if squeezed < 0 { return }
+    (before, after) = (
+      borders[(squeezed + borders.size - 1) % borders.size],
+      borders[(squeezed + 1) % borders.size],
+    )
+    if before.normal.cross(after.normal) <= 0.0 { break }
+    borders.remove(squeezed)
+  }
+
+  @reset()
+  for border in borders { @cut(border.normal, border.limit, border.neighbor) }
 }
 
-fn Polygon.cut_across(edit self, normal: Point, limit: F64, neighbor: u32) {
+// Puts a corner where each border meets the one before. Returns false unless that's safely on the
+// tile each time.
+inline fn Polygon.join_corners(edit self, borders: [Border]) -> Bool {
+  if borders.size < 3 { return false }
+  var before = borders[borders.size - 1], is_safe = true
+  origin = meeting(before, borders[0], vec2(0.0, 0.0))
+  @corners.clear()
+  for border in borders {
+    at = meeting(before, border, origin)
+    turns = before.normal.cross(border.normal) > least_turn * before.normal.dot(border.normal).abs()
+    reach = half_side + rim_margin
+    is_safe = is_safe & turns & (at.x.abs() <= reach) & (at.y.abs() <= reach)
+    @corners.push(Corner { at, neighbor: border.neighbor })
+    before = border
+  }
+
+  is_safe
+}
+
+// Gives the part where `normal.dot(x) > limit` away to a neighbor, and returns whether there was
+// any. Each neighbor has one line.
+pub inline fn Polygon.cut(edit self, normal: Point, limit: F64, neighbor: u32) -> ignorable Bool {
+  var crosses = false
+  for corner in @corners { crosses = crosses | (normal.dot(corner.at) > limit) }
+  crosses and @cut_across(normal, limit, neighbor)
+}
+
+fn Polygon.cut_across(edit self, normal: Point, limit: F64, neighbor: u32) -> Bool {
   // Rounding can leave a corner just past a line that has already been cut.
-  if @corners.any(corner => corner.neighbor == neighbor) { return }
+  if @corners.any(corner => corner.neighbor == neighbor) { return false }
 
   @spare.clear()
-  var from = @corners.last() else return
+  var from = @corners.last() else return false
   var from_excess = normal.dot(from.at) - limit
   for to in @corners {
     to_excess = normal.dot(to.at) - limit
@@ -54,6 +131,7 @@ fn Polygon.cut_across(edit self, normal: Point, limit: F64, neighbor: u32) {
   }
 
   swap(edit @corners, edit @spare)
+  true
 }
 
 pub inline fn Polygon.each_edge(self, visit: fn(Corner, Point)) {
@@ -67,7 +145,7 @@ pub inline fn Polygon.each_edge(self, visit: fn(Corner, Point)) {
 // A polygon with no area has no centroid.
 pub data Extent { area: F64, centroid: Point? }
 
-pub fn Polygon.extent(self) -> Extent {
+pub inline fn Polygon.extent(self) -> Extent {
   // Measuring from a corner keeps a tiny cell's digits, which measuring from the origin would lose.
   origin = @corners.first()?.at else return Extent { area: 0.0, centroid: none }
   var twice_area = 0.0, moment = vec2(0.0, 0.0)
@@ -80,3 +158,5 @@ pub fn Polygon.extent(self) -> Extent {
   if twice_area <= 0.0 { return Extent { area: 0.0, centroid: none } }
   Extent { area: twice_area / 2.0, centroid: origin + moment / (3.0 * twice_area) }
 }
+
+pub inline fn Polygon.area(self) -> F64 { @extent().area }

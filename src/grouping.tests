@@ -1,5 +1,6 @@
 import random
 import ./diagram { Diagram }
+import ./geometry { Sites }
 import ./samples { Layout }
 
 type Count = Int where 2 <= it <= 300
@@ -9,7 +10,8 @@ test "the merged matrix acts on groups as the whole one does on their nodes" (
   count: Count,
   seed: u16,
 ) {
-  matrix = Diagram.cut(samples.points(layout, count, seed), List.filled(count, 0.0)).rates
+  (points, weights) = (samples.points(layout, count, seed), List.filled(count, 0.0))
+  matrix = Diagram.cut(points, weights).rates(Sites { points, weights })
   (grouping, merged) = shrink(matrix)
   expect merged.size() == grouping.count() and merged.size() <= max(count / 4, 1)
   expect grouping.members.sorted() == List.filled_by(count, node => u32(node))

@@ -138,7 +138,7 @@ inline fn Index.leaf_start(self, node: Int) -> Int {
 }
 
 // Gives a rival the part of a site's cell where it scores higher. A site takes nothing from itself.
-pub inline fn Index.cut_by_rival(self, rival: Int, site: Int, edit cell: Polygon) {
+inline fn Index.cut_by_rival(self, rival: Int, site: Int, edit cell: Polygon) {
   (theirs, own) = (@sites[rival], @sites[site])
   cell.cut(theirs.point - own.point, theirs.lift - own.lift, u32(rival))
 }

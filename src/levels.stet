@@ -1,6 +1,6 @@
 // Moves between coarse and fine versions of a problem.
 import vectors { vec2 }
-import ./geometry { Point }
+import ./geometry { Point, Sites, first_side }
 import ./index { Index, run_start }
 import ./newton { Targets, Trial }
 
@@ -42,7 +42,7 @@ const cutoff = 14.0
 pub fn refine(coarse: Targets, solved: Trial, points: [Point]) -> List<F64> {
   require coarse.points.size >= 2, solved.fit.smallest_area > 0.0
 
-  centroids = solved.diagram.cells.map(cell => cell.centroid else panic("no cell is empty"))
+  centroids = solved.diagram.centroids(Sites { points: coarse.points, weights: solved.weights })
   softness = smoothing * typical_drop(coarse.points, centroids, solved)
 
   // The planes are the scores of another power diagram, whose sites are the centroids.
@@ -72,8 +72,9 @@ fn typical_drop(points: [Point], centroids: [Point], solved: Trial) -> F64 {
   var total = 0.0
   for i, point in points {
     var least = F64.infinity()
-    for link in solved.diagram.rates.row(i) {
-      least = min(least, (points[link.to] - point).dot(centroids[link.to] - centroids[i]))
+    for neighbor in solved.diagram.ring(i) {
+      if neighbor >= first_side { continue }
+      least = min(least, (points[neighbor] - point).dot(centroids[neighbor] - centroids[i]))
     }
 
     total += least

@@ -2,7 +2,7 @@
 // method of Kitagawa, Mérigot and Thibert. It needs a start at which no cell is empty, and shortens
 // any step that would empty one.
 import ./diagram { Diagram }
-import ./geometry { Point }
+import ./geometry { Point, Sites }
 import ./linear
 
 const max_steps = 200
@@ -26,24 +26,33 @@ pub data Fit { smallest_area: F64, worst_error: F64, typical_error: F64 }
 
 pub data Effort { steps: Int = 0, passes: Int = 0 }
 
-pub fn Trial.new(
-  targets: Targets,
-  take weights: List<F64>,
-  edit effort: Effort,
-  earlier: read Diagram? = none,
-) -> Trial {
-  effort.passes += 1
-  diagram = Diagram.cut(targets.points, weights, earlier)
+fn Fit.of(areas: [F64], shares: [F64]) -> Fit {
   var smallest_area = F64.infinity(), worst_error = 0.0, squares = 0.0
-  for i, cell in diagram.cells {
-    ratio = cell.area / targets.shares[i]
+  for i, area in areas {
+    ratio = area / shares[i]
     smallest_area = min(smallest_area, ratio)
     worst_error = max(worst_error, (ratio - 1.0).abs())
     squares += (ratio - 1.0) * (ratio - 1.0)
   }
 
-  typical_error = (squares / F64(weights.size)).sqrt()
-  Trial { weights, diagram, fit: Fit { smallest_area, worst_error, typical_error } }
+  Fit { smallest_area, worst_error, typical_error: (squares / F64(areas.size)).sqrt() }
+}
+
+pub fn Trial.new(targets: Targets, take weights: List<F64>, edit effort: Effort) -> Trial {
+  effort.passes += 1
+  diagram = Diagram.cut(targets.points, weights)
+  Trial { weights, fit: Fit.of(diagram.areas, targets.shares), diagram }
+}
+
+// Adds a multiple of `direction` to the weights, and cuts the cells again.
+fn Trial.move(edit self, targets: Targets, direction: [F64], length: F64, edit effort: Effort) {
+  effort.passes += 1
+  for i, edit weight in @weights { weight += length * direction[i] }
+  @fit = if @diagram.recut(Sites { points: targets.points, weights: @weights }) {
+    Fit.of(@diagram.areas, targets.shares)
+  } else {
+    Fit { smallest_area: 0.0, worst_error: F64.infinity(), typical_error: F64.infinity() }
+  }
 }
 
 // Steps until every cell is within the tolerance, or until no step helps. `trial.fit` says which.
@@ -54,23 +63,23 @@ pub fn balance(targets: Targets, edit trial: Trial, tolerance: F64, edit effort:
   var length = 1.0
   for _ in 0..max_steps {
     if trial.fit.worst_error <= tolerance { return }
-    missing =
-      List.filled_by(targets.shares.size, i => targets.shares[i] - trial.diagram.cells[i].area)
-    direction = linear.solve(trial.diagram.rates, missing, direction_accuracy)
+    missing = List.filled_by(targets.shares.size, i => targets.shares[i] - trial.diagram.areas[i])
+    rates = trial.diagram.rates(Sites { points: targets.points, weights: trial.weights })
+    direction = linear.solve(rates, missing, direction_accuracy)
 
     // Each try costs a pass, so start near the length that worked last time.
     length = min(2.0 * length, 1.0)
-    loop {
-      weights = List.filled_by(direction.size, i => trial.weights[i] + length * direction[i])
-      next = Trial(targets, weights, edit effort, trial.diagram)
-      is_better = next.fit.typical_error <= (1.0 - length / 2.0) * trial.fit.typical_error
-      if is_better and next.fit.smallest_area >= least_area {
-        trial = next
-        break
+    last_error = trial.fit.typical_error
+    trial.move(targets, direction, length, edit effort)
+    while not (trial.fit.typical_error <= (1.0 - length / 2.0) * last_error
+        and trial.fit.smallest_area >= least_area) {
+      if length < 2.0 * shortest_step {
+        trial.move(targets, direction, -length, edit effort)
+        return
       }
 
       length /= 2.0
-      if length < shortest_step { return }
+      trial.move(targets, direction, -length, edit effort)
     }
 
     effort.steps += 1

@@ -31,7 +31,8 @@ test "every cell gets its share, even if the shares differ" (
 
 test "two sites split the tile where their shares say" {
   targets = Targets { points: [vec2(0.1, 0.0), vec2(0.3, 0.0)], shares: [0.25, 0.75] }
-  left = balanced_from_zero(targets, 1e-9).diagram.cells[0].centroid else panic("it's empty")
+  trial = balanced_from_zero(targets, 1e-9)
+  left = trial.diagram.centroids(Sites { points: targets.points, weights: trial.weights })[0]
   expect left.x.is_near(-0.375, 1e-9)
 }
 

@@ -38,10 +38,10 @@ pub fn solve(take points: List<Point>, tolerance: Tolerance, report: fn(Int, Eff
 
   // There's a cell for each point, each one is within the tolerance of an equal share, and together
   // they have the tile's area.
-  claim if succeeds { result.diagram.cells.size == (old points).size }
+  claim if succeeds { result.diagram.areas.size == (old points).size }
   claim if succeeds {
-    every cell in result.diagram.cells {
-      (cell.area / (1.0 / F64(result.diagram.cells.size)) - 1.0).abs() <= tolerance
+    every area in result.diagram.areas {
+      (area / (1.0 / F64(result.diagram.areas.size)) - 1.0).abs() <= tolerance
     }
   }
 
@@ -54,11 +54,11 @@ pub fn solve(take points: List<Point>, tolerance: Tolerance, report: fn(Int, Eff
   trial = solve_level(targets, tolerance, report)
 
   // The solver only proposes. These checks decide, and they refuse a NaN too.
-  if trial.diagram.cells.size != count { panic("a pass cuts a cell for each point") }
+  if trial.diagram.areas.size != count { panic("a pass cuts a cell for each point") }
   total_area = trial.diagram.total_area()
   if not ((total_area - 1.0).abs() <= cover_tolerance) { fail SolveError.not_covered(total_area) }
   worst_error = trial.fit.worst_error
-  if not trial.diagram.cells.all(cell => (cell.area / share - 1.0).abs() <= tolerance) {
+  if not trial.diagram.areas.all(area => (area / share - 1.0).abs() <= tolerance) {
     fail SolveError.not_converged(worst_error)
   }
 

@@ -1,0 +1,46 @@
+// The neighbors of each of a run of cells, in counterclockwise order.
+import ./geometry { Corner, first_side }
+
+// Nearly every cell has at most this many edges.
+pub const slots = 8
+
+// Spare slots repeat the first neighbor. A ring that doesn't fit has `too_long` in every slot, and
+// a cell that's empty has `no_ring`.
+pub type Ring = [u32; slots]
+
+const too_long: u32 = first_side - 1
+const no_ring: u32 = first_side - 2
+
+pub type Rings { pub readonly short: List<Ring>, long: Map<Int, List<u32>> }
+
+pub fn Rings.new(count: Int) -> Rings {
+  Rings { short: List.filled(count, [no_ring; slots]), long: Map() }
+}
+
+pub inline fn Rings.of(self, cell: Int) -> [u32] {
+  if @short[cell][0] == too_long { return @long_ring(cell) }
+  if @short[cell][0] == no_ring { return @short[cell][..0] }
+  var size = 1
+  for k in 1..slots { size += Int(@short[cell][k] != @short[cell][0]) }
+  @short[cell][..size]
+}
+
+fn Rings.long_ring(self, cell: Int) -> [u32] { @long.get(cell) else panic("a long ring is kept") }
+
+pub inline fn Rings.has(self, cell: Int, neighbor: u32) -> Bool {
+  var found: u32 = 0
+  for k in 0..slots { found |= u32(@short[cell][k] == neighbor) }
+  found != 0 or (@short[cell][0] == too_long and @long_ring(cell).has(neighbor))
+}
+
+pub fn Rings.set(edit self, cell: Int, corners: [Corner]) {
+  if corners.size > slots {
+    @short[cell] = [too_long; slots]
+    @long[cell] = corners.map(corner => corner.neighbor)
+    return
+  }
+
+  if @short[cell][0] == too_long { _ = @long.swap_remove(cell) }
+  @short[cell] = [corners.first()?.neighbor else no_ring; slots]
+  for k, corner in corners { @short[cell][k] = corner.neighbor }
+}
