@@ -5,6 +5,7 @@ import ./geometry { Point, Sites, first_side }
 import ./index { Index }
 import ./laplacian { Laplacian, Link }
 import ./patch { Patch, Workbench }
+import ./rings { Rings }
 
 // A cell that has missed a rival overlaps it. So if the areas add up to the tile's, to within this
 // much rounding, none has.
@@ -26,13 +27,21 @@ pub type Diagram {
 // Large patches trade fewer tips, but there have to be enough to keep the threads busy.
 fn patch_bits_for(count: Int) -> Int { (u64(count).bit_width() - 6).clamp(7, 12) }
 
+// Makes a diagram whose cells are still to be cut. `rings_for` is given the first site and the size
+// of each patch, and returns its guess at their neighbors, or none to give up.
+pub inline fn Diagram.guess(count: Int, rings_for: pure fn(Int, Int) -> Rings?) -> Diagram? {
+  patch_bits = patch_bits_for(count)
+  size = 1 << patch_bits
+  guesses =
+    parallel.filled_by(count.ceil_div(size), k => rings_for(k * size, min(size, count - k * size)))
+  var patches = List<Patch>()
+  for rings in take guesses { patches.push(Patch(patches.size * size, try rings)) }
+  Diagram { areas: List.filled(count, 0.0), patches, patch_bits }
+}
+
 // Cuts each cell from the whole tile.
 pub fn Diagram.cut(points: [Point], weights: [F64]) -> Diagram {
-  (count, patch_bits) = (points.size, patch_bits_for(points.size))
-  size = 1 << patch_bits
-  patches =
-    parallel.filled_by(count.ceil_div(size), k => Patch(k * size, min(size, count - k * size)))
-  var diagram = Diagram { areas: List.filled(count, 0.0), patches, patch_bits }
+  var diagram = Diagram.guess(points.size, (_, size) => Rings(size)) else panic("it didn't give up")
   diagram.cut_afresh(Sites { points, weights })
   diagram
 }

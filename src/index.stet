@@ -203,24 +203,4 @@ fn Index.improve(self, node: Int, at: Point, edit best: Int) {
   if min(left, right) > @score(best, at) { @improve(first ^ 1, at, edit best) }
 }
 
-pub inline fn Index.score(self, site: Int, at: Point) -> F64 { @sites[site].score(at) }
-
-// Replaces `scores` with every site's score at a point, apart from those of `least` or less.
-pub fn Index.scores_above(self, at: Point, least: F64, edit scores: List<F64>) {
-  scores.clear()
-  @collect_scores(1, at, least, edit scores)
-}
-
-fn Index.collect_scores(self, node: Int, at: Point, least: F64, edit scores: List<F64>) {
-  if node >= @first_leaf() {
-    for site in @sites[@leaf_start(node)..@leaf_start(node + 1)] {
-      if site.score(at) > least { scores.push(site.score(at)) }
-    }
-
-    return
-  }
-
-  for child in 2 * node..2 * node + 2 {
-    if @bounds[child].top_score(at) > least { @collect_scores(child, at, least, edit scores) }
-  }
-}
+inline fn Index.score(self, site: Int, at: Point) -> F64 { @sites[site].score(at) }

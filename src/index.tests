@@ -51,14 +51,14 @@ test "arranging a grid makes each run of four a square" {
   }
 }
 
-test "the index finds a point's owner, and the runners-up" (
+test "the index finds a point's owner" (
   layout: Layout,
   count: Count,
   stretch: i8,
   noise: u8,
   seed: u16,
 ) {
-  var points = samples.points(layout, count, seed), scores = List<F64>()
+  var points = samples.points(layout, count, seed)
   arrange(edit points)
   weights = samples.weights(points, stretch, noise, seed)
   index = Index(points, weights)
@@ -66,9 +66,5 @@ test "the index finds a point's owner, and the runners-up" (
     powers = List.filled_by(count, site => samples.power(at, points[site], weights[site]))
     owner = index.owner(at, Int(seed) % count)
     expect powers.all(power => power > powers[owner] - 1e-13)
-
-    // A score falls by half as much as a power rises.
-    index.scores_above(at, index.score(owner, at) - 0.01, edit scores)
-    expect scores.size == powers.count(power => power < powers[owner] + 0.02)
   }
 }

@@ -1,5 +1,8 @@
+import ./index
 import ./lettering { Lettering }
 import ./newton { Effort }
+import ./samples
+import ./wrapping
 
 type Count = Int where 1 <= it <= 300
 
@@ -23,14 +26,66 @@ test "coarsening keeps all the light, and its center" (count: Count) {
   expect (center_of_light(coarse) - center_of_light(fine)).length() < 1e-12
 }
 
+fn solved_roughly(targets: Targets) -> Trial {
+  var effort = Effort {}
+  var solved = Trial(targets, List.filled(targets.points.size, 0.0), edit effort)
+  newton.balance(targets, edit solved, 0.01, edit effort)
+  solved
+}
+
+// Takes the soft maximum of every plane, with no search.
+fn plain_refine(coarse: Targets, solved: Trial, points: [Point], softness: F64) -> List<F64> {
+  centroids = List.filled_by(coarse.points.size, i => {
+    samples.plain_cell(coarse.points, solved.weights, i).extent().centroid else panic("it's empty")
+  })
+
+  points.map(point => {
+    heights = List.filled_by(centroids.size, i => {
+      own = coarse.points[i]
+      (own.length_squared() - solved.weights[i]) / 2.0 + centroids[i].dot(point - own)
+    })
+
+    top = heights.max() else panic("there's a plane")
+    total = heights.sum(height => ((height - top) / softness).exp())
+    point.length_squared() - 2.0 * (top + softness * total.ln())
+  })
+}
+
+test "the search finds the planes that matter" {
+  fine = targets_for(each("Hi", "I love you", ". ."), each(300, 500))
+  coarse = coarsen(fine)
+  solved = solved_roughly(coarse)
+  centroids = solved.diagram.centroids(Sites { points: coarse.points, weights: solved.weights })
+  softness = smoothing * typical_drop(coarse.points, centroids, solved.diagram)
+  guess = refine(coarse, solved, fine.points)
+  for i, weight in plain_refine(coarse, solved, fine.points, softness) {
+    expect guess.weights[i].is_near(weight, 0.01 * softness)
+  }
+}
+
+test "wrapping finds nearly every cell's neighbors, and the first pass finds the rest" {
+  fine = targets_for(each("Hi", "Congratulations"), 1000)
+  coarse = coarsen(fine)
+  solved = solved_roughly(coarse)
+  guess = refine(coarse, solved, fine.points)
+  sites = Sites { points: fine.points, weights: guess.weights }
+  var diagram = Diagram.guess(1000, (first, size) => {
+    wrapping.guess_rings(solved.diagram, sites, guess.inside, first, size)
+  }) else panic("a cell is empty")
+
+  searched = Diagram.cut(fine.points, guess.weights)
+  is_right = List.filled_by(1000, i => Set.of(diagram.ring(i)) == Set.of(searched.ring(i)))
+  expect is_right.count(right => right) > 700
+  expect diagram.recut(sites)
+  for i in 0..1000 { expect Set.of(diagram.ring(i)) == Set.of(searched.ring(i)) }
+}
+
 test "a refined guess leaves no cell empty, and is far closer than no weights" {
   fine = targets_for(each("Hi", "I love you", ". ."), 1000)
   coarse = coarsen(fine)
+  solved = solved_roughly(coarse)
   var effort = Effort {}
-  var solved = Trial(coarse, List.filled(coarse.points.size, 0.0), edit effort)
-  newton.balance(coarse, edit solved, 0.01, edit effort)
-
-  guessed = Trial(fine, refine(coarse, solved, fine.points), edit effort).fit
+  guessed = Trial(fine, refine(coarse, solved, fine.points).weights, edit effort).fit
   unweighted = Trial(fine, List.filled(1000, 0.0), edit effort).fit
   expect guessed.smallest_area > 0.001
   expect guessed.typical_error < unweighted.typical_error / 3.0

@@ -44,6 +44,19 @@ pub fn Trial.new(targets: Targets, take weights: List<F64>, edit effort: Effort)
   Trial { weights, fit: Fit.of(diagram.areas, targets.shares), diagram }
 }
 
+// Cuts the cells from a guess at their neighbors. Returns none if one is empty.
+pub fn Trial.from_guess(
+  targets: Targets,
+  take weights: List<F64>,
+  take guess: Diagram?,
+  edit effort: Effort,
+) -> Trial? {
+  effort.passes += 1
+  var diagram = try guess
+  if not diagram.recut(Sites { points: targets.points, weights }) { return none }
+  Trial { weights, fit: Fit.of(diagram.areas, targets.shares), diagram }
+}
+
 // Adds a multiple of `direction` to the weights, and cuts the cells again.
 fn Trial.move(edit self, targets: Targets, direction: [F64], length: F64, edit effort: Effort) {
   effort.passes += 1

@@ -27,7 +27,7 @@ pub type Patch {
   pub outbox: List<Tip> = [],
 }
 
-pub fn Patch.new(first: Int, size: Int) -> Patch { Patch { first, rings: Rings(size) } }
+pub fn Patch.new(first: Int, take rings: Rings) -> Patch { Patch { first, rings } }
 
 pub inline fn Patch.size(self) -> Int { @rings.short.size }
 

@@ -33,6 +33,9 @@ pub inline fn Rings.has(self, cell: Int, neighbor: u32) -> Bool {
   found != 0 or (@short[cell][0] == too_long and @long_ring(cell).has(neighbor))
 }
 
+// Sets the ring of a cell that hasn't had one.
+pub inline fn Rings.set_short(edit self, cell: Int, ring: Ring) { @short[cell] = ring }
+
 pub fn Rings.set(edit self, cell: Int, corners: [Corner]) {
   if corners.size > slots {
     @short[cell] = [too_long; slots]

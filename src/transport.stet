@@ -1,9 +1,10 @@
 // Shares the tile equally among target points, working from coarse to fine.
 import ./diagram { Diagram }
-import ./geometry { Point }
+import ./geometry { Point, Sites }
 import ./index
-import ./levels
+import ./levels { Guess }
 import ./newton { Effort, Targets, Trial }
+import ./wrapping
 
 // So few cells are quick to solve from no weights at all.
 const coarsest_size = 32
@@ -66,14 +67,15 @@ pub fn solve(take points: List<Point>, tolerance: Tolerance, report: fn(Int, Eff
 }
 
 fn solve_level(targets: Targets, tolerance: F64, report: fn(Int, Effort)) -> Trial {
-  var guess = List.filled(targets.points.size, 0.0)
-  if targets.points.size > coarsest_size {
+  var effort = Effort {}
+  var trial = if targets.points.size > coarsest_size {
     coarse = levels.coarsen(targets)
-    guess = levels.refine(coarse, solve_level(coarse, coarse_tolerance, report), targets.points)
+    solved = solve_level(coarse, coarse_tolerance, report)
+    first_trial(targets, levels.refine(coarse, solved, targets.points), solved.diagram, edit effort)
+  } else {
+    Trial(targets, List.filled(targets.points.size, 0.0), edit effort)
   }
 
-  var effort = Effort {}
-  var trial = first_trial(targets, guess, edit effort)
   newton.balance(targets, edit trial, tolerance, edit effort)
   report(targets.points.size, effort)
   trial
@@ -82,11 +84,23 @@ fn solve_level(targets: Targets, tolerance: F64, report: fn(Int, Effort)) -> Tri
 // A guess can have cells that are empty, or too thin to work with. With no weights, each cell holds
 // its own point, and any blend with that thickens them all. So this blends in a little, and then
 // more.
-fn first_trial(targets: Targets, guess: [F64], edit effort: Effort) -> Trial {
-  var blend = 0.1 / F64(guess.size).sqrt()
-  loop {
-    trial = Trial(targets, guess.map(weight => weight * (1.0 - blend)), edit effort)
-    if trial.fit.smallest_area >= least_starting_area or blend == 1.0 { return trial }
-    blend = min(4.0 * blend, 1.0)
+fn first_trial(targets: Targets, take guess: Guess, coarse: Diagram, edit effort: Effort) -> Trial {
+  count = targets.points.size
+  var blended = 0.0, blend = 0.1 / F64(count).sqrt()
+  while blend < 1.0 {
+    guess.blend(targets.points, (blend - blended) / (1.0 - blended))
+    sites = Sites { points: targets.points, weights: guess.weights }
+    rings = Diagram.guess(
+      count,
+      (first, size) => wrapping.guess_rings(coarse, sites, guess.inside, first, size),
+    )
+    trial = Trial.from_guess(targets, guess.weights, rings, edit effort)
+    if (trial?.fit.smallest_area else 0.0) >= least_starting_area {
+      return trial else panic("it has a fit")
+    }
+
+    (blended, blend) = (blend, 4.0 * blend)
   }
+
+  Trial(targets, List.filled(count, 0.0), edit effort)
 }

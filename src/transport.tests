@@ -37,20 +37,25 @@ test "it works from coarse to fine, in a few steps at each level" {
   expect most_steps <= 8
 }
 
-test "it recovers from a guess that empties a cell" {
+// Starts a level of two points, from a guess that gives the left one this weight.
+fn start_from(weight: F64, edit effort: Effort) -> Trial {
   targets = Targets { points: [vec2(-0.1, 0.0), vec2(0.1, 0.0)], shares: [0.5, 0.5] }
+  guess = Guess { weights: [weight, 0.0], inside: targets.points.map(point => point.to_f32()) }
+  first_trial(targets, guess, Diagram.cut([vec2(0.0, 0.0)], [0.0]), edit effort)
+}
+
+test "it recovers from a guess that empties a cell" {
   var effort = Effort {}
-  expect first_trial(targets, [9.0, 0.0], edit effort).fit.smallest_area > 0.0
+  expect start_from(9.0, edit effort).fit.smallest_area > 0.0
   expect effort.passes > 1
 }
 
 test "it doesn't start from a cell that's all but empty" {
-  targets = Targets { points: [vec2(-0.1, 0.0), vec2(0.1, 0.0)], shares: [0.5, 0.5] }
   var effort = Effort {}
 
   // After the first blend, this weight puts the edge a hair inside the rim.
   weight = (0.2 - 1e-10) / (1.0 - 0.1 / F64(2).sqrt())
-  expect first_trial(targets, [weight, 0.0], edit effort).fit.smallest_area > 0.01
+  expect start_from(weight, edit effort).fit.smallest_area > 0.01
 }
 
 test "a tolerance that rounding can't meet fails to converge" {
