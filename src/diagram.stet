@@ -1,10 +1,11 @@
 // The cells of a power diagram, and the passes that cut and measure them.
 import math
 import parallel
-import ./geometry { Point, Sites, first_side }
+import ./geometry { Point, Sites }
 import ./index { Index }
-import ./laplacian { Laplacian, Link }
+import ./laplacian { Block, Laplacian }
 import ./patch { Patch, Workbench }
+import ./rates
 import ./rings { Rings }
 
 // A cell that has missed a rival overlaps it. So if the areas add up to the tile's, to within this
@@ -121,26 +122,10 @@ pub fn Diagram.centroids(self, sites: Sites) -> List<Point> {
 
 // This matrix times a small change in the weights is the change in the areas.
 pub fn Diagram.rates(self, sites: Sites) -> Laplacian {
-  batches = parallel.map(@patches, patch => {
-    var rates = Laplacian(), bench = Workbench()
-    for cell in 0..patch.size() {
-      site = patch.first + cell
-      bench.load(sites, site, patch.rings.of(cell))
+  blocks = parallel.filled_by(@patches.size, k => @block_of_rates(k, sites))
+  Laplacian { blocks, block_size: min(1 << @patch_bits, @areas.size) }
+}
 
-      // Raising a weight by w moves an edge out by w over twice the distance between its two sites.
-      bench.shape.each_edge((from, to) => if from.neighbor < first_side {
-        apart = sites.points[from.neighbor] - sites.points[site]
-        ratio = (to - from.at).length_squared() / apart.length_squared()
-        rates.add_link(Link { to: from.neighbor, strength: F32(ratio.sqrt() / 2.0) })
-      })
-
-      rates.end_row()
-    }
-
-    rates
-  })
-
-  var whole = Laplacian()
-  for batch in take batches { whole.append_rows(batch) }
-  whole
+pub fn Diagram.block_of_rates(self, block: Int, sites: Sites) -> Block {
+  rates.block_for(@patches[block], @patch_bits, sites)
 }

@@ -56,12 +56,7 @@ test "the rates predict how a weight changes the areas" (seed: u16, which: u16) 
   rates = before.rates(Sites { points, weights })
   weights[Int(which) % count] = nudge
   after = Diagram.cut(points, weights)
-  for i in 0..count {
-    var predicted = 0.0
-    for link in rates.row(i) {
-      predicted += F64(link.strength) * (weights[i] - weights[link.to])
-    }
-
+  for i, predicted in samples.product(rates, weights) {
     change = after.areas[i] - before.areas[i]
     expect change.is_near(predicted, 0.01 * (nudge + predicted.abs()))
   }

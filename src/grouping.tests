@@ -12,32 +12,32 @@ test "the merged matrix acts on groups as the whole one does on their nodes" (
 ) {
   (points, weights) = (samples.points(layout, count, seed), List.filled(count, 0.0))
   matrix = Diagram.cut(points, weights).rates(Sites { points, weights })
-  (grouping, merged) = shrink(matrix)
-  expect merged.size() == grouping.count() and merged.size() <= max(count / 4, 1)
-  expect grouping.members.sorted() == List.filled_by(count, node => u32(node))
+  (grouping, merged) = shrink(matrix) else panic("it fits")
+  groups = List.filled_by(count, node => {
+    block = node / matrix.block_size
+    block * grouping.stride + grouping.groups[block][node % matrix.block_size]
+  })
 
-  var rng = random.new(seed)
+  // A node that's pulled toward another block may be left alone.
+  if matrix.blocks.size == 1 { expect merged.size() <= max(count / 4, 1) }
+  var rng = random.new(seed), totals = List.filled(merged.size(), 0.0)
   coarse = List.filled_by(merged.size(), _ => rng.float())
-  fine = grouping.group_of.map(group => coarse[group])
-  for group in 0..merged.size() {
-    total = grouping.nodes(group).sum(node => matrix.outflow(node, fine))
-    expect merged.outflow(group, coarse).is_near(total, 1e-5 * merged.degree(group))
+  for node, outflow in samples.product(matrix, groups.map(group => coarse[group])) {
+    totals[groups[node]] += outflow
+  }
+
+  for group, outflow in samples.product(merged, coarse) {
+    degree = merged.blocks[group / merged.block_size].degrees[group % merged.block_size]
+    expect outflow.is_near(totals[group], 1e-5 * F64(degree))
   }
 }
 
-test "nodes pair up along their strong links, and one with no links stays alone" {
-  rows: List<List<(u32, F32)>> = [
-    [(1, 1.0), (2, 9.0)],
-    [(0, 1.0), (3, 9.0)],
-    [(0, 9.0)],
-    [(1, 9.0)],
-    [],
-  ]
-  var matrix = Laplacian()
-  for row in rows {
-    for (to, strength) in row { matrix.add_link(Link { to, strength }) }
-    matrix.end_row()
-  }
+test "nodes pair up along their strong links, and one with no links makes no group" {
+  links = [link_between(0, 1, 1.0), link_between(0, 2, 9.0), link_between(1, 3, 9.0)]
+  expect pair_up(links, [0.0; 5]) == Pairs { of_node: [0, 1, 0, 1, 0], count: 2 }
+}
 
-  expect pair_up(matrix).group_of == [0, 1, 0, 1, 2]
+test "a node that's pulled toward another block stays alone" {
+  links = [link_between(0, 1, 1.0), link_between(1, 2, 1.0)]
+  expect pair_up(links, [9.0, 0.0, 0.0]) == Pairs { of_node: [0, 1, 1], count: 2 }
 }

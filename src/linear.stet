@@ -1,123 +1,274 @@
 // Solves a Laplacian system by flexible conjugate gradients, with a multigrid preconditioner of the
 // kind that Notay calls a K-cycle. The number of iterations hardly grows with the system's size.
+//
+// Sums are taken block by block, and never by thread, since a sum of floats depends on how it's
+// grouped.
 import math
 import parallel
 import ./grouping { Grouping }
-import ./laplacian { Laplacian }
-
-// Work is split into blocks of a fixed size, and never by the number of threads, since a sum of
-// floats depends on how it's grouped.
-const block_size = 4096
+import ./laplacian { Block, Laplacian }
 
 const max_iterations = 200
 
 // A matrix this small isn't shrunk any further.
-const smallest_size = 64
+const smallest_size = 24
 
-// A full Jacobi step would overshoot an error that alternates from node to node.
-const jacobi_damping = 0.7
-
-fn dot(a: [F64], b: [F64]) -> F64 {
-  math.sum(parallel.filled_by(a.size.ceil_div(block_size), block => {
-    (start, end) = (block * block_size, min((block + 1) * block_size, a.size))
-    math.dot(a[start..end], b[start..end])
-  }))
+// A matrix, and the vectors of a search for an x whose product with it is `residual`. `inflows` has
+// strength * guess at the far end of each bridge.
+type Layer {
+  matrix: Laplacian,
+  residual: List<F32>,
+  x: List<F32>,
+  guess: List<F32>,
+  guess_product: List<F32>,
+  direction: List<F32>,
+  product: List<F32>,
+  inflows: List<List<F32>>,
 }
 
-// Sets each item from its position and its old value.
-inline fn update(edit xs: [F64], f: pure fn(Int, F64) -> F64) {
-  xs.parallel_chunks(block_size, (start, edit block) => {
-    for i, edit x in block { x = f(start + i, x) }
-  })
+fn Layer.new(take matrix: Laplacian) -> Layer {
+  size = matrix.size()
+  Layer {
+    residual: List.filled(size, F32(0)),
+    x: List.filled(size, F32(0)),
+    guess: List.filled(size, F32(0)),
+    guess_product: List.filled(size, F32(0)),
+    direction: List.filled(size, F32(0)),
+    product: List.filled(size, F32(0)),
+    inflows: List.filled(matrix.blocks.size, List<F32>()),
+    matrix,
+  }
 }
 
-inline fn filled(size: Int, f: pure fn(Int) -> F64) -> List<F64> {
-  var xs = List.filled(size, 0.0)
-  update(edit xs, (i, _) => f(i))
-  xs
+// Each layer after the first is a smaller version of the one before, by one of the groupings.
+pub type Solver { layers: List<Layer>, groupings: List<Grouping> }
+
+pub fn Solver.new(take matrix: Laplacian) -> Solver {
+  var layers: List<Layer> = [Layer(matrix)], groupings = List<Grouping>()
+  while layers[layers.size - 1].matrix.size() > smallest_size {
+    (groups, merged) = grouping.shrink(layers[layers.size - 1].matrix) else break
+    groupings.push(groups)
+    layers.push(Layer(merged))
+  }
+
+  Solver { layers, groupings }
 }
 
-// A smaller version of the matrix above it, and how that one's nodes were merged.
-type Layer { grouping: Grouping, matrix: Laplacian, gains: List<F64> }
-
-// How far a Jacobi step moves each node, for each unit of its residual.
-fn gains_of(matrix: Laplacian) -> List<F64> {
-  parallel.filled_by(matrix.size(), node => {
-    degree = matrix.degree(node)
-    if degree > 0.0 { jacobi_damping / degree } else { 0.0 }
-  })
+// Changes the matrix a block at a time. The smaller layers stay as they were, which slows the
+// search only a little if the new matrix is like the old.
+pub inline fn Solver.update(edit self, new_block: pure fn(Int) -> Block) {
+  @layers[0].matrix.blocks.parallel_each((k, edit block) => { block = new_block(k) })
 }
 
-fn layer_below(matrix: Laplacian) -> Layer? {
-  if matrix.size() <= smallest_size { return none }
-  (groups, merged) = grouping.shrink(matrix)
-
-  // Only nodes with no links can keep it from shrinking.
-  if merged.size() > matrix.size() / 2 { return none }
-  Layer { grouping: groups, gains: gains_of(merged), matrix: merged }
-}
+// The last solution, with a 0 for each of the matrix's spare nodes.
+pub fn Solver.answer(self) -> [F32] { @layers[0].x }
 
 // Looks for an x whose product with the matrix is `wanted`, to within `accuracy` times the length
-// of `wanted`. A product always adds up to zero, so the mean of `wanted` is left out.
+// of `wanted`, for the first `count` nodes. The rest have to be spare. A product always adds up to
+// zero, so the mean of `wanted` is left out.
 //
-// If the iterations run out, or the graph isn't connected, this returns as far as it got. So the
+// If the iterations run out, or the graph isn't connected, this stops as far as it got. So the
 // caller has to judge the answer by its effect.
-pub fn solve(matrix: Laplacian, wanted: [F64], accuracy: F64) -> List<F64> {
-  require wanted.size == matrix.size()
-
-  var layers = List<Layer>(), next = layer_below(matrix)
-  while next.take() is some(layer) {
-    next = layer_below(layer.matrix)
-    layers.push(layer)
-  }
-
-  iterate(matrix, gains_of(matrix), layers, wanted, accuracy, max_iterations)
-}
-
-fn iterate(
-  matrix: Laplacian,
-  gains: [F64],
-  below: [Layer],
-  take residual: List<F64>,
+pub inline fn Solver.solve(
+  edit self,
+  count: Int,
+  wanted: pure fn(Int) -> F64,
   accuracy: F64,
-  iterations: Int,
-) -> List<F64> {
-  size = matrix.size()
-  mean = math.sum(residual) / F64(size)
-  update(edit residual, (_, value) => value - mean)
-
-  var x = List.filled(size, 0.0), direction = List.filled(size, 0.0)
-  var product = List.filled(size, 0.0), curvature = 1.0
-  goal = accuracy * accuracy * dot(residual, residual)
-  for _ in 0..iterations {
-    if dot(residual, residual) <= goal { break }
-    guess = estimate(matrix, gains, below, residual)
-
-    overlap = dot(guess, product) / curvature
-    update(edit direction, (i, last) => guess[i] - overlap * last)
-    update(edit product, (i, _) => matrix.outflow(i, direction))
-    curvature = dot(direction, product)
-    if not (curvature > 0.0) { break }
-
-    length = dot(direction, residual) / curvature
-    update(edit x, (i, value) => value + length * direction[i])
-    update(edit residual, (i, value) => value - length * product[i])
-  }
-
-  x
-}
-
-// Returns a rough solution. Jacobi steps deal with the error that varies from node to node, and the
-// next layer deals with the smooth rest.
-fn estimate(matrix: Laplacian, gains: [F64], below: [Layer], wanted: [F64]) -> List<F64> {
-  var x = filled(wanted.size, i => gains[i] * wanted[i])
-  layer = below.first() else return x
-  left_over = filled(layer.matrix.size(), group => {
-    layer.grouping.nodes(group).sum(node => wanted[node] - matrix.outflow(node, x))
+) -> ignorable Int {
+  @layers[0].residual[..count].parallel_chunks(4096, (start, edit values) => {
+    for i, edit value in values { value = F32(wanted(start + i)) }
   })
 
-  iterations = if below.size == 1 { smallest_size } else { 2 }
-  correction = iterate(layer.matrix, layer.gains, below[1..], left_over, 0.1, iterations)
-  update(edit x, (i, value) => value + correction[layer.grouping.group_of[i]])
-  filled(x.size, i => x[i] + gains[i] * (wanted[i] - matrix.outflow(i, x)))
+  @layers[0].center()
+  iterate(edit @layers[0], edit @layers[1..], @groupings, accuracy, max_iterations)
+}
+
+// Takes the mean out of the residual, over the nodes that have links.
+fn Layer.center(edit self) {
+  (blocks, size) = (@matrix.blocks[..], @matrix.block_size)
+  sums = parallel.filled_by(blocks.size, k => {
+    (F64(math.sum(@residual.chunk(k, size))), blocks[k].degrees.count(degree => degree > 0.0))
+  })
+
+  mean = F32(sums.sum(sum => sum.0) / F64(max(sums.sum(sum => sum.1), 1)))
+  @residual.parallel_chunks(size, (start, edit values) => {
+    for i, degree in blocks[start / size].degrees {
+      values[i] = if degree > 0.0 { values[i] - mean } else { 0.0 }
+    }
+  })
+}
+
+// The guess's products with the residual, with its own product and with the last direction's, and
+// the residual's with itself.
+data Dots { progress: F64 = 0.0, curvature: F64 = 0.0, overlap: F64 = 0.0, squares: F64 = 0.0 }
+
+// Sets a layer's x, and uses up its residual. Returns the number of iterations.
+fn iterate(
+  edit layer: Layer,
+  edit below: [Layer],
+  groupings: [Grouping],
+  accuracy: F64,
+  iterations: Int,
+) -> Int {
+  var last_curvature = 1.0, goal = 0.0
+  for done in 0..iterations {
+    estimate(edit layer, edit below, groupings)
+    dots = layer.finish_product()
+    if done == 0 { goal = accuracy * accuracy * dots.squares }
+    overlap = if done == 0 { 0.0 } else { dots.overlap / last_curvature }
+    last_curvature = dots.curvature - overlap * overlap * last_curvature
+    if not (last_curvature > 0.0) {
+      if done == 0 { layer.x.fill(0.0) }
+      return done
+    }
+
+    if layer.step(done == 0, F32(overlap), F32(dots.progress / last_curvature)) <= goal {
+      return done + 1
+    }
+  }
+
+  iterations
+}
+
+// Turns the guess into a new direction and moves along it. Returns the new residual's square.
+fn Layer.step(edit self, is_first: Bool, overlap: F32, length: F32) -> F64 {
+  if is_first {
+    swap(edit @guess, edit @direction)
+    swap(edit @guess_product, edit @product)
+  }
+
+  (guess, guess_product, size) = (@guess[..], @guess_product[..], @matrix.block_size)
+  edit direction = @direction[..]
+  edit product = @product[..]
+  edit x = @x[..]
+  edit residual = @residual[..]
+  var squares = List.filled(x.size / size, 0.0)
+  parallel.each_index(squares.size, k => {
+    edit own_direction = direction.chunk(k, size)
+    edit own_product = product.chunk(k, size)
+    edit own_x = x.chunk(k, size)
+    edit own_residual = residual.chunk(k, size)
+    if is_first {
+      own_x.fill(0.0)
+    } else {
+      turn(edit own_direction, guess.chunk(k, size), overlap)
+      turn(edit own_product, guess_product.chunk(k, size), overlap)
+    }
+
+    add_multiple(edit own_x, own_direction, length)
+    add_multiple(edit own_residual, own_product, -length)
+    squares[k] = F64(math.dot(own_residual, own_residual))
+  })
+
+  squares.sum()
+}
+
+simd fn turn(edit last: [F32], next: [F32], overlap: F32) {
+  require last.size == next.size
+
+  for i, value in next { last[i] = last[i].mul_add(-overlap, value) }
+}
+
+simd fn add_multiple(edit total: [F32], values: [F32], times: F32) {
+  require total.size == values.size
+
+  for i, value in values { total[i] = value.mul_add(times, total[i]) }
+}
+
+// Sets the layer's guess to a rough solution. The sweeps deal with the error that varies from node
+// to node, and the next layer deals with the smooth rest.
+fn estimate(edit layer: Layer, edit below: [Layer], groupings: [Grouping]) {
+  if below.is_empty() {
+    none_below = Grouping {
+      groups: List.filled(layer.matrix.blocks.size, List.filled(layer.matrix.block_size, u16(0))),
+      stride: 1,
+    }
+
+    var unused = List.filled(layer.matrix.blocks.size, F32(0))
+    layer.go_down(none_below, edit unused)
+    unused.fill(0.0)
+    layer.come_up(none_below, unused)
+    return
+  }
+
+  layer.go_down(groupings[0], edit below[0].residual)
+  if below.size == 1 { below[0].center() }
+  iterations = if below.size == 1 { 8 } else if below[0].matrix.size() < 1000 { 1 } else { 2 }
+  _ = iterate(edit below[0], edit below[1..], groupings[1..], 0.25, iterations)
+  layer.come_up(groupings[0], below[0].x)
+}
+
+// Sweeps forward, and sets `left_over` to what each group then still wants.
+fn Layer.go_down(edit self, grouping: Grouping, edit left_over: [F32]) {
+  (blocks, size, residual) = (@matrix.blocks[..], @matrix.block_size, @residual[..])
+  edit guess = @guess[..]
+  parallel.each_index(blocks.size, k => {
+    var wanted = List.filled(size, F32(0))
+    blocks[k].sweep_forward(residual.chunk(k, size), edit guess.chunk(k, size), edit wanted)
+    edit totals = left_over.chunk(k, grouping.stride)
+    totals.fill(0.0)
+    for i, group in grouping.groups[k] { totals[group] += wanted[i] * blocks[k].degrees[i] }
+  })
+
+  edit inflows = @inflows[..]
+  parallel.each_index(blocks.size, k => {
+    edit totals = left_over.chunk(k, grouping.stride)
+    edit own_inflows = inflows[k]
+    own_inflows.clear()
+    for bridge in blocks[k].bridges {
+      inflow = bridge.strength * guess[Int(bridge.block) * size + bridge.node]
+      own_inflows.push(inflow)
+      totals[grouping.groups[k][bridge.own]] += inflow
+    }
+  })
+}
+
+// Adds each group's correction to the guess, and sweeps backward.
+fn Layer.come_up(edit self, grouping: Grouping, corrections: [F32]) {
+  (blocks, size, residual, inflows) =
+    (@matrix.blocks[..], @matrix.block_size, @residual[..], @inflows[..])
+  edit guess = @guess[..]
+  edit guess_product = @guess_product[..]
+  parallel.each_index(blocks.size, k => {
+    edit x = guess.chunk(k, size)
+    edit flows = guess_product.chunk(k, size)
+    own_corrections = corrections.chunk(k, grouping.stride)
+    for i, group in grouping.groups[k] { x[i] += own_corrections[group] }
+    flows.copy_from(residual.chunk(k, size))
+    for i, bridge in blocks[k].bridges {
+      flows[bridge.own] += inflows[k][i] + bridge.strength * corrections[grouping.across(bridge)]
+    }
+
+    blocks[k].sweep_backward(edit x, edit flows)
+  })
+}
+
+// Finishes the guess's product, now that it's known at both ends of each bridge.
+fn Layer.finish_product(edit self) -> Dots {
+  (blocks, size) = (@matrix.blocks[..], @matrix.block_size)
+  (guess, residual, product) = (@guess[..], @residual[..], @product[..])
+  edit guess_product = @guess_product[..]
+  var parts = List.filled(blocks.size, Dots {})
+  parallel.each_index(blocks.size, k => {
+    edit flows = guess_product.chunk(k, size)
+    for bridge in blocks[k].bridges {
+      far = guess[Int(bridge.block) * size + bridge.node]
+      flows[bridge.own] += bridge.strength * (guess[k * size + bridge.own] - far)
+    }
+
+    (x, wanted) = (guess.chunk(k, size), residual.chunk(k, size))
+    parts[k] = Dots {
+      progress: F64(math.dot(x, wanted)),
+      curvature: F64(math.dot(x, flows)),
+      overlap: F64(math.dot(x, product.chunk(k, size))),
+      squares: F64(math.dot(wanted, wanted)),
+    }
+  })
+
+  Dots {
+    progress: parts.sum(part => part.progress),
+    curvature: parts.sum(part => part.curvature),
+    overlap: parts.sum(part => part.overlap),
+    squares: parts.sum(part => part.squares),
+  }
 }

@@ -3,13 +3,16 @@
 // any step that would empty one.
 import ./diagram { Diagram }
 import ./geometry { Point, Sites }
-import ./linear
+import ./linear { Solver }
 
 const max_steps = 200
 const shortest_step = 1e-9
 
 // A rough direction does nearly as well as an exact one, for a fraction of the work.
 const direction_accuracy = 0.01
+
+// A linear solve that takes more iterations than this needs its layers made again.
+const slow_iterations = 8
 
 // The shares are positive, and add up to 1.
 pub data Targets { points: List<Point>, shares: List<F64> } where shares.size == points.size
@@ -57,10 +60,15 @@ pub fn Trial.from_guess(
   Trial { weights, fit: Fit.of(diagram.areas, targets.shares), diagram }
 }
 
-// Adds a multiple of `direction` to the weights, and cuts the cells again.
-fn Trial.move(edit self, targets: Targets, direction: [F64], length: F64, edit effort: Effort) {
+// Adds a multiple of `direction` to the weights, and cuts the cells again. A direction is in
+// average cells, and not in tiles, so that its squares aren't too small for an F32.
+fn Trial.move(edit self, targets: Targets, direction: [F32], length: F64, edit effort: Effort) {
   effort.passes += 1
-  for i, edit weight in @weights { weight += length * direction[i] }
+  scale = length / F64(@weights.size)
+  @weights.parallel_chunks(4096, (start, edit weights) => {
+    for i, edit weight in weights { weight += scale * F64(direction[start + i]) }
+  })
+
   @fit = if @diagram.recut(Sites { points: targets.points, weights: @weights }) {
     Fit.of(@diagram.areas, targets.shares)
   } else {
@@ -72,13 +80,26 @@ fn Trial.move(edit self, targets: Targets, direction: [F64], length: F64, edit e
 pub fn balance(targets: Targets, edit trial: Trial, tolerance: F64, edit effort: Effort) {
   require trial.fit.smallest_area > 0.0
 
+  if trial.fit.worst_error <= tolerance { return }
   least_area = trial.fit.smallest_area / 2.0
-  var length = 1.0
-  for _ in 0..max_steps {
+  var solver = Solver(trial.diagram.rates(Sites { points: targets.points, weights: trial.weights }))
+  var length = 1.0, iterations = 0
+  for step in 0..max_steps {
     if trial.fit.worst_error <= tolerance { return }
-    missing = List.filled_by(targets.shares.size, i => targets.shares[i] - trial.diagram.areas[i])
-    rates = trial.diagram.rates(Sites { points: targets.points, weights: trial.weights })
-    direction = linear.solve(rates, missing, direction_accuracy)
+    sites = Sites { points: targets.points, weights: trial.weights }
+    if iterations > slow_iterations {
+      solver = Solver(trial.diagram.rates(sites))
+    } else if step > 0 {
+      solver.update(block => trial.diagram.block_of_rates(block, sites))
+    }
+
+    count = targets.shares.size
+    iterations = solver.solve(
+      count,
+      i => (targets.shares[i] - trial.diagram.areas[i]) * F64(count),
+      direction_accuracy,
+    )
+    direction = solver.answer()
 
     // Each try costs a pass, so start near the length that worked last time.
     length = min(2.0 * length, 1.0)

@@ -2,6 +2,7 @@
 import random
 import vectors { vec2 }
 import ./geometry { Point, Polygon }
+import ./laplacian { Block, Bridge, Laplacian, Link }
 
 // Grids and lines are here for their ties, and islands for their long, thin cells.
 pub table Layout {
@@ -41,4 +42,46 @@ pub fn plain_cell(sites: [Point], site_weights: [F64], own: Int) -> Polygon {
   }
 
   cell
+}
+
+// Makes a matrix from each link's two nodes and its strength. They're sorted by the lower node.
+pub fn matrix_of(count: Int, block_size: Int, joins: [(Int, Int, F32)]) -> Laplacian {
+  blocks = List.filled_by(count.ceil_div(block_size), block => {
+    var links = List<Link>(), bridges = List<Bridge>()
+    for (a, b, strength) in joins {
+      for (from, to) in [(a, b), (b, a)] {
+        if from / block_size != block { continue }
+        (own, node) = (u16(from % block_size), u16(to % block_size))
+        if to / block_size != block {
+          bridges.push(Bridge { own, node, block: u32(to / block_size), strength })
+        } else if own < node {
+          links.push(Link { low: own, high: node, strength })
+        }
+      }
+    }
+
+    Block(block_size, links, bridges)
+  })
+
+  Laplacian { blocks, block_size }
+}
+
+// The matrix's product with x, which may leave out the spare nodes.
+pub fn product(matrix: Laplacian, x: [F64]) -> List<F64> {
+  var outflows = List.filled(x.size, 0.0)
+  for k, block in matrix.blocks {
+    first = k * matrix.block_size
+    for link in block.whole_links() {
+      flow = F64(link.strength) * (x[first + link.low] - x[first + link.high])
+      outflows[first + link.low] += flow
+      outflows[first + link.high] -= flow
+    }
+
+    for bridge in block.bridges {
+      (own, far) = (first + bridge.own, Int(bridge.block) * matrix.block_size + bridge.node)
+      outflows[own] += F64(bridge.strength) * (x[own] - x[far])
+    }
+  }
+
+  outflows
 }
