@@ -180,27 +180,3 @@ fn Index.cut_by(self, node: Int, site: Int, edit cell: Polygon) {
     @cut_by(first ^ 1, site, edit cell)
   }
 }
-
-// Returns the site whose cell holds a point. A hint whose cell is nearby makes that quicker.
-pub fn Index.owner(self, at: Point, hint: Int) -> Int {
-  var best = hint
-  @improve(1, at, edit best)
-  best
-}
-
-fn Index.improve(self, node: Int, at: Point, edit best: Int) {
-  if node >= @first_leaf() {
-    for site in @leaf_start(node)..@leaf_start(node + 1) {
-      if @score(site, at) > @score(best, at) { best = site }
-    }
-
-    return
-  }
-
-  (left, right) = (@bounds[2 * node].top_score(at), @bounds[2 * node + 1].top_score(at))
-  first = 2 * node + Int(right > left)
-  if max(left, right) > @score(best, at) { @improve(first, at, edit best) }
-  if min(left, right) > @score(best, at) { @improve(first ^ 1, at, edit best) }
-}
-
-inline fn Index.score(self, site: Int, at: Point) -> F64 { @sites[site].score(at) }

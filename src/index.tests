@@ -50,21 +50,3 @@ test "arranging a grid makes each run of four a square" {
     expect high - low == vec2(1.0, 1.0)
   }
 }
-
-test "the index finds a point's owner" (
-  layout: Layout,
-  count: Count,
-  stretch: i8,
-  noise: u8,
-  seed: u16,
-) {
-  var points = samples.points(layout, count, seed)
-  arrange(edit points)
-  weights = samples.weights(points, stretch, noise, seed)
-  index = Index(points, weights)
-  for at in samples.points(:scattered, 10, seed + 2) {
-    powers = List.filled_by(count, site => samples.power(at, points[site], weights[site]))
-    owner = index.owner(at, Int(seed) % count)
-    expect powers.all(power => power > powers[owner] - 1e-13)
-  }
-}

@@ -71,7 +71,7 @@ fn run(options: Options) {
   }
 
   solution = solve(lettering, options)
-  map = HeightMap.carve(solution.points, solution.weights, options.pixels)
+  map = HeightMap.carve(solution.diagram, solution.sites(), options.pixels)
   heights = png.gray(map.side, map.levels, description(map))
   wall = preview.picture(map)
 

@@ -3,6 +3,7 @@ import vectors { vec2, vec3 }
 import ./geometry { Point }
 import ./lettering { Lettering }
 import ./plain_preview
+import ./samples
 import ./transport
 
 const side = 65  // A pixel of the wall is then 2 mm wide.
@@ -66,7 +67,7 @@ test "a flat tile casts no shadow" {
 }
 
 test "a lens gathers the whole tile's light at its point" {
-  light = light_on_wall(HeightMap.carve([vec2(0.1, 0.2)], [0.0], side))
+  light = light_on_wall(samples.carve([vec2(0.1, 0.2)], [0.0], side))
   focus = vec2(10.0, 20.0)
 
   // The far corner is too steep for small angles, and by Snell's law its rays overshoot by 18 mm.
@@ -77,7 +78,7 @@ test "a lens gathers the whole tile's light at its point" {
 
 test "a solved tile lights its lettering, and each part of it equally" {
   solution = transport.solve(Lettering("F4\nJ").scatter(400), 1e-3, (_, _) => {})
-  light = light_on_wall(HeightMap.carve(solution.points, solution.weights, side))
+  light = light_on_wall(HeightMap.carve(solution.diagram, solution.sites(), side))
   spots = solution.points.map(point => point * tile_mm)
   expect light_where(light, at => spots.any(spot => (spot - at).length() < 3.0)) > 8500.0
 
@@ -123,5 +124,5 @@ test "any map gives the plain version's picture" (size: SmallSide, depth: u8, se
 
 test "a message's tile gives the plain version's picture" {
   solution = transport.solve(Lettering("I ♥ you").scatter(400), 1e-3, (_, _) => {})
-  expect_plain_picture(HeightMap.carve(solution.points, solution.weights, 150))
+  expect_plain_picture(HeightMap.carve(solution.diagram, solution.sites(), 150))
 }

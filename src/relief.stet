@@ -6,9 +6,9 @@
 // of the cell's power, |x - p|² - weight, over -2 * (index - 1) * distance. So each facet is a
 // shallow lens that's focused on its point, and since two cells' powers are equal along their
 // edge, the facets meet without a step.
-import vectors { vec2 }
-import ./geometry { Point, half_side }
-import ./index { Index }
+import ./diagram { Diagram }
+import ./geometry { Sites }
+import ./survey { Survey }
 
 // A nearer wall would need slopes too steep for small angles, and on a farther one the sun's disc
 // would blur the letters more.
@@ -26,37 +26,45 @@ pub type Side = Int where 2 <= it <= 4096
 // higher.
 pub data HeightMap { side: Side, levels: List<u16>, depth_mm: F64 } where levels.size == side * side
 
-// That viewer faces the sun, so their left is the right of someone who reads the wall.
-fn sample_place(side: Side, column: Int, row: Int) -> Point {
-  vec2(half_side, half_side) - vec2(F64(column), F64(row)) / F64(side - 1)
-}
+const rows_in_band = 64
+const mm_for_power = -tile_mm * tile_mm / (2.0 * (refractive_index - 1.0) * wall_distance_mm)
 
-pub fn HeightMap.carve(points: [Point], weights: [F64], side: Side) -> HeightMap {
-  cells = Index(points, weights)
-  mm_for_power = -tile_mm * tile_mm / (2.0 * (refractive_index - 1.0) * wall_distance_mm)
-  var heights = List.filled(side * side, 0.0)
-  heights.parallel_chunks(side, (start, edit row) => {
-    var owner = 0
-    for column, edit height in row {
-      at = sample_place(side, column, start / side)
-      owner = cells.owner(at, owner)
-      height = mm_for_power * ((at - points[owner]).length_squared() - weights[owner])
+// The diagram has to have been cut for these sites. The map's viewer faces the sun, so their left
+// is the right of someone who reads the wall.
+pub fn HeightMap.carve(diagram: Diagram, sites: Sites, side: Side) -> HeightMap {
+  survey = Survey { diagram, sites, side }
+  (least, most) = survey.extremes()
+
+  // Whole micrometres can be printed exactly, and a flat map still gets a scale.
+  depth_mm = ((mm_for_power * (least - most) * 1000.0).floor() + 1.0) / 1000.0
+  var levels = List.filled(side * side, u16(0))
+  levels.parallel_chunks(rows_in_band * side, (start, edit band) => {
+    var descent = survey.descend(0, side, start / side, survey.any_cell())
+    for row in 0..band.size / side {
+      descent.move_to(survey, start / side + row)
+      round_to_levels(
+        descent.powers,
+        most,
+        mm_for_power / depth_mm * F64(top_level),
+        edit band.chunk(row, side),
+      )
     }
   })
 
-  var lowest = heights[0], highest = heights[0]
-  for height in heights {
-    (lowest, highest) = (min(lowest, height), max(highest, height))
+  HeightMap { side, levels, depth_mm }
+}
+
+simd fn round_to_levels(powers: [F64], most: F64, levels_for_power: F64, edit levels: [u16]) {
+  require levels.size == powers.size
+
+  var misfits = 0
+  for i, power in powers {
+    level = (power - most).mul_add(levels_for_power, 0.5)
+    misfits += Int(not ((level >= 0.0) & (level < F64(top_level + 1))))
+    levels[i] = u16(level.to_int_clamped(0, top_level))
   }
 
-  // Whole micrometres can be printed exactly, and a flat map still gets a scale.
-  depth_mm = (((highest - lowest) * 1000.0).floor() + 1.0) / 1000.0
-  levels = heights.map(height => {
-    level = ((height - lowest) / depth_mm * F64(top_level)).round()
-    u16(level.to_int(0, top_level) else panic("a height is between the lowest and the highest"))
-  })
-
-  HeightMap { side, levels, depth_mm }
+  if misfits > 0 { panic("a height is between the lowest and the highest") }
 }
 
 pub inline fn HeightMap.height_mm(self, column: Int, row: Int) -> F64 {

@@ -1,17 +1,25 @@
+import vectors { vec2 }
+import ./geometry { Point }
+import ./lettering { Lettering }
 import ./samples { Layout }
+import ./transport
 
 type Count = Int where 1 <= it <= 12
 
+fn sample_place(side: Side, column: Int, row: Int) -> Point {
+  vec2(0.5, 0.5) - vec2(F64(column), F64(row)) / F64(side - 1)
+}
+
 test "one cell makes a lens" {
   // A thin lens of focal length f rises r² / (2 * (n - 1) * f) from its edge to its middle.
-  map = HeightMap.carve([vec2(0.0, 0.0)], [0.0], 3)
+  map = samples.carve([vec2(0.0, 0.0)], [0.0], 3)
   expect map.height_mm(0, 0) == 0.0
   expect map.height_mm(1, 1).is_near(5000.0 / (2.0 * 0.49 * 300.0), 0.001)
 }
 
 test "the map is a mirror image of the wall, the same way up" {
   // The lens is thickest in front of its point, which is at the top right of the wall.
-  map = HeightMap.carve([vec2(0.25, 0.25)], [0.0], 5)
+  map = samples.carve([vec2(0.25, 0.25)], [0.0], 5)
   expect map.levels.find_max_by(level => level) == 1 * 5 + 1
 }
 
@@ -19,7 +27,7 @@ test "each facet slopes toward its own point" (layout: Layout, count: Count, noi
   side = 24
   points = samples.points(layout, count, seed)
   weights = samples.weights(points, -20, noise, seed)
-  map = HeightMap.carve(points, weights, side)
+  map = samples.carve(points, weights, side)
   owners = List.filled_by(side * side, i => {
     at = sample_place(side, i % side, i / side)
     List
@@ -42,4 +50,42 @@ test "each facet slopes toward its own point" (layout: Layout, count: Count, noi
       expect (landing_mm - points[owner] * 100.0).length() < 0.05
     }
   }
+}
+
+// Tries every site at every sample.
+fn expect_plain_heights(map: HeightMap, points: [Point], weights: [F64]) {
+  heights = List.filled_by(map.side * map.side, i => {
+    var least = F64.infinity()
+    at = sample_place(map.side, i % map.side, i / map.side)
+    for site, point in points { least = min(least, samples.power(at, point, weights[site])) }
+    least * -10_000.0 / (2.0 * 0.49 * 300.0)
+  })
+
+  (lowest, highest) = (heights.min() else 0.0, heights.max() else 0.0)
+  expect -1e-9 < map.depth_mm - (highest - lowest) < 0.001 + 1e-9
+  for i, height in heights {
+    expect F64(map.levels[i]).is_near((height - lowest) / map.depth_mm * 65535.0, 0.500001)
+  }
+}
+
+type ManySites = Int where 1 <= it <= 40
+type SmallSide = Int where 2 <= it <= 70
+
+test "the walk finds the heights that trying every site does" (
+  layout: Layout,
+  count: ManySites,
+  stretch: i8,
+  noise: u8,
+  seed: u16,
+  side: SmallSide,
+) {
+  points = samples.points(layout, count, seed)
+  weights = samples.weights(points, stretch, noise, seed)
+  expect_plain_heights(samples.carve(points, weights, side), points, weights)
+}
+
+test "a message's heights are those that trying every site gives" {
+  solution = transport.solve(Lettering(each("I ♥ you", "Hello")).scatter(300), 1e-3, (_, _) => {})
+  map = HeightMap.carve(solution.diagram, solution.sites(), 140)
+  expect_plain_heights(map, solution.points, solution.weights)
 }

@@ -1,8 +1,10 @@
 // Sites for the tests, and a plain power diagram to compare with.
 import random
 import vectors { vec2 }
-import ./geometry { Point, Polygon }
+import ./diagram { Diagram }
+import ./geometry { Point, Polygon, Sites }
 import ./laplacian { Block, Bridge, Laplacian, Link }
+import ./relief { HeightMap, Side }
 
 // Grids and lines are here for their ties, and islands for their long, thin cells.
 pub table Layout {
@@ -42,6 +44,14 @@ pub fn plain_cell(sites: [Point], site_weights: [F64], own: Int) -> Polygon {
   }
 
   cell
+}
+
+pub fn carve(sites: [Point], site_weights: [F64], side: Side) -> HeightMap {
+  HeightMap.carve(
+    Diagram.cut(sites, site_weights),
+    Sites { points: sites, weights: site_weights },
+    side,
+  )
 }
 
 // Makes a matrix from each link's two nodes and its strength. They're sorted by the lower node.

@@ -31,6 +31,8 @@ pub type Solution {
   pub readonly worst_error: F64,
 }
 
+pub fn Solution.sites(self) -> Sites { Sites { points: @points, weights: @weights } }
+
 // Finds weights that give each point's cell an equal share of the tile. The points have to be
 // different and inside the tile, and come back in another order. `report` is told the number of
 // cells in each level as it's finished, and the effort that it took.

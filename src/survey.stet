@@ -1,0 +1,181 @@
+// Finds the least power of any site at each of a grid of places on the tile, by walking from cell
+// to cell. The tile is convex, so a cell that doesn't hold a place has a neighbor with less power
+// there.
+import parallel
+import vectors { vec2 }
+import ./diagram { Diagram }
+import ./geometry { Point, Sites, first_side, half_side }
+
+// The search for the extremes looks at squares of this many samples across.
+const square_size = 32
+
+// The diagram has to have been cut for these sites. The grid has `side` samples each way.
+pub data Survey { diagram: read Diagram, sites: Sites, side: Int }
+
+// The outer samples are on the rim. The rows run down, and the columns to the left.
+inline fn Survey.coordinate(self, number: Int) -> F64 { half_side - F64(number) / F64(@side - 1) }
+
+pub inline fn Survey.place(self, column: Int, row: Int) -> Point {
+  vec2(@coordinate(column), @coordinate(row))
+}
+
+inline fn Survey.power(self, site: Int, at: Point) -> F64 {
+  (at - @sites.points[site]).length_squared() - @sites.weights[site]
+}
+
+// A place is in the cell of `owner`, and so is all that's below it, down to `floor`. There the cell
+// of `next` begins.
+data Stretch { owner: Int, floor: F64, next: Int }
+
+// Walks to the cell that holds a place, from any that isn't empty.
+inline fn Survey.locate(self, at: Point, from: Int) -> Stretch {
+  var owner = from
+  loop {
+    (own_power, own_y) = (@power(owner, at), @sites.points[owner].y)
+    var best = owner, least_gap = 0.0, next = owner, least_drop = F64.infinity()
+    for neighbor in @diagram.ring(owner) {
+      if neighbor >= first_side { continue }
+      gap = @power(neighbor, at) - own_power
+      best = if gap < least_gap { neighbor } else { best }
+      least_gap = if gap < least_gap { gap } else { least_gap }
+
+      // On the way down, the gap closes only to a neighbor whose site is lower.
+      closing = 2.0 * (own_y - @sites.points[neighbor].y)
+      drop = gap / (if closing > 0.0 { closing } else { 0.0 })
+      next = if drop < least_drop { neighbor } else { next }
+      least_drop = if drop < least_drop { drop } else { least_drop }
+    }
+
+    if best == owner { return Stretch { owner, floor: at.y - least_drop, next } }
+    owner = best
+  }
+}
+
+pub fn Survey.any_cell(self) -> Int {
+  @diagram.areas.find_where(area => area > 0.0) else panic("the cells cover the tile")
+}
+
+// Works down some columns together, a row at a time. In its current cell, a column's power is
+// `base + (y - center)²`.
+pub type Descent {
+  first_column: Int,
+  bases: List<F64>,
+  centers: List<F64>,
+  floors: List<F64>,
+  nexts: List<Int>,
+  pending: List<Int>,
+  pub readonly powers: List<F64>,
+}
+
+// Gets ready to read the columns from `first_column` on, starting at a row. `from` is any cell
+// that isn't empty, and the nearer the better.
+pub fn Survey.descend(self, first_column: Int, columns: Int, row: Int, from: Int) -> Descent {
+  var owner = from, nexts = List<Int>()
+  for column in first_column..first_column + columns {
+    owner = @locate(@place(column, row), owner).owner
+    nexts.push(owner)
+  }
+
+  zeros = List.filled(columns, 0.0)
+  floors = List.filled(columns, F64.infinity())
+  Descent {
+    first_column,
+    bases: zeros,
+    centers: zeros,
+    floors,
+    nexts,
+    pending: List.filled(columns, 0),
+    powers: zeros,
+  }
+}
+
+// Sets `powers` to those of a row, which can't be above the last.
+pub simd fn Descent.move_to(edit self, survey: Survey, row: Int) {
+  y = survey.coordinate(row)
+  var count = 0
+  for column, floor in @floors {
+    @pending[count] = column
+    count += Int(y < floor)
+  }
+
+  for column in @pending[..count] {
+    x = survey.coordinate(@first_column + column)
+    stretch = survey.locate(vec2(x, y), @nexts[column])
+    point = survey.sites.points[stretch.owner]
+    @bases[column] = (x - point.x) * (x - point.x) - survey.sites.weights[stretch.owner]
+    (@centers[column], @floors[column], @nexts[column]) = (point.y, stretch.floor, stretch.next)
+  }
+
+  (bases, centers) = (@bases[..@powers.size], @centers[..@powers.size])
+  for column, edit power in @powers {
+    power = (y - centers[column]).mul_add(y - centers[column], bases[column])
+  }
+}
+
+// Returns the least and the most of the powers on the grid. It finds them at the corners of squares
+// first, and then looks inside only those squares that might have less or more.
+pub fn Survey.extremes(self) -> (F64, F64) {
+  squares = (@side - 1).ceil_div(square_size)
+  lines = List.filled_by(squares + 1, k => min(k * square_size, @side - 1))
+  owners = parallel.map(lines, row => {
+    var owner = @any_cell(), found = List<Int>()
+    for column in lines {
+      owner = @locate(@place(column, row), owner).owner
+      found.push(owner)
+    }
+
+    found
+  })
+
+  var least = F64.infinity(), most = -F64.infinity()
+  for down, row in lines {
+    for across, column in lines {
+      power = @power(owners[down][across], @place(column, row))
+      (least, most) = (min(least, power), max(most, power))
+    }
+  }
+
+  // The least power minus |x|² is concave, so it can only sag so far between the corners.
+  sag = 0.5 * (F64(square_size) / F64(@side - 1)).powi(2)
+  found = parallel.filled_by(squares * squares, square => {
+    (down, across) = (square / squares, square % squares)
+    var low = F64.infinity(), high = -F64.infinity()
+    for (i, j) in [(down, across), (down, across + 1), (down + 1, across), (down + 1, across + 1)] {
+      low = min(low, @power(owners[i][j], @place(lines[j], lines[i])))
+
+      // One site's power is never below the least, and is highest at a corner.
+      high = max(high, @power(owners[down][across], @place(lines[j], lines[i])))
+    }
+
+    if low - sag >= least and high <= most { return (least, most) }
+    @extremes_within(
+      lines[across],
+      lines[across + 1],
+      lines[down],
+      lines[down + 1],
+      owners[down][across],
+    )
+  })
+
+  for (low, high) in found { (least, most) = (min(least, low), max(most, high)) }
+  (least, most)
+}
+
+fn Survey.extremes_within(
+  self,
+  left: Int,
+  right: Int,
+  top: Int,
+  bottom: Int,
+  from: Int,
+) -> (F64, F64) {
+  var descent = @descend(left, right - left + 1, top, from)
+  var least = F64.infinity()
+  var most = -F64.infinity()
+  for row in top..=bottom {
+    descent.move_to(self, row)
+    for power in descent.powers { (least, most) = (min(least, power), max(most, power)) }
+  }
+
+  (least, most)
+}
