@@ -69,12 +69,6 @@ table strokes(symbol: Char) -> Str? {
 
 data Segment { from: Point, to: Point }
 
-fn Segment.is_near(self, at: Point) -> Bool {
-  (along, offset) = (@to - @from, at - @from)
-  fraction = if @from == @to { 0.0 } else { offset.dot(along) / along.length_squared() }
-  (offset - along * fraction.clamp(0.0, 1.0)).length_squared() <= pen_radius * pen_radius
-}
-
 // The strokes run from x = 0 to x = width.
 pub type Glyph { pub readonly width: Int, segments: List<Segment> }
 
@@ -120,5 +114,41 @@ pub const box_low: Point = vec2(-pen_radius, -pen_radius)
 pub const box_high: Point = vec2(9.0 + pen_radius, 9.0 + pen_radius)
 
 pub fn Glyph.has_ink(self, at: Point) -> Bool {
-  at.x <= F64(@width) + pen_radius and @segments.any(segment => segment.is_near(at))
+  @segments.any(segment => {
+    (along, offset) = (segment.to - segment.from, at - segment.from)
+    fraction = if segment.from == segment.to {
+      0.0
+    } else {
+      offset.dot(along) / along.length_squared()
+    }
+
+    (offset - along * fraction.clamp(0.0, 1.0)).length_squared() <= pen_radius * pen_radius
+  })
+}
+
+pub const lanes = 16
+
+// This is `has_ink` for several places at once, with a bit for each.
+pub inline fn Glyph.ink_at(self, x: [F64; lanes], y: [F64; lanes]) -> u64 {
+  var nearest = [F64.infinity(); lanes]
+  for segment in @segments {
+    along = segment.to - segment.from
+    per_length = if segment.from == segment.to { along } else { along / along.length_squared() }
+    for k in 0..lanes {
+      (dx, dy) = (x[k] - segment.from.x, y[k] - segment.from.y)
+      ahead = dx.mul_add(per_length.x, dy * per_length.y)
+      from_start = if ahead > 0.0 { ahead } else { 0.0 }
+      fraction = if from_start < 1.0 { from_start } else { 1.0 }
+      (off_x, off_y) = (fraction.mul_add(-along.x, dx), fraction.mul_add(-along.y, dy))
+      squared = off_x.mul_add(off_x, off_y * off_y)
+      nearest[k] = if squared < nearest[k] { squared } else { nearest[k] }
+    }
+  }
+
+  var inked: u64 = 0
+  for k in 0..lanes {
+    inked |= if nearest[k] <= pen_radius * pen_radius { u64(1) << k } else { 0 }
+  }
+
+  inked
 }

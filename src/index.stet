@@ -28,12 +28,17 @@ inline fn Bound.top_score(self, at: Point) -> F64 {
   at.dot(@center) - @floor + tilt.x.abs() * @reach.x + tilt.y.abs() * @reach.y
 }
 
-fn box_around<T: Any>(items: [T], point_of: fn(T) -> Point) -> (Point, Point) {
+inline fn box_around<T: Any>(
+  items: [T],
+  point_of: fn(T) -> Point,
+  every_nth: Int = 1,
+) -> (Point, Point) {
   var low = point_of(items[0]), high = low
-  for item in items {
-    point = point_of(item)
-    low = vec2(min(low.x, point.x), min(low.y, point.y))
-    high = vec2(max(high.x, point.x), max(high.y, point.y))
+  for i in 0..items.size.ceil_div(every_nth) {
+    at = point_of(items[i * every_nth])
+    low = vec2(if at.x < low.x { at.x } else { low.x }, if at.y < low.y { at.y } else { low.y })
+    high =
+      vec2(if at.x > high.x { at.x } else { high.x }, if at.y > high.y { at.y } else { high.y })
   }
 
   (low, high)
@@ -78,31 +83,76 @@ fn Bound.of(sites: [Site]) -> Bound {
 // twice as many parts, so those for the powers of two form a tree.
 pub inline fn run_start(run: Int, parts: Int, count: Int) -> Int { run * count / parts }
 
-// Orders the points so that each run of that tree is a compact patch. An index is right in any
-// order, but only quick in one like this.
+// Orders the points so that each run of that tree is a compact patch, down to runs of four. An
+// index is right in any order, but only quick in one like this.
 pub fn arrange(edit points: [Point]) {
   count = points.size
-  var parts = 1
-  while parts < count {
-    starts = List.filled_by(parts + 1, run => run_start(run, parts, count))
+  for depth in 0..=shared_depth {
+    starts = List.filled_by((1 << depth) + 1, run => run_start(run, 1 << depth, count))
     parallel.parts(edit points, starts, (run, edit patch) => {
-      if patch.size > 1 {
-        halve(edit patch, run_start(2 * run + 1, 2 * parts, count) - starts[run])
-      }
+      var spare = List.filled(patch.size, vec2(0.0, 0.0))
+      split(edit patch, run, depth, count, depth == shared_depth, edit spare)
     })
-
-    parts *= 2
   }
 }
 
-// Splits a patch across its longer side.
-fn halve(edit patch: [Point], middle: Int) {
-  (low, high) = box_around(patch, point => point)
+// From this depth of the tree, each run is finished by one thread, while it's in that core's cache.
+const shared_depth = 5
+
+// Splits a run across its longer side, and if `is_whole`, all the runs below it too.
+fn split(
+  edit patch: [Point],
+  run: Int,
+  depth: Int,
+  count: Int,
+  is_whole: Bool,
+  edit spare: [Point],
+) {
+  if count <= 4 << depth { return }
+  middle = (((2 * run + 1) * count) >> (depth + 1)) - ((run * count) >> depth)
+  (low, high) = box_around(patch, point => point, every_nth: 1 + patch.size / 256)
   if high.x - low.x > high.y - low.y {
-    sorted.select_nth(edit patch, middle, (a, b) => (a.x, a.y) < (b.x, b.y))
+    select(edit patch, middle, low.x, high.x, edit spare, point => point.x)
   } else {
-    sorted.select_nth(edit patch, middle, (a, b) => (a.y, a.x) < (b.y, b.x))
+    select(edit patch, middle, low.y, high.y, edit spare, point => point.y)
   }
+
+  if is_whole {
+    split(edit patch[..middle], 2 * run, depth + 1, count, is_whole, edit spare)
+    split(edit patch[middle..], 2 * run + 1, depth + 1, count, is_whole, edit spare)
+  }
+}
+
+// Moves the `middle` points with the least keys to the front. The keys run from about `least` to
+// `most`. They're usually spread evenly, so this guesses where the middle is, and partitions them
+// there without a branch.
+inline fn select(
+  edit points: [Point],
+  middle: Int,
+  least: F64,
+  most: F64,
+  edit spare: [Point],
+  key: fn(Point) -> F64,
+) {
+  var start = 0, end = points.size, low = least, high = most
+  for _ in 0..12 {
+    // Aiming a little toward the center tends to leave the short side for the next try.
+    aim = (F64(middle - start) + 0.02 * F64(end - start)) / (1.04 * F64(end - start))
+    pivot = low + (high - low) * aim
+    var lower = start
+    for i in start..end {
+      point = points[i]
+      points[lower] = point
+      spare[i - lower] = point
+      lower += Int(key(point) < pivot)
+    }
+
+    points[lower..end].copy_from(spare[..end - lower])
+    if lower == middle { return }
+    if lower < middle { (start, low) = (lower, pivot) } else { (end, high) = (lower, pivot) }
+  }
+
+  sorted.select_nth(edit points[start..end], middle - start, (a, b) => key(a) < key(b))
 }
 
 // Node 1 is the root, node k has the children 2k and 2k + 1, and the leaves start at node 2^depth.

@@ -1,3 +1,4 @@
+import arrays
 import ./samples { Layout }
 
 type Count = Int where 1 <= it <= 150
@@ -48,5 +49,20 @@ test "arranging a grid makes each run of four a square" {
   for run in points.chunks(4) {
     (low, high) = box_around(run, point => point)
     expect high - low == vec2(1.0, 1.0)
+  }
+}
+
+test "arranging splits each run across one axis" (layout: Layout, count: Count, seed: u16) {
+  var points = samples.points(layout, count, seed), parts = 1
+  arrange(edit points)
+  while 4 * parts < count {
+    for run in 0..parts {
+      [start, middle, end] = arrays.map([0, 1, 2], k => run_start(2 * run + k, 2 * parts, count))
+      (_, high) = box_around(points[start..middle], point => point)
+      (low, _) = box_around(points[middle..end], point => point)
+      expect high.x <= low.x or high.y <= low.y
+    }
+
+    parts *= 2
   }
 }

@@ -111,11 +111,62 @@ pub fn Lettering.letter_count(self) -> Int { @letters.size }
 
 pub fn Lettering.letter_height(self) -> F64 { F64(capital_height) * @scale }
 
-// Returns a point of the R2 sequence, whose every stretch covers the unit square evenly. Its steps
-// are the powers of the plastic number's inverse, as 64-bit fractions.
-fn even_point(number: u64) -> Point {
+// Returns where a letter tries to put a point in a round, in its glyph's box. The places are those
+// of the R2 sequence, whose every stretch covers a square evenly. Its steps are the powers of the
+// plastic number's inverse, as 64-bit fractions.
+inline fn place_to_try(letter: Int, round: Int) -> Point {
+  // Each letter starts at its own place in the sequence, so that their points don't line up.
+  number = u64(round) +% 7919 *% u64(letter)
   (x, y) = (number *% 0xc13f_a9a9_02a6_328f, number *% 0x91e1_0da5_c79e_7b1d)
-  vec2(F64(x >> 11), F64(y >> 11)) / F64(1 << 53)
+  fraction = vec2(F64(Int(x >> 11)), F64(Int(y >> 11))) / F64(1 << 53)
+  font.box_low + fraction.times(font.box_high - font.box_low)
+}
+
+// A sheet is a letter's tries in this many rounds, as a bit for each that hit the ink. With n
+// letters, sheet s belongs to the letter `s % n`, and the sheets `s / n` of all letters are a
+// layer.
+const rounds_in_sheet = 64
+
+simd fn Lettering.try_sheet(self, sheet: Int) -> u64 {
+  (layer, letter) = (sheet / @letters.size, sheet % @letters.size)
+  var hits: u64 = 0
+  for first in 0..rounds_in_sheet by font.lanes {
+    var x = [0.0; font.lanes], y = [0.0; font.lanes]
+    for k in 0..font.lanes {
+      at = place_to_try(letter, layer * rounds_in_sheet + first + k)
+      (x[k], y[k]) = (at.x, at.y)
+    }
+
+    hits |= @letters[letter].glyph.ink_at(x, y) <<% first
+  }
+
+  hits
+}
+
+// Returns whole layers of sheets, which have the first `count` hits.
+fn Lettering.first_hits(self, count: Int) -> List<u64> {
+  letters = @letters.size
+  var sheets = List<u64>(), hits = 0
+  while hits < count {
+    // No letter covers half of its box, so this seldom tries more than it needs.
+    layers = (2 * (count - hits)).ceil_div(rounds_in_sheet * letters)
+    more = parallel.filled_by(layers * letters, i => @try_sheet(sheets.size + i))
+    hits += more.sum(sheet => sheet.count_ones())
+    sheets.append(more)
+  }
+
+  // Take back the latest tries.
+  var number = sheets.size * rounds_in_sheet
+  while hits > count {
+    number -= 1
+    (round, letter) = (number / letters, number % letters)
+    edit sheet = sheets[round / rounds_in_sheet * letters + letter]
+    bit = u64(1) << (round % rounds_in_sheet)
+    hits -= Int(sheet & bit != 0)
+    sheet &= ~bit
+  }
+
+  sheets
 }
 
 // Returns `count` points that are spread evenly over the ink. In each round, every letter tries one
@@ -123,26 +174,33 @@ fn even_point(number: u64) -> Point {
 pub fn Lettering.scatter(self, count: Size) -> List<Point> {
   claim result.size == count
 
-  var points = List<Point>(), tried = 0
-  while points.size < count {
-    found = parallel.filled_by(max(count - points.size, 256), i => @try_place(tried + i))
-    for place in found {
-      if place is some(point) { points.push(point) }
-    }
-
-    tried += found.size
+  sheets = @first_hits(count)
+  var starts: List<Int> = [0]
+  for batch in sheets.chunks(sheets_in_batch) {
+    starts.push(starts[starts.size - 1] + batch.sum(sheet => sheet.count_ones()))
   }
 
-  points.truncate(count)
+  var points = List.filled(count, vec2(0.0, 0.0))
+  parallel.parts(edit points, starts, (batch, edit found) => {
+    @place_hits(batch * sheets_in_batch, sheets.chunk_up_to(batch, sheets_in_batch), edit found)
+  })
+
   points
 }
 
-fn Lettering.try_place(self, number: Int) -> Point? {
-  (round, which) = (number / @letters.size, number % @letters.size)
-  letter = @letters[which]
+const sheets_in_batch = 256
 
-  // Each letter starts at its own place in the sequence, so that their points don't line up.
-  fraction = even_point(u64(round + 7919 * which))
-  at = font.box_low + fraction.times(font.box_high - font.box_low)
-  if letter.glyph.has_ink(at) { (letter.origin + at) * @scale } else { none }
+// Sets `points` to the hits of the sheets from `first` on.
+fn Lettering.place_hits(self, first: Int, sheets: [u64], edit points: [Point]) {
+  var next = 0
+  for i, sheet in sheets {
+    (layer, letter) = ((first + i) / @letters.size, (first + i) % @letters.size)
+    var hits = sheet
+    while hits != 0 {
+      at = place_to_try(letter, layer * rounds_in_sheet + hits.trailing_zeros())
+      points[next] = (@letters[letter].origin + at) * @scale
+      next += 1
+      hits &= hits - 1
+    }
+  }
 }

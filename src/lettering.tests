@@ -56,3 +56,34 @@ test "each letter gets points in proportion to its ink" {
   on_period = Lettering("I.").scatter(5000).count(point => point.x > 0.0)
   expect F64(on_period).is_near(5000.0 * ends / (8.8 + 2.0 * ends), 15.0)
 }
+
+// Tries one place at a time, in order.
+fn plain_scatter(lettering: Lettering, count: Int) -> List<Point> {
+  var points = List<Point>(), number = 0
+  while points.size < count {
+    (round, which) = (number / lettering.letters.size, number % lettering.letters.size)
+    step = u64(round + 7919 * which)
+    (x, y) = (step *% 0xc13f_a9a9_02a6_328f, step *% 0x91e1_0da5_c79e_7b1d)
+    fraction = vec2(F64(x >> 11), F64(y >> 11)) / F64(1 << 53)
+    at = font.box_low + fraction.times(font.box_high - font.box_low)
+    letter = lettering.letters[which]
+    if letter.glyph.has_ink(at) { points.push((letter.origin + at) * lettering.scale) }
+    number += 1
+  }
+
+  points
+}
+
+fn expect_plain_points(message: Str, count: Size) {
+  lettering = Lettering(message)
+  expect lettering.scatter(count).sorted_by(point => (point.x, point.y))
+    == plain_scatter(lettering, count).sorted_by(point => (point.x, point.y))
+}
+
+test "it finds the plain version's points" (pieces: List<Piece>, count: u8) {
+  expect_plain_points("8" + pieces.map(piece => piece.text).join(""), count)
+}
+
+test "it finds the plain version's points for a real message" {
+  expect_plain_points("Happy 50th birthday, Grandma ♥", 6000)
+}
