@@ -4,7 +4,7 @@ import parallel
 import ./geometry { Point, Sites }
 import ./index { Index }
 import ./laplacian { Block, Laplacian }
-import ./patch { Patch, Workbench }
+import ./patch { Patch }
 import ./rates
 import ./rings { Rings }
 
@@ -105,19 +105,6 @@ pub fn Diagram.total_area(self) -> F64 {
 // A cell's neighbors in counterclockwise order, including any sides of the rim.
 pub inline fn Diagram.ring(self, site: Int) -> [u32] {
   @patches[site >> @patch_bits].rings.of(site & ((1 << @patch_bits) - 1))
-}
-
-// No cell may be empty.
-pub fn Diagram.centroids(self, sites: Sites) -> List<Point> {
-  parallel
-    .map(@patches, patch => {
-      var bench = Workbench()
-      List.filled_by(patch.size(), cell => {
-        bench.load(sites, patch.first + cell, patch.rings.of(cell))
-        bench.shape.extent().centroid else panic("no cell is empty")
-      })
-    })
-    .flatten()
 }
 
 // This matrix times a small change in the weights is the change in the areas.

@@ -4,9 +4,9 @@ import vectors { Vec2, vec2 }
 import ./approximate
 import ./diagram { Diagram }
 import ./geometry { Point, Sites, first_side }
-import ./index { run_start }
 import ./nearby { Search, lanes }
 import ./newton { Targets, Trial }
+import ./patch { Workbench }
 
 // Merges runs of up to four neighboring points, which have to be in the order of `index.arrange`.
 // The merged points are in that order too.
@@ -15,27 +15,28 @@ pub fn coarsen(fine: Targets) -> Targets {
   var runs = 1
   while 4 * runs < count { runs *= 2 }
 
-  var points = List<Point>(), shares = List<F64>()
-  for run in 0..runs {
+  var points = List.filled(runs, vec2(0.0, 0.0)), shares = List.filled(runs, 0.0)
+  bits = runs.trailing_zeros()
+  parallel.each_index(runs, run => {
     var share = 0.0, moment = vec2(0.0, 0.0)
-    for i in run_start(run, runs, count)..run_start(run + 1, runs, count) {
-      share += fine.shares[i]
-      moment += fine.points[i] * fine.shares[i]
+    for i in (run * count) >> bits..((run + 1) * count) >> bits {
+      share += fine.share(i)
+      moment += fine.points[i] * fine.share(i)
     }
 
-    points.push(moment / share)
-    shares.push(share)
-  }
+    (points[run], shares[run]) = (moment / share, share)
+  })
 
   Targets { points, shares }
 }
 
 // With less smoothing the fine cells start out uneven, and with more, those at a letter's edge
-// start out too large. Anything from 0.4 to 1.5 takes about as many steps.
-const smoothing = 0.8
+// start out too large. Anything from 0.8 to 1.8 takes about as many steps.
+const smoothing = 1.1
 
-// Planes that are this many softnesses below the highest add too little to matter.
-const cutoff = 14.0
+// The search stops at planes that are this many softnesses below the highest. It counts those, so
+// the ones that it leaves out are lower still.
+const cutoff = 5.0
 
 // Threads share the fine points in this many parts, each with a search of its own.
 const parts = 64
@@ -43,8 +44,9 @@ const parts = 64
 // Weights for some points, and a place that should be inside each one's cell.
 pub data Guess { weights: List<F64>, inside: List<Vec2<F32>> }
 
-// Its height at a point is slope · point - drop.
-type Plane { slope: Point, drop: F64 }
+// Its height at a point is slope · point - drop. It passes through the lift of a coarse point near
+// `anchor`, whose cell is within `reach` of the slope along each axis.
+type Plane { slope: Point, drop: F64, anchor: Vec2<F32>, reach: Vec2<F32> }
 
 // Guesses weights for finer points from a coarse solution.
 //
@@ -55,13 +57,8 @@ type Plane { slope: Point, drop: F64 }
 pub fn refine(coarse: Targets, solved: Trial, points: [Point]) -> Guess {
   require coarse.points.size >= 2, solved.fit.smallest_area > 0.0
 
-  centroids = solved.diagram.centroids(Sites { points: coarse.points, weights: solved.weights })
-  softness = smoothing * typical_drop(coarse.points, centroids, solved.diagram)
-  planes = parallel.filled_by(centroids.size, i => {
-    lift = (coarse.points[i].length_squared() - solved.weights[i]) / 2.0
-    Plane { slope: centroids[i], drop: centroids[i].dot(coarse.points[i]) - lift }
-  })
-
+  planes = planes_of(coarse.points, solved)
+  softness = smoothing * typical_drop(coarse.points, planes, solved.diagram)
   var weights = List.filled(points.size, 0.0), inside = List.filled(points.size, Vec2<F32>.zero())
   size = max(points.size.ceil_div(parts), 256)
   parallel.each_index(points.size.ceil_div(size), part => {
@@ -80,8 +77,35 @@ pub fn refine(coarse: Targets, solved: Trial, points: [Point]) -> Guess {
   Guess { weights, inside }
 }
 
+fn planes_of(points: [Point], solved: Trial) -> List<Plane> {
+  blank = Plane { slope: Vec2.zero(), drop: 0.0, anchor: Vec2.zero(), reach: Vec2.zero() }
+  var planes = List.filled(points.size, blank)
+  sites = Sites { points, weights: solved.weights }
+  planes.parallel_chunks(256, (start, edit batch) => {
+    var bench = Workbench()
+    for i, edit plane in batch {
+      (site, point) = (start + i, points[start + i])
+      bench.load(sites, site, solved.diagram.ring(site))
+      slope = bench.shape.extent().centroid else panic("no cell is empty")
+      var reach = vec2(0.0, 0.0)
+      for corner in bench.shape.corners { reach = reach.max((corner.at - slope).abs()) }
+      lift = (point.length_squared() - solved.weights[site]) / 2.0
+      plane = Plane {
+        slope,
+        drop: slope.dot(point) - lift,
+        anchor: point.to_f32(),
+        reach: reach.to_f32(),
+      }
+    }
+  })
+
+  planes
+}
+
 // Takes the soft maximum at the points from `first` on, a family at a time. The search spreads from
-// each plane that matters to one of them.
+// each plane that matters to one of them. It also spreads from one that would be the highest if it
+// had another slope from its cell, or it could get stuck short of the top, when it starts across a
+// gap.
 simd fn soften(
   planes: [Plane],
   softness: F64,
@@ -91,6 +115,7 @@ simd fn soften(
   edit weights: [F64],
   edit inside: [Vec2<F32>],
 ) {
+  margin = F32(cutoff * softness)
   var start = first
   while start < first + weights.size {
     end = min(search.begin(start), first + weights.size)
@@ -103,7 +128,9 @@ simd fn soften(
       var matters: u64 = 0
       for k in 0..lanes {
         height = plane.height(x[k], y[k])
-        matters |= u64(height > top[k] - cutoff * softness)
+        slack = plane.reach.x * (F32(x[k]) - plane.anchor.x).abs()
+          + plane.reach.y * (F32(y[k]) - plane.anchor.y).abs()
+        matters |= u64(height + F64(if slack > margin { slack } else { margin }) > top[k])
         top[k] = if height > top[k] { height } else { top[k] }
       }
 
@@ -140,7 +167,7 @@ inline fn Plane.height(self, x: F64, y: F64) -> F64 {
 }
 
 // Returns how far the planes of two close neighbors part between their points, on average.
-fn typical_drop(points: [Point], centroids: [Point], diagram: Diagram) -> F64 {
+fn typical_drop(points: [Point], planes: [Plane], diagram: Diagram) -> F64 {
   total = parallel.fold(
     points.size,
     parts,
@@ -149,7 +176,8 @@ fn typical_drop(points: [Point], centroids: [Point], diagram: Diagram) -> F64 {
       var least = F64.infinity()
       for neighbor in diagram.ring(i) {
         if neighbor >= first_side { continue }
-        least = min(least, (points[neighbor] - points[i]).dot(centroids[neighbor] - centroids[i]))
+        least =
+          min(least, (points[neighbor] - points[i]).dot(planes[neighbor].slope - planes[i].slope))
       }
 
       total += least

@@ -1,6 +1,6 @@
 import ./index
 import ./lettering { Lettering }
-import ./newton { Effort }
+import ./newton { Effort, Goal }
 import ./samples
 import ./wrapping
 
@@ -14,7 +14,7 @@ fn targets_for(message: Str, count: Int) -> Targets {
 
 fn center_of_light(targets: Targets) -> Point {
   var center = vec2(0.0, 0.0)
-  for i, point in targets.points { center += point * targets.shares[i] }
+  for i, point in targets.points { center += point * targets.share(i) }
   center
 }
 
@@ -22,14 +22,14 @@ test "coarsening keeps all the light, and its center" (count: Count) {
   fine = targets_for("Hi", count)
   coarse = coarsen(fine)
   expect count <= 4 * coarse.points.size and coarse.points.size <= count.ceil_div(2)
-  expect coarse.shares.sum().is_near(1.0, 1e-12)
+  expect (coarse.shares else []).sum().is_near(1.0, 1e-12)
   expect (center_of_light(coarse) - center_of_light(fine)).length() < 1e-12
 }
 
 fn solved_roughly(targets: Targets) -> Trial {
   var effort = Effort {}
   var solved = Trial(targets, List.filled(targets.points.size, 0.0), edit effort)
-  newton.balance(targets, edit solved, 0.01, edit effort)
+  newton.balance(targets, edit solved, Goal { worst_error: 0.01 }, edit effort)
   solved
 }
 
@@ -55,10 +55,25 @@ test "the search finds the planes that matter" {
   fine = targets_for(each("Hi", "I love you", ". ."), each(300, 500))
   coarse = coarsen(fine)
   solved = solved_roughly(coarse)
-  centroids = solved.diagram.centroids(Sites { points: coarse.points, weights: solved.weights })
-  softness = smoothing * typical_drop(coarse.points, centroids, solved.diagram)
+  softness =
+    smoothing * typical_drop(coarse.points, planes_of(coarse.points, solved), solved.diagram)
   guess = refine(coarse, solved, fine.points)
   for i, weight in plain_refine(coarse, solved, fine.points, softness) {
+    expect guess.weights[i].is_near(weight, 0.01 * softness)
+  }
+}
+
+test "the search climbs to the highest plane from far away" {
+  fine = targets_for("I love you", 1000)
+  coarse = coarsen(fine)
+  solved = solved_roughly(coarse)
+  softness =
+    smoothing * typical_drop(coarse.points, planes_of(coarse.points, solved), solved.diagram)
+
+  // Each family now starts from nodes in another part of the message.
+  points = fine.points.reversed()
+  guess = refine(coarse, solved, points)
+  for i, weight in plain_refine(coarse, solved, points, softness) {
     expect guess.weights[i].is_near(weight, 0.01 * softness)
   }
 }

@@ -1,21 +1,37 @@
 // Adjusts a power diagram's weights until each cell has its share of the tile, by the damped Newton
 // method of Kitagawa, Mérigot and Thibert. It needs a start at which no cell is empty, and shortens
 // any step that would empty one.
+import math
+import parallel
 import ./diagram { Diagram }
 import ./geometry { Point, Sites }
 import ./linear { Solver }
 
+const chunk_size = 2048
 const max_steps = 200
 const shortest_step = 1e-9
 
-// A rough direction does nearly as well as an exact one, for a fraction of the work.
-const direction_accuracy = 0.01
+// A step misses by about this fraction for each unit of the typical error, since areas aren't
+// linear in the weights. So its direction needn't be any more exact.
+const curvature = 0.5
+const roughest_direction = 0.1
+const finest_direction = 0.002
+
+// Steps that have to be shortened much are decided by the smallest cells, which need this.
+const careful_direction = 0.01
 
 // A linear solve that takes more iterations than this needs its layers made again.
-const slow_iterations = 8
+const slow_iterations = 10
 
-// The shares are positive, and add up to 1.
-pub data Targets { points: List<Point>, shares: List<F64> } where shares.size == points.size
+// The shares are positive, and add up to 1. With none, they're all equal.
+pub data Targets { points: List<Point>, shares: List<F64>? = none }
+
+pub inline fn Targets.share(self, site: Int) -> F64 {
+  if @shares is some(shares) { shares[site] } else { 1.0 / F64(@points.size) }
+}
+
+// How far the cells may end from their shares, as fractions of those.
+pub data Goal { worst_error: F64, typical_error: F64 = F64.infinity() }
 
 // Some weights, and the cells that they give.
 pub type Trial {
@@ -29,22 +45,49 @@ pub data Fit { smallest_area: F64, worst_error: F64, typical_error: F64 }
 
 pub data Effort { steps: Int = 0, passes: Int = 0 }
 
-fn Fit.of(areas: [F64], shares: [F64]) -> Fit {
+fn Fit.of(areas: [F64], targets: Targets) -> Fit {
+  parts = parallel.filled_by(areas.size.ceil_div(chunk_size), k => {
+    var ratios = List.filled(areas.chunk_up_to(k, chunk_size).size, 0.0)
+    summarize(areas.chunk_up_to(k, chunk_size), targets, k * chunk_size, edit ratios)
+  })
+
   var smallest_area = F64.infinity(), worst_error = 0.0, squares = 0.0
-  for i, area in areas {
-    ratio = area / shares[i]
-    smallest_area = min(smallest_area, ratio)
-    worst_error = max(worst_error, (ratio - 1.0).abs())
-    squares += (ratio - 1.0) * (ratio - 1.0)
+  for (least, most, more_squares) in parts {
+    smallest_area = min(smallest_area, 1.0 + least)
+    worst_error = max(worst_error, max(-least, most))
+    squares += more_squares
   }
 
   Fit { smallest_area, worst_error, typical_error: (squares / F64(areas.size)).sqrt() }
 }
 
+// Returns the least and the most of some cells' errors, and the sum of their squares.
+simd fn summarize(
+  areas: [F64],
+  targets: Targets,
+  first: Int,
+  edit errors: [F64],
+) -> (F64, F64, F64) {
+  require errors.size == areas.size
+
+  if targets.shares is some(shares) {
+    for i, share in shares[first..first + areas.size] { errors[i] = areas[i] / share - 1.0 }
+  } else {
+    share = targets.share(0)
+    for i, area in areas { errors[i] = area / share - 1.0 }
+  }
+
+  (errors.min() else 0.0, errors.max() else 0.0, math.dot(errors, errors))
+}
+
+fn Fit.meets(self, goal: Goal) -> Bool {
+  @worst_error <= goal.worst_error and @typical_error <= goal.typical_error
+}
+
 pub fn Trial.new(targets: Targets, take weights: List<F64>, edit effort: Effort) -> Trial {
   effort.passes += 1
   diagram = Diagram.cut(targets.points, weights)
-  Trial { weights, fit: Fit.of(diagram.areas, targets.shares), diagram }
+  Trial { weights, fit: Fit.of(diagram.areas, targets), diagram }
 }
 
 // Cuts the cells from a guess at their neighbors. Returns none if one is empty.
@@ -57,7 +100,11 @@ pub fn Trial.from_guess(
   effort.passes += 1
   var diagram = try guess
   if not diagram.recut(Sites { points: targets.points, weights }) { return none }
-  Trial { weights, fit: Fit.of(diagram.areas, targets.shares), diagram }
+  Trial { weights, fit: Fit.of(diagram.areas, targets), diagram }
+}
+
+pub inline fn Trial.sites(self, targets: Targets) -> Sites {
+  Sites { points: targets.points, weights: @weights }
 }
 
 // Adds a multiple of `direction` to the weights, and cuts the cells again. A direction is in
@@ -65,57 +112,75 @@ pub fn Trial.from_guess(
 fn Trial.move(edit self, targets: Targets, direction: [F32], length: F64, edit effort: Effort) {
   effort.passes += 1
   scale = length / F64(@weights.size)
-  @weights.parallel_chunks(4096, (start, edit weights) => {
+  @weights.parallel_chunks(chunk_size, (start, edit weights) => {
     for i, edit weight in weights { weight += scale * F64(direction[start + i]) }
   })
 
   @fit = if @diagram.recut(Sites { points: targets.points, weights: @weights }) {
-    Fit.of(@diagram.areas, targets.shares)
+    Fit.of(@diagram.areas, targets)
   } else {
     Fit { smallest_area: 0.0, worst_error: F64.infinity(), typical_error: F64.infinity() }
   }
 }
 
-// Steps until every cell is within the tolerance, or until no step helps. `trial.fit` says which.
-pub fn balance(targets: Targets, edit trial: Trial, tolerance: F64, edit effort: Effort) {
+// Steps until the cells meet the goal, or until no step helps. `trial.fit` says which.
+pub fn balance(targets: Targets, edit trial: Trial, goal: Goal, edit effort: Effort) {
   require trial.fit.smallest_area > 0.0
 
-  if trial.fit.worst_error <= tolerance { return }
-  least_area = trial.fit.smallest_area / 2.0
-  var solver = Solver(trial.diagram.rates(Sites { points: targets.points, weights: trial.weights }))
+  if trial.fit.meets(goal) { return }
+  (count, least_area) = (targets.points.size, trial.fit.smallest_area / 2.0)
+  var solver = Solver(trial.diagram.rates(trial.sites(targets)))
   var length = 1.0, iterations = 0
   for step in 0..max_steps {
-    if trial.fit.worst_error <= tolerance { return }
-    sites = Sites { points: targets.points, weights: trial.weights }
+    if trial.fit.meets(goal) { return }
     if iterations > slow_iterations {
-      solver = Solver(trial.diagram.rates(sites))
+      solver = Solver(trial.diagram.rates(trial.sites(targets)))
     } else if step > 0 {
-      solver.update(block => trial.diagram.block_of_rates(block, sites))
+      solver.update(block => trial.diagram.block_of_rates(block, trial.sites(targets)))
     }
 
-    count = targets.shares.size
-    iterations = solver.solve(
-      count,
-      i => (targets.shares[i] - trial.diagram.areas[i]) * F64(count),
-      direction_accuracy,
-    )
-    direction = solver.answer()
+    accuracy = if length < 0.5 { careful_direction } else { accuracy_for(trial.fit, goal) }
+    iterations =
+      solver.solve(count, i => (targets.share(i) - trial.diagram.areas[i]) * F64(count), accuracy)
 
     // Each try costs a pass, so start near the length that worked last time.
-    length = min(2.0 * length, 1.0)
-    last_error = trial.fit.typical_error
-    trial.move(targets, direction, length, edit effort)
-    while not (trial.fit.typical_error <= (1.0 - length / 2.0) * last_error
-        and trial.fit.smallest_area >= least_area) {
-      if length < 2.0 * shortest_step {
-        trial.move(targets, direction, -length, edit effort)
-        return
-      }
+    length = trial.step(targets, solver.answer(), min(2.0 * length, 1.0), least_area, edit effort)
+    if length == 0.0 {
+      if accuracy <= careful_direction { return }
+      length = 0.25
+    }
+  }
+}
 
-      length /= 2.0
-      trial.move(targets, direction, -length, edit effort)
+fn accuracy_for(fit: Fit, goal: Goal) -> F64 {
+  enough = min(goal.worst_error / 10.0, goal.typical_error / 2.0) / fit.typical_error
+  max(curvature * fit.typical_error, enough).clamp(finest_direction, roughest_direction)
+}
+
+// Moves along a direction by `longest`, or by half as far, and so on, until that helps and leaves
+// each cell `least_area` of its share. Returns how far it went, which is 0 if nothing helped.
+fn Trial.step(
+  edit self,
+  targets: Targets,
+  direction: [F32],
+  longest: F64,
+  least_area: F64,
+  edit effort: Effort,
+) -> F64 {
+  last_error = @fit.typical_error
+  var length = longest
+  @move(targets, direction, length, edit effort)
+  while length >= shortest_step {
+    if @fit.typical_error <= (1.0 - length / 2.0) * last_error
+        and @fit.smallest_area >= least_area {
+      effort.steps += 1
+      return length
     }
 
-    effort.steps += 1
+    length /= 2.0
+    @move(targets, direction, -length, edit effort)
   }
+
+  @move(targets, direction, -length, edit effort)
+  0.0
 }

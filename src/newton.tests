@@ -6,7 +6,7 @@ type Count = Int where 1 <= it <= 60
 fn balanced_from_zero(targets: Targets, tolerance: F64) -> Trial {
   var effort = Effort {}
   var trial = Trial(targets, List.filled(targets.points.size, 0.0), edit effort)
-  balance(targets, edit trial, tolerance, edit effort)
+  balance(targets, edit trial, Goal { worst_error: tolerance }, edit effort)
   trial
 }
 
@@ -23,7 +23,8 @@ test "every cell gets its share, even if the shares differ" (
   }
 
   trial = balanced_from_zero(targets, 1e-6)
-  for i, share in targets.shares {
+  for i in 0..count {
+    share = targets.share(i)
     area = samples.plain_cell(targets.points, trial.weights, i).extent().area
     expect area.is_near(share, 1.01e-6 * share)
   }
@@ -32,7 +33,8 @@ test "every cell gets its share, even if the shares differ" (
 test "two sites split the tile where their shares say" {
   targets = Targets { points: [vec2(0.1, 0.0), vec2(0.3, 0.0)], shares: [0.25, 0.75] }
   trial = balanced_from_zero(targets, 1e-9)
-  left = trial.diagram.centroids(Sites { points: targets.points, weights: trial.weights })[0]
+  left =
+    samples.plain_cell(targets.points, trial.weights, 0).extent().centroid else panic("it's empty")
   expect left.x.is_near(-0.375, 1e-9)
 }
 

@@ -3,14 +3,14 @@ import ./diagram { Diagram }
 import ./geometry { Point, Sites }
 import ./index
 import ./levels { Guess }
-import ./newton { Effort, Targets, Trial }
+import ./newton { Effort, Goal, Targets, Trial }
 import ./wrapping
 
 // So few cells are quick to solve from no weights at all.
 const coarsest_size = 32
 
 // A coarse solution is only a starting point.
-const coarse_tolerance = 0.02
+const coarse_goal = Goal { worst_error: 2.0, typical_error: 0.04 }
 
 // A cell with less than this fraction of its share would allow only the very shortest steps.
 const least_starting_area = 1e-6
@@ -53,8 +53,8 @@ pub fn solve(take points: List<Point>, tolerance: Tolerance, report: fn(Int, Eff
   count = points.size
   share = 1.0 / F64(count)
   index.arrange(edit points)
-  targets = Targets { points, shares: List.filled(count, share) }
-  trial = solve_level(targets, tolerance, report)
+  targets = Targets { points }
+  trial = solve_level(targets, Goal { worst_error: tolerance }, report)
 
   // The solver only proposes. These checks decide, and they refuse a NaN too.
   if trial.diagram.areas.size != count { panic("a pass cuts a cell for each point") }
@@ -68,17 +68,17 @@ pub fn solve(take points: List<Point>, tolerance: Tolerance, report: fn(Int, Eff
   Solution { points: targets.points, weights: trial.weights, diagram: trial.diagram, worst_error }
 }
 
-fn solve_level(targets: Targets, tolerance: F64, report: fn(Int, Effort)) -> Trial {
+fn solve_level(targets: Targets, goal: Goal, report: fn(Int, Effort)) -> Trial {
   var effort = Effort {}
   var trial = if targets.points.size > coarsest_size {
     coarse = levels.coarsen(targets)
-    solved = solve_level(coarse, coarse_tolerance, report)
+    solved = solve_level(coarse, coarse_goal, report)
     first_trial(targets, levels.refine(coarse, solved, targets.points), solved.diagram, edit effort)
   } else {
     Trial(targets, List.filled(targets.points.size, 0.0), edit effort)
   }
 
-  newton.balance(targets, edit trial, tolerance, edit effort)
+  newton.balance(targets, edit trial, goal, edit effort)
   report(targets.points.size, effort)
   trial
 }
