@@ -28,6 +28,12 @@ pub inline fn Sites.border(self, site: Int, neighbor: u32) -> Border {
   Border { normal: theirs - own, limit, neighbor }
 }
 
+// How fast a cell gains area from a neighbor as its weight rises. Their edge moves by the change in
+// the weight, over twice the distance between the two sites.
+pub inline fn Sites.rate(self, site: Int, neighbor: Int, edge: Point) -> F64 {
+  (edge.length_squared() / (@points[neighbor] - @points[site]).length_squared()).sqrt() / 2.0
+}
+
 // Two borders that turn by less than this, in radians, are too nearly parallel to say where they
 // meet. A corner may be outside the tile by `rim_margin`, for rounding.
 pub const least_turn = 1e-6

@@ -6,6 +6,7 @@ import parallel
 import ./diagram { Diagram }
 import ./geometry { Point, Sites }
 import ./linear { Solver }
+import ./polish
 
 const chunk_size = 2048
 const max_steps = 200
@@ -110,12 +111,16 @@ pub inline fn Trial.sites(self, targets: Targets) -> Sites {
 // Adds a multiple of `direction` to the weights, and cuts the cells again. A direction is in
 // average cells, and not in tiles, so that its squares aren't too small for an F32.
 fn Trial.move(edit self, targets: Targets, direction: [F32], length: F64, edit effort: Effort) {
-  effort.passes += 1
   scale = length / F64(@weights.size)
   @weights.parallel_chunks(chunk_size, (start, edit weights) => {
     for i, edit weight in weights { weight += scale * F64(direction[start + i]) }
   })
 
+  @recut(targets, edit effort)
+}
+
+fn Trial.recut(edit self, targets: Targets, edit effort: Effort) {
+  effort.passes += 1
   @fit = if @diagram.recut(Sites { points: targets.points, weights: @weights }) {
     Fit.of(@diagram.areas, targets)
   } else {
@@ -132,6 +137,7 @@ pub fn balance(targets: Targets, edit trial: Trial, goal: Goal, edit effort: Eff
   var solver = Solver(trial.diagram.rates(trial.sites(targets)))
   var length = 1.0, iterations = 0
   for step in 0..max_steps {
+    while not trial.fit.meets(goal) and trial.polish(targets, goal, least_area, edit effort) {}
     if trial.fit.meets(goal) { return }
     if iterations > slow_iterations {
       solver = Solver(trial.diagram.rates(trial.sites(targets)))
@@ -150,6 +156,34 @@ pub fn balance(targets: Targets, edit trial: Trial, goal: Goal, edit effort: Eff
       length = 0.25
     }
   }
+}
+
+// Mends the few cells that miss the goal, if it's that close. Returns whether that helped.
+fn Trial.polish(
+  edit self,
+  targets: Targets,
+  goal: Goal,
+  least_area: F64,
+  edit effort: Effort,
+) -> Bool {
+  if not (@fit.typical_error < goal.worst_error and @fit.typical_error <= goal.typical_error) {
+    return false
+  }
+
+  shifts =
+    polish.shifts(targets, @diagram, @sites(targets), 0.9 * goal.worst_error) else return false
+  last_error = @fit.worst_error
+  for shift in shifts { @weights[shift.site] += shift.weight }
+  @recut(targets, edit effort)
+  if @fit.worst_error <= max(last_error / 2.0, goal.worst_error)
+      and @fit.smallest_area >= least_area {
+    effort.steps += 1
+    return true
+  }
+
+  for shift in shifts { @weights[shift.site] -= shift.weight }
+  @recut(targets, edit effort)
+  false
 }
 
 fn accuracy_for(fit: Fit, goal: Goal) -> F64 {

@@ -65,11 +65,6 @@ fn Builder.add_any_cell(edit self, patch: Patch, sites: Sites, cell: Int, edit b
   bench.load(sites, site, patch.rings.of(cell))
   @links.grow_to(@count + bench.shape.corners.size, Link { low: 0, high: 0, strength: 0.0 })
   bench.shape.each_edge((from, to) => if from.neighbor < first_side {
-    apart = sites.points[from.neighbor] - sites.points[site]
-    @add(
-      cell,
-      from.neighbor,
-      F32(((to - from.at).length_squared() / apart.length_squared()).sqrt() / 2.0),
-    )
+    @add(cell, from.neighbor, F32(sites.rate(site, from.neighbor, to - from.at)))
   })
 }
