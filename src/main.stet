@@ -64,24 +64,33 @@ fn description(map: HeightMap) -> Text {
   lines.join("\n")
 }
 
+// Returns the tile's shape and its worst cell's error. The cells aren't kept, since they're large.
+fn shape_tile(lettering: Lettering, options: Options) -> (HeightMap, F64) {
+  solution = solve(lettering, options)
+  (HeightMap.carve(solution.diagram, solution.sites(), options.pixels), solution.worst_error)
+}
+
 fn run(options: Options) {
   lettering = Lettering(options.message)
   for warning in legibility.warnings(lettering, options.cells) {
     io.print_error("sunlight-tile: warning: {warning}")
   }
 
-  solution = solve(lettering, options)
-  map = HeightMap.carve(solution.diagram, solution.sites(), options.pixels)
-  heights = png.gray(map.side, map.levels, description(map))
-  wall = preview.picture(map)
-
+  (map, worst_error) = shape_tile(lettering, options)
   folder: Path = if options.out is some(named) { named.path() } else { "tile" }
+  shades = preview.shades(map)
   io.make_folders(folder)
-  io.save("{folder}/heights.png", heights)
-  io.save("{folder}/wall.png", wall)
+  io.save_with(
+    "{folder}/heights.png",
+    add => png.write_gray(map.side, map.levels, description(map), add),
+  )
+  io.save_with(
+    "{folder}/wall.png",
+    add => png.write_indexed(map.side, shades, preview.palette(), add),
+  )
 
   tolerance = options.tolerance.without_exponent()
-  worst = percent_text(solution.worst_error)
+  worst = percent_text(worst_error)
   Console.print("Every cell is within {tolerance}% of its share. The worst is off by {worst}.")
   Console.print("Saved heights.png and wall.png in {options.out?.text() else "tile"}.")
   Console.print(description(map))
@@ -112,8 +121,8 @@ fn solve_problem(problem: SolveError, tolerance: Percent) -> Text {
 
 fn main() -> u8 {
   // Nothing is saved unless the cells have passed their checks.
-  claim before io.save(_, _, _) { transport.solve returned _ }
-  claim never uses files except [io.save, io.make_folders]
+  claim before io.save_with(_, _, _) { transport.solve returned _ }
+  claim never uses files except [io.save_with, io.make_folders]
 
   options = cli.read<Options>("sunlight-tile") catch e { return cli.report(e) }
   if options.threads is some(threads) { cores.at_most(threads) }

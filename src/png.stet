@@ -12,76 +12,94 @@ table Format | bit_depth: u8 | color_type: u8 {
 
 pub data Color { red: u8, green: u8, blue: u8 }
 
-// A square picture in 16-bit gray, from the top row down. The comment has to be ASCII.
-pub fn gray(side: Int, levels: [u16], comment: Str) -> List<u8> {
+// Writes a square picture in 16-bit gray, from the top row down, by passing `add` a piece at a
+// time. The comment has to be ASCII.
+pub fn write_gray<E>(side: Int, levels: [u16], comment: Str, add: fn([u8]) fails E) {
   require side > 0, levels.size == side * side
 
-  var pixels = List<u8>()
-  for level in levels { pixels.put_be16(level) }
-  encode(side, :gray, "tEXt", concat(["Comment\0", comment]), pixels)
+  add(header(side, :gray, "tEXt", concat(["Comment\0", comment])))
+  write_rows(
+    side,
+    2 * side,
+    (row, edit bytes) => store_levels(levels.chunk(row, side), edit bytes),
+    add,
+  )
 }
 
-// A square picture whose pixels are positions in a palette, from the top row down.
-pub fn indexed(side: Int, pixels: [u8], palette: [Color; 256]) -> List<u8> {
+simd fn store_levels(levels: [u16], edit bytes: [u8]) {
+  require bytes.size == 2 * levels.size
+
+  for i, level in levels { bytes.store_be16(2 * i, level) }
+}
+
+// The same for a picture whose pixels are positions in a palette.
+pub fn write_indexed<E>(side: Int, pixels: [u8], palette: [Color; 256], add: fn([u8]) fails E) {
   require side > 0, pixels.size == side * side
 
   var colors = List<u8>()
   for color in palette { colors.extend([color.red, color.green, color.blue]) }
-  encode(side, :indexed, "PLTE", colors, pixels)
+  add(header(side, :indexed, "PLTE", colors))
+  write_rows(side, side, (row, edit bytes) => bytes.copy_from(pixels.chunk(row, side)), add)
 }
 
-fn encode(side: Int, format: Format, extra_kind: Str, extra: [u8], pixels: [u8]) -> List<u8> {
-  var header = List<u8>()
-  header.put_be32(u32(side))
-  header.put_be32(u32(side))
-  header.extend([format.bit_depth, format.color_type, 0, 0, 0])
-
-  var rows = List<u8>()
-  for row in pixels.chunks(pixels.size / side) {
-    rows.push(0)  // The row has no filter.
-    rows.extend(row)
-  }
-
-  var file = copy signature
-  add_chunk(edit file, "IHDR", header)
-  add_chunk(edit file, extra_kind, extra)
-  add_chunk(edit file, "IDAT", zlib_stored(rows))
-  add_chunk(edit file, "IEND", [])
-  file
+fn header(side: Int, format: Format, extra_kind: Str, extra: [u8]) -> List<u8> {
+  var sizes = List<u8>()
+  sizes.put_be32(u32(side))
+  sizes.put_be32(u32(side))
+  sizes.extend([format.bit_depth, format.color_type, 0, 0, 0])
+  concat([signature, chunk("IHDR", sizes), chunk(extra_kind, extra)])
 }
 
-fn add_chunk(edit file: List<u8>, kind: Str, contents: [u8]) {
-  file.put_be32(u32(contents.size))
-  file.extend(kind)
-  file.extend(contents)
-  file.put_be32(crc.crc32(crc.crc32(0, kind), contents))
+fn chunk(kind: Str, contents: [u8]) -> List<u8> {
+  checksum = crc.crc32(crc.crc32(0, kind), contents)
+  concat([u32(contents.size).be_bytes(), kind, contents, checksum.be_bytes()])
 }
 
-fn zlib_stored(bytes: [u8]) -> List<u8> {
-  require bytes.size > 0
+// Writes the rest of a file: a chunk with the rows as a zlib stream of stored blocks, and the end.
+fn write_rows<E>(rows: Int, row_size: Int, fill: fn(Int, edit [u8]), add: fn([u8]) fails E) {
+  total = rows * (1 + row_size)
+  opening = concat(["IDAT", [u8(0x78), 0x01]])
+  add(u32(6 + total + 5 * total.ceil_div(max_block_size)).be_bytes())
+  add(opening)
 
-  var stream: List<u8> = [0x78, 0x01]
-  for start in 0..bytes.size by max_block_size {
-    end = min(start + max_block_size, bytes.size)
-    stream.push(if end == bytes.size { 1 } else { 0 })
-    stream.put_le16(u16(end - start))
-    stream.put_le16(~u16(end - start))
-    stream.extend(bytes[start..end])
-  }
-
-  stream.put_be32(adler32(bytes))
-  stream
-}
-
-fn adler32(bytes: [u8]) -> u32 {
-  var low = 1, high = 0
-  for run in bytes.chunks(4096) {
-    for byte in run {
-      low += byte
-      high += low
+  // `waiting` has the rows' bytes that aren't yet in a block.
+  var checksum = crc.crc32(0, opening), adler: u32 = 1, waiting = List<u8>(), row = 0
+  for start in 0..total by max_block_size {
+    size = min(total - start, max_block_size)
+    while waiting.size < size {
+      waiting.grow_by(1 + row_size, 0)  // The first byte says that the row has no filter.
+      fill(row, edit waiting.last_items(row_size))
+      row += 1
     }
 
-    (low, high) = (low % adler_modulus, high % adler_modulus)
+    block_header =
+      concat([[u8(start + size == total)], u16(size).le_bytes(), (~u16(size)).le_bytes()])
+    add(block_header)
+    add(waiting[..size])
+    checksum = crc.crc32(crc.crc32(checksum, block_header), waiting[..size])
+    adler = adler32(adler, waiting[..size])
+    waiting.remove_range(0, size)
+  }
+
+  add(concat([
+    adler.be_bytes(),
+    crc.crc32(checksum, adler.be_bytes()).be_bytes(),
+    chunk("IEND", []),
+  ]))
+}
+
+// Returns the checksum of some earlier bytes and then these. That of no bytes is 1.
+simd fn adler32(earlier: u32, bytes: [u8]) -> u32 {
+  var low = Int(earlier & 0xffff), high = Int(earlier >> 16)
+  for run in bytes.chunks(4096) {
+    // A byte counts toward `high` once for each place from its own to the end.
+    var sum: u32 = 0, weighted: u32 = 0
+    for i, byte in run.first_items(4096) {
+      sum += byte
+      weighted += u32(byte) * u32(run.size - i)
+    }
+
+    (low, high) = ((low + sum) % adler_modulus, (high + low * run.size + weighted) % adler_modulus)
   }
 
   u32(high * 65536 + low)

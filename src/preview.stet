@@ -115,10 +115,12 @@ fn Wall.shades(self) -> List<u8> {
   shades
 }
 
-// Draws the wall as a PNG file.
-pub fn picture(map: HeightMap) -> List<u8> {
-  var palette = [Color { red: 0, green: 0, blue: 0 }; 256]
-  for shade, edit color in palette {
+// Returns the wall's pixels from the top row down, as positions in the palette.
+pub fn shades(map: HeightMap) -> List<u8> { Wall(map).shades() }
+
+pub fn palette() -> [Color; 256] {
+  var colors = [Color { red: 0, green: 0, blue: 0 }; 256]
+  for shade, edit color in colors {
     // This runs from the blue of a shadow, through gold, to white.
     t = F64(shade) / 255.0
     color = Color {
@@ -128,7 +130,7 @@ pub fn picture(map: HeightMap) -> List<u8> {
     }
   }
 
-  png.indexed(map.side, Wall(map).shades(), palette)
+  colors
 }
 
 fn byte_for(fraction: F64) -> u8 {

@@ -103,12 +103,12 @@ expect shades_for([0.0, 0.0]) == [0, 0]
 fn expect_plain_picture(map: HeightMap) {
   (counts, plain_counts) = (count_rays(map), plain_preview.count_rays(map))
   (light, plain_light) = (light_on_wall(map), plain_preview.light_on_wall(map))
-  (shades, plain_shades) = (Wall(map).shades(), plain_preview.expose(light))
+  (fast_shades, plain_shades) = (shades(map), plain_preview.expose(light))
   var differences = 0.0
   for pixel, count in counts {
     differences += (count - F64(plain_counts[pixel])).abs()
     if count == F64(plain_counts[pixel]) { expect light[pixel].is_near(plain_light[pixel], 1e-9) }
-    expect (Int(shades[pixel]) - Int(plain_shades[pixel])).abs() <= 1
+    expect (Int(fast_shades[pixel]) - Int(plain_shades[pixel])).abs() <= 1
   }
 
   expect differences <= 2.0 + 2.0 * F64(rays_per_patch * (map.side - 1).pow(2)) / 10_000.0
