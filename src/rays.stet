@@ -9,7 +9,7 @@ import parallel
 import random
 import vectors { vec2 }
 import ./geometry { Point }
-import ./relief { HeightMap, refractive_index, tile_mm, top_level, wall_distance_mm }
+import ./relief { HeightMap, Side, refractive_index, tile_mm, top_level, wall_distance_mm }
 
 // The width of the piece of wall that's shown.
 pub const view_mm = 130.0
@@ -34,11 +34,13 @@ pub fn sunbeam(number: Int) -> Point {
   vec2(radius * angle.cos(), radius * angle.sin())
 }
 
-// The sideways parts of each beam's unit vector, as the bits of two F32s, so that one load gets
-// both. By Snell's law they're also those of its direction inside the tile, times the index.
-fn packed_beams() -> [u64; sun_samples] {
-  var beams = [u64(0); sun_samples]
-  for number, edit beam in beams {
+// For each random byte, the sideways parts of its beam's unit vector, as the bits of two F32s, so
+// that one load gets both. By Snell's law they're also those of its direction inside the tile,
+// times the index.
+fn packed_beams() -> [u64; 256] {
+  var beams = [u64(0); 256]
+  for byte, edit beam in beams {
+    number = byte * sun_samples / 256
     sideways = (sunbeam(number) / (1.0 + sunbeam(number).length_squared()).sqrt()).to_f32()
     beam = u64(sideways.x.bits()) | (u64(sideways.y.bits()) << 32)
   }
@@ -82,21 +84,44 @@ inline fn Generators.fractions(edit self) -> Lanes {
   fractions
 }
 
-// The rays that one batch has counted. Most batches light only a band of the wall, and the rest of
-// `counts` is never touched, so it takes no memory. Its last item counts the rays that were lost.
-// `carries` lists a pixel each time that its count passes 65,535 and starts again.
-type Tally { counts: List<u16>, carries: List<u32>, first_lit: Int, last_lit: Int }
+// The rays that one batch has counted, on a picture with a border of one pixel for those that miss.
+// Most batches light only a band of it, and the rest of `counts` is never touched, so it takes no
+// memory. `carries` lists a pixel each time that `carry` is taken off its count.
+type Tally { counts: List<u16>, carries: List<u32> = [], first_lit: Int, last_lit: Int = 0 }
 
-fn Tally.add(edit self, pixels: [[i32; lanes]]) {
+const carry: u16 = 0x8000
+
+// A sunbeam's spot spans many rows, which would compete for one set of the cache's lines if they
+// were a power of two apart.
+inline fn row_stride(side: Int) -> Int { side + 32 }
+
+fn Tally.new(side: Int) -> Tally {
+  size = row_stride(side) * (side + 2)
+  Tally { counts: List.filled(size, u16(0)), first_lit: size }
+}
+
+type Pixels = [u32; lanes]
+
+fn Tally.add(edit self, rays: [Pixels; rays_per_patch]) {
   hint.no_inline()
   edit counts = @counts[..]
-  for row in pixels {
-    for pixel in row {
-      edit count = counts[pixel]
-      count = count +% 1
-      if count == 0 {
-        hint.cold_path()
-        @carries.push(u32(pixel))
+
+  // Each count begins below `carry`, so it can't wrap.
+  var bits: u16 = 0
+  for ray in 0..rays_per_patch {
+    for pixel in rays[ray] {
+      count = counts[pixel] +% 1
+      counts[pixel] = count
+      bits |= count
+    }
+  }
+
+  if bits < carry { return }
+  for pixels in rays[..] {
+    for pixel in pixels[..] {
+      if counts[pixel] >= carry {
+        counts[pixel] -= carry
+        @carries.push(pixel)
       }
     }
   }
@@ -105,25 +130,13 @@ fn Tally.add(edit self, pixels: [[i32; lanes]]) {
 // The rays on each pixel of a picture that's as wide as the map.
 pub type Hits { side: Int, tallies: List<Tally> }
 
-// A sunbeam's spot spans many rows, which would compete for one set of the cache's lines if they
-// were a power of two apart.
-inline fn row_stride(side: Int) -> Int { side + 32 }
-
 // Each row of patches has its own random numbers, and the counts are integers, so the threads can't
 // change the result.
 pub fn Hits.trace(map: HeightMap) -> Hits {
-  beams = packed_beams()
-  strips = (map.side - 1).ceil_div(lanes)
-  tallies = parallel.filled_by(min(batches, strips), batch => {
-    size = row_stride(map.side) * map.side
-    var tally = Tally {
-      counts: List.filled(size + 1, u16(0)),
-      carries: [],
-      first_lit: size,
-      last_lit: 0,
-    }
-
-    parts = min(batches, strips)
+  (beams, strips) = (packed_beams(), (map.side - 1).ceil_div(lanes))
+  parts = min(batches, strips)
+  tallies = parallel.filled_by(parts, batch => {
+    var tally = Tally(map.side)
     for strip in batch * strips / parts..(batch + 1) * strips / parts {
       trace_strip(map, beams, strip * lanes, edit tally)
     }
@@ -135,74 +148,77 @@ pub fn Hits.trace(map: HeightMap) -> Hits {
   Hits { side: map.side, tallies }
 }
 
-simd fn trace_strip(map: HeightMap, beams: [u64; sun_samples], first_row: Int, edit tally: Tally) {
-  side = map.side
-  rows = i32(min(lanes, side - 1 - first_row))
-  (stride, lost) = (i32(row_stride(side)), i32(row_stride(side) * side))
+// Lengths in the wall's pixels. Places there are measured from the top left of the border, so they
+// run as the map's rows and columns do, except that the map is a mirror image.
+type Scales { pitch: F32, margin: F32, level: F32, slope_for_level: F32, distance: F32, side: Side }
 
-  // Places on the wall are in pixels from its top left, so they run the same way as the map's rows
-  // and columns do, except that the map is a mirror image.
-  (pitch_mm, pixel_mm) = (tile_mm / F64(side - 1), view_mm / F64(side))
+fn Scales.of(map: HeightMap) -> Scales {
+  (pitch_mm, pixel_mm) = (tile_mm / F64(map.side - 1), view_mm / F64(map.side))
   level_mm = map.depth_mm / F64(top_level)
-  (pitch, margin) = (F32(pitch_mm / pixel_mm), F32((view_mm - tile_mm) / 2.0 / pixel_mm))
-  (slope_for_level, level) = (F32(level_mm / pitch_mm), F32(level_mm / pixel_mm))
-  (distance, width) = (F32(wall_distance_mm / pixel_mm), F32(side))
-  index = F32(refractive_index)
+  Scales {
+    pitch: F32(pitch_mm / pixel_mm),
+    margin: F32(1.0 + (view_mm - tile_mm) / 2.0 / pixel_mm),
+    level: F32(level_mm / pixel_mm),
+    slope_for_level: F32(level_mm / pitch_mm),
+    distance: F32(wall_distance_mm / pixel_mm),
+    side: map.side,
+  }
+}
 
-  var tops = [F32(0); lanes], lane_numbers = [i32(0); lanes]
-  for k in 0..lanes {
-    tops[k] = margin + F32(first_row + k) * pitch
-    lane_numbers[k] = i32(k)
+// A column of a strip's patches. The level at (u, v) within one is
+// corner + along_top * u + along_left * v + twist * u * v. Its corner is at (x, y).
+type Patches { corner: Lanes, along_top: Lanes, along_left: Lanes, twist: Lanes, x: F32, y: Lanes }
+
+simd fn trace_strip(map: HeightMap, beams: [u64; 256], first_row: Int, edit tally: Tally) {
+  require 0 <= first_row < map.side
+
+  (scales, zeros) = (Scales.of(map), [F32(0); lanes])
+  var patches = Patches {
+    corner: zeros,
+    along_top: zeros,
+    along_left: zeros,
+    twist: zeros,
+    x: 0.0,
+    y: zeros,
+  }
+
+  for k, edit y in patches.y {
+    y = if first_row + k < map.side - 1 {
+      scales.margin + F32(first_row + k) * scales.pitch
+    } else {
+      F32.infinity()
+    }
   }
 
   var generators = Generators(first_row), right_edge = column_levels(map, 0, first_row)
-  var across = [[F32(0); lanes]; rays_per_patch], down = copy across
-  var chosen = [[u64(0); lanes]; rays_per_patch], pixels = [[i32(0); lanes]; rays_per_patch]
-  var first_lit = [lost; lanes], last_lit = [i32(0); lanes]
-  for column in 0..side - 1 {
+  var across = [zeros; rays_per_patch], down = [zeros; rays_per_patch]
+  var numbers = [u8(0); lanes * rays_per_patch], chosen = [u64(0); lanes * rays_per_patch]
+  var pixels = [[u32(0); lanes]; rays_per_patch]
+  var first_lit = [u32.max_value(); lanes], last_lit = [u32(0); lanes]
+  for column in 0..map.side - 1 {
+    left_edge = right_edge
+    right_edge = column_levels(map, column + 1, first_row)
     for ray in 0..rays_per_patch {
       across[ray] = generators.fractions()
       down[ray] = generators.fractions()
       drawn = generators.next()
-      for k in 0..lanes { chosen[ray][k] = drawn[k] >> 57 }
+      for k in 0..lanes { numbers[ray * lanes + k] = u8(drawn[k] >> 56) }
     }
 
-    for edit row in chosen {
-      for edit beam in row { beam = beams[Int(beam & 127)] }
+    look_up(beams, numbers, edit chosen)
+    patches.x = F32(map.side + 2) - scales.margin - F32(column) * scales.pitch
+    for k in 0..lanes {
+      patches.corner[k] = left_edge[k]
+      patches.along_top[k] = right_edge[k] - left_edge[k]
+      patches.along_left[k] = left_edge[k + 1] - left_edge[k]
+      patches.twist[k] = right_edge[k + 1] - left_edge[k + 1] - patches.along_top[k]
     }
 
-    left_edge = right_edge
-    right_edge = column_levels(map, column + 1, first_row)
-    left = width - margin - F32(column) * pitch
     for ray in 0..rays_per_patch {
+      landed = land(scales, patches, across[ray], down[ray], chosen[ray * lanes..(ray + 1) * lanes])
+      pixels[ray] = landed
       for k in 0..lanes {
-        // The surface of a patch is bilinear.
-        (u, v) = (across[ray][k], down[ray][k])
-        (along_top, along_left) = (right_edge[k] - left_edge[k], left_edge[k + 1] - left_edge[k])
-        twist = right_edge[k + 1] - left_edge[k + 1] - along_top
-        (rise_x, rise_y) = (twist.mul_add(v, along_top), twist.mul_add(u, along_left))
-        height = rise_y.mul_add(v, along_top.mul_add(u, left_edge[k]))
-
-        // This is Snell's law for the normal (nx, ny, 1), scaled so that it needn't be a unit
-        // vector. The beam's z is the root of index² - bx² - by², to within a billionth.
-        (nx, ny) = (rise_x * slope_for_level, rise_y * slope_for_level)
-        bx = F32.from_bits(u32.wrap(chosen[ray][k]))
-        by = F32.from_bits(u32(chosen[ray][k] >> 32))
-        bz = bx.mul_add(bx, by * by).mul_add(-0.5 / index, index)
-        normal_squared = nx.mul_add(nx, ny.mul_add(ny, 1.0))
-        cosine = bx.mul_add(nx, by.mul_add(ny, bz))
-
-        // A ray that's reflected gets a NaN here, and so lands nowhere.
-        bend = cosine.mul_add(cosine, normal_squared * (1.0 - index * index)).sqrt() - cosine
-        travel = height.mul_add(-level, distance) / bz.mul_add(normal_squared, bend)
-        x = bx.mul_add(normal_squared, nx * bend).mul_add(travel, u.mul_add(-pitch, left))
-        y = (-by.mul_add(normal_squared, ny * bend)).mul_add(travel, v.mul_add(pitch, tops[k]))
-
-        lands = (x >= 0.0) & (x < width) & (y >= 0.0) & (y < width) & (lane_numbers[k] < rows)
-        pixel = i32(y.to_int_clamped(0, 4095)) *% stride +% i32(x.to_int_clamped(0, 4095))
-        pixels[ray][k] = if lands { pixel } else { lost }
-        first_lit[k] = min(first_lit[k], pixels[ray][k])
-        last_lit[k] = max(last_lit[k], if lands { pixel } else { 0 })
+        (first_lit[k], last_lit[k]) = (min(first_lit[k], landed[k]), max(last_lit[k], landed[k]))
       }
     }
 
@@ -213,6 +229,56 @@ simd fn trace_strip(map: HeightMap, beams: [u64; sun_samples], first_row: Int, e
     tally.first_lit = min(tally.first_lit, first_lit[k])
     tally.last_lit = max(tally.last_lit, last_lit[k])
   }
+}
+
+// This is quicker as plain loads and stores than as the vector code that `trace_strip` would get.
+fn look_up(beams: [u64; 256], numbers: [u8; 256], edit chosen: [u64; 256]) {
+  hint.no_inline()
+  for ray in 0..rays_per_patch {
+    for k in 0..lanes { chosen[ray * lanes + k] = beams[numbers[ray * lanes + k]] }
+  }
+}
+
+// Follows a ray from inside each patch to its pixel.
+inline fn land(
+  scales: Scales,
+  patches: Patches,
+  across: Lanes,
+  down: Lanes,
+  beams: [u64],
+) -> Pixels {
+  (index, stride) = (F32(refractive_index), u32(row_stride(scales.side)))
+  var pixels = [u32(0); lanes]
+  for k in 0..lanes {
+    (u, v) = (across[k], down[k])
+    rise_x = patches.twist[k].mul_add(v, patches.along_top[k])
+    rise_y = patches.twist[k].mul_add(u, patches.along_left[k])
+    height = rise_y.mul_add(v, patches.along_top[k].mul_add(u, patches.corner[k]))
+
+    // This is Snell's law for the normal (nx, ny, 1), scaled so that it needn't be a unit vector.
+    // The beam's z is the root of index² - bx² - by², to within a billionth.
+    (nx, ny) = (rise_x * scales.slope_for_level, rise_y * scales.slope_for_level)
+    (bx, by) = (F32.from_bits(u32.wrap(beams[k])), F32.from_bits(u32(beams[k] >> 32)))
+    bz = bx.mul_add(bx, by * by).mul_add(-0.5 / index, index)
+    normal_squared = nx.mul_add(nx, ny.mul_add(ny, 1.0))
+    cosine = bx.mul_add(nx, by.mul_add(ny, bz))
+
+    // A ray that's reflected gets a NaN here. That puts it on the border, with those that miss.
+    bend = cosine.mul_add(cosine, normal_squared * (1.0 - index * index)).sqrt() - cosine
+    travel = height.mul_add(-scales.level, scales.distance) / bz.mul_add(normal_squared, bend)
+    x = bx.mul_add(normal_squared, nx * bend).mul_add(travel, u.mul_add(-scales.pitch, patches.x))
+    y = by
+      .mul_add(normal_squared, ny * bend)
+      .mul_add(-travel, v.mul_add(scales.pitch, patches.y[k]))
+    pixels[k] = pixel_for(y, scales.side) *% stride +% pixel_for(x, scales.side)
+  }
+
+  pixels
+}
+
+inline fn pixel_for(place: F32, side: Side) -> u32 {
+  border = F32(side + 1)
+  u32((if place < border { place } else { border }).to_int_clamped(0, 4097))
 }
 
 // The levels down one side of a strip's patches. Lanes past the map's last row repeat it.
@@ -229,14 +295,14 @@ inline fn column_levels(map: HeightMap, column: Int, first_row: Int) -> [F32; la
 pub simd fn Hits.add_row(self, row: Int, amount: F64, edit totals: [F64]) {
   require totals.size == @side
 
-  start = row * row_stride(@side)
+  start = (row + 1) * row_stride(@side) + 1
   end = start + @side
   for tally in @tallies {
     if end <= tally.first_lit or start > tally.last_lit { continue }
     for column, count in tally.counts[start..end] { totals[column] += F64(count) * amount }
-    for pixel in tally.carries[tally.carries.partition_point(carry => carry < start)..] {
+    for pixel in tally.carries[tally.carries.partition_point(pixel => pixel < start)..] {
       if pixel >= end { break }
-      totals[pixel - start] += 65536.0 * amount
+      totals[pixel - start] += F64(carry) * amount
     }
   }
 }

@@ -8,16 +8,13 @@ test "each lane draws its own row's numbers" (first_row: u16) {
 }
 
 test "a pixel can count more rays than fit in 16 bits" {
-  var tally = Tally {
-    counts: List.filled(2 * row_stride(2), u16(0)),
-    carries: [],
-    first_lit: 0,
-    last_lit: 99,
+  var tally = Tally { ..Tally(2), first_lit: 0, last_lit: 999 }
+  for _ in 0..500 {
+    tally.add([[u32(2 * row_stride(2) + 2); lanes]; rays_per_patch])
   }
 
-  tally.add(List.filled(9000, [i32(row_stride(2) + 1); lanes]))
   hits = Hits { side: 2, tallies: [tally] }
   var totals = [0.0; 4]
   for row in 0..2 { hits.add_row(row, 1.0, edit totals.chunk(row, 2)) }
-  expect totals == [0.0, 0.0, 0.0, 144_000.0]
+  expect totals == [0.0, 0.0, 0.0, 128_000.0]
 }
