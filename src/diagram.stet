@@ -6,7 +6,7 @@ import ./index { Index }
 import ./laplacian { Block, Laplacian }
 import ./patch { Patch }
 import ./rates
-import ./rings { Rings }
+import ./rings { Ring, Rings }
 
 // A cell that has missed a rival overlaps it. So if the areas add up to the tile's, to within this
 // much rounding, none has.
@@ -21,12 +21,14 @@ const max_rounds = 200
 pub type Diagram {
   pub readonly areas: List<F64>,
   patches: List<Patch>,
-  patch_bits: Int,
+  patch_bits: PatchBits,
   rings_agree: Bool = false,
 }
 
+type PatchBits = Int where 7 <= it <= 12
+
 // Large patches trade fewer tips, but there have to be enough to keep the threads busy.
-fn patch_bits_for(count: Int) -> Int { (u64(count).bit_width() - 6).clamp(7, 12) }
+fn patch_bits_for(count: Int) -> PatchBits { (u64(count).bit_width() - 6).clamp(7, 12) }
 
 // Makes a diagram whose cells are still to be cut. `rings_for` is given the first site and the size
 // of each patch, and returns its guess at their neighbors, or none to give up.
@@ -105,6 +107,10 @@ pub fn Diagram.total_area(self) -> F64 {
 // A cell's neighbors in counterclockwise order, including any sides of the rim.
 pub inline fn Diagram.ring(self, site: Int) -> [u32] {
   @patches[site >> @patch_bits].rings.of(site & ((1 << @patch_bits) - 1))
+}
+
+pub inline fn Diagram.short_ring(self, site: Int) -> Ring {
+  @patches[site >> @patch_bits].rings.short[site & ((1 << @patch_bits) - 1)]
 }
 
 // This matrix times a small change in the weights is the change in the areas.

@@ -140,13 +140,13 @@ simd fn soften(
 
     // Slopes are measured from one that's nearby, so that an F32 has enough digits.
     (base, scale) = (planes[search.found[0]].slope, 1.0 / (softness * F64(2).ln()))
-    var total = [0.0; lanes], slope_x = [F32(0); lanes], slope_y = [F32(0); lanes]
+    var total = [F32(0); lanes], slope_x = [F32(0); lanes], slope_y = [F32(0); lanes]
     for node in search.found {
       plane = planes[node]
       slope = (plane.slope - base).to_f32()
       for k in 0..lanes {
         part = approximate.exp2(F32((plane.height(x[k], y[k]) - top[k]) * scale))
-        total[k] += F64(part)
+        total[k] += part
         (slope_x[k], slope_y[k]) =
           (part.mul_add(slope.x, slope_x[k]), part.mul_add(slope.y, slope_y[k]))
       }
@@ -154,8 +154,8 @@ simd fn soften(
 
     for k, point in points[start..end] {
       weights[start - first + k] =
-        point.length_squared() - 2.0 * (top[k] + softness * total[k].ln())
-      inside[start - first + k] = base.to_f32() + vec2(slope_x[k], slope_y[k]) / F32(total[k])
+        point.length_squared() - 2.0 * (top[k] + softness * F64(total[k]).ln())
+      inside[start - first + k] = base.to_f32() + vec2(slope_x[k], slope_y[k]) / total[k]
     }
 
     start = end

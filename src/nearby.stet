@@ -3,19 +3,20 @@
 // around it. So a search starts at a point's own node and spreads, and needn't climb the tree.
 import ./diagram { Diagram }
 import ./geometry { first_side }
+import ./rings { slots }
 
 // A family is the points below this many nodes in a row. They're searched for together, with one
 // in each lane of a vector.
 const nodes_in_family = 4
 pub const lanes = 4 * nodes_in_family
 
-// `found` lists the nodes that a search has reached, and `is_found` has a bit for each node.
+// `found` lists the nodes that a search has reached, and `is_found` has a 1 for each of them.
 pub type Search {
   coarse: read Diagram,
   point_count: Int,
   node_bits: Int,
   pub readonly found: List<u32>,
-  is_found: List<u64>,
+  is_found: List<u8>,
 }
 
 // The coarse level has to be from `levels.coarsen`, for this many points.
@@ -24,7 +25,7 @@ pub fn Search.new(coarse: read Diagram, point_count: Int) -> Search {
   require coarse.areas.size <= point_count <= 4 * coarse.areas.size
 
   nodes = coarse.areas.size
-  is_found = List.filled(nodes.ceil_div(64), u64(0))
+  is_found = List.filled(nodes, u8(0))
   Search { coarse, point_count, node_bits: nodes.trailing_zeros(), found: [], is_found }
 }
 
@@ -33,13 +34,13 @@ pub inline fn Search.first_point(self, node: Int) -> Int { (node * @point_count)
 
 // Begins a search at the nodes of a point's family, and returns where that family ends.
 pub fn Search.begin(edit self, point: Int) -> Int {
-  for node in @found { @is_found[node >> 6] = 0 }
+  for node in @found { @is_found[node] = 0 }
   @found.clear()
   first = (((point + 1) << @node_bits) - 1) / @point_count / nodes_in_family * nodes_in_family
   end = min(first + nodes_in_family, 1 << @node_bits)
   for node in first..end {
     @found.push(u32(node))
-    @is_found[node >> 6] |= u64(1) << (node & 63)
+    @is_found[node] = 1
   }
 
   @first_point(end)
@@ -47,15 +48,34 @@ pub fn Search.begin(edit self, point: Int) -> Int {
 
 // Finds the nodes around one.
 pub inline fn Search.spread(edit self, from: u32) {
-  ring = @coarse.ring(from)
-  var size = @found.size
-  @found.grow_by(ring.size, 0)
-  for neighbor in ring {
-    node = if neighbor < first_side { neighbor } else { from }
-    @found[size] = node
-    size += Int((~@is_found[node >> 6] >> Int(node & 63)) & 1)
-    @is_found[node >> 6] |= u64(1) << Int(node & 63)
+  ring = @coarse.short_ring(from)
+  edit is_found = @is_found[..]
+  var highest: u32 = 0
+  for neighbor in ring { highest = max(highest, neighbor) }
+  if highest >= is_found.size {
+    @spread_slowly(from)
+    return
   }
 
-  @found.truncate(size)
+  // Each neighbor is written, and kept only if it's new, since a branch would be a coin toss.
+  var fresh = [u32(0); slots], count = 0
+  for neighbor in ring {
+    fresh[count] = neighbor
+    count += Int(is_found[neighbor] == 0)
+    is_found[neighbor] = 1
+  }
+
+  size = @found.size
+  @found.extend(fresh)
+  @found.truncate(size + count)
+}
+
+// For a node that touches the rim, or has a long ring.
+fn Search.spread_slowly(edit self, from: u32) {
+  for neighbor in @coarse.ring(from) {
+    if neighbor < first_side and @is_found[neighbor] == 0 {
+      @is_found[neighbor] = 1
+      @found.push(neighbor)
+    }
+  }
 }

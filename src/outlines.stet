@@ -107,3 +107,13 @@ pub inline fn Outlines.areas(self) -> Lanes {
 
   areas
 }
+
+// Returns a bit for each lane that's sound.
+pub inline fn Outlines.sound_cells(self) -> u64 {
+  var sound: u64 = 0
+  for k in 0..lanes {
+    sound |= if @is_sound[k] != 0 { u64(1) << k } else { 0 }
+  }
+
+  sound
+}

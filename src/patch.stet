@@ -85,11 +85,7 @@ simd fn measure(sites: Sites, first: Int, rings: Rings, edit areas: [F64]) -> Li
     start = group * lanes
     outlines = Outlines(sites, first + start, rings.short[start..start + lanes])
     areas[start..start + lanes].copy_from(outlines.areas())
-    var unsound: u64 = 0
-    for k in 0..lanes {
-      unsound |= if outlines.is_sound[k] == 0 { u64(1) << k } else { 0 }
-    }
-
+    var unsound = outlines.sound_cells() ^ ((1 << lanes) - 1)
     while unsound != 0 {
       others.push(start + unsound.trailing_zeros())
       unsound &= unsound - 1
@@ -101,16 +97,25 @@ simd fn measure(sites: Sites, first: Int, rings: Rings, edit areas: [F64]) -> Li
 }
 
 simd fn Patch.announce_all(edit self) {
-  var ring = List<u32>()
+  var doubts = List<(u32, u32, u32)>()
   for cell in 0..@size() {
-    ring.clear()
-    ring.extend(@rings.of(cell))
+    ring = @rings.of(cell)
+    (site, first) = (u32(@first + cell), @first)
     var before = ring.last() else continue
     for neighbor in ring {
-      @tip(neighbor, u32(@first + cell), is_claim: true)
-      @tip_each_other(before, neighbor)
+      // A neighbor with the same corner checks it against the third cell in its own turn.
+      theirs = Int(neighbor) - first
+      if not (0 <= theirs < @size() and @rings.has_corner(theirs, site, before)) {
+        doubts.push((site, before, neighbor))
+      }
+
       before = neighbor
     }
+  }
+
+  for (site, before, neighbor) in doubts {
+    @tip(neighbor, site, is_claim: true)
+    @tip_each_other(before, neighbor)
   }
 }
 

@@ -20,8 +20,8 @@ pub fn Rings.new(count: Int) -> Rings {
 pub inline fn Rings.of(self, cell: Int) -> [u32] {
   if @short[cell][0] == too_long { return @long_ring(cell) }
   if @short[cell][0] == no_ring { return @short[cell][..0] }
-  var size = 1
-  for k in 1..slots { size += Int(@short[cell][k] != @short[cell][0]) }
+  var size: u32 = 1
+  for k in 0..slots { size += u32(@short[cell][k] != @short[cell][0]) }
   @short[cell][..size]
 }
 
@@ -31,6 +31,17 @@ pub inline fn Rings.has(self, cell: Int, neighbor: u32) -> Bool {
   var found: u32 = 0
   for k in 0..slots { found |= u32(@short[cell][k] == neighbor) }
   found != 0 or (@short[cell][0] == too_long and @long_ring(cell).has(neighbor))
+}
+
+// Whether a short ring has one neighbor just after another.
+pub inline fn Rings.has_corner(self, cell: Int, first: u32, second: u32) -> Bool {
+  var firsts: u32 = 0, seconds: u32 = 0
+  for k in 0..slots {
+    firsts |= if @short[cell][k] == first { u32(1) << k } else { 0 }
+    seconds |= if @short[cell][k] == second { u32(1) << k } else { 0 }
+  }
+
+  ((firsts << 1) | (firsts >> (slots - 1))) & seconds != 0
 }
 
 // Sets the ring of a cell that hasn't had one.

@@ -5,6 +5,7 @@ import parallel
 import vectors { vec2 }
 import ./diagram { Diagram }
 import ./geometry { Point, Sites, first_side, half_side }
+import ./rings { Ring, slots }
 
 // The search for the extremes looks at squares of this many samples across.
 const square_size = 32
@@ -31,24 +32,74 @@ data Stretch { owner: Int, floor: F64, next: Int }
 inline fn Survey.locate(self, at: Point, from: Int) -> Stretch {
   var owner = from
   loop {
-    (own_power, own_y) = (@power(owner, at), @sites.points[owner].y)
-    var best = owner, least_gap = 0.0, next = owner, least_drop = F64.infinity()
-    for neighbor in @diagram.ring(owner) {
-      if neighbor >= first_side { continue }
-      gap = @power(neighbor, at) - own_power
-      best = if gap < least_gap { neighbor } else { best }
-      least_gap = if gap < least_gap { gap } else { least_gap }
-
-      // On the way down, the gap closes only to a neighbor whose site is lower.
-      closing = 2.0 * (own_y - @sites.points[neighbor].y)
-      drop = gap / (if closing > 0.0 { closing } else { 0.0 })
-      next = if drop < least_drop { neighbor } else { next }
-      least_drop = if drop < least_drop { drop } else { least_drop }
+    ring = @diagram.short_ring(owner)
+    var highest: u32 = 0
+    for neighbor in ring { highest = max(highest, neighbor) }
+    stretch = if highest < @sites.points.size {
+      @compare(at, owner, ring)
+    } else {
+      @compare_any(at, owner)
     }
 
-    if best == owner { return Stretch { owner, floor: at.y - least_drop, next } }
-    owner = best
+    if stretch.owner == owner { return stretch }
+    owner = stretch.owner
   }
+}
+
+// Compares a cell with some of its neighbors. If one has less power at the place, this returns that
+// one for the owner, and the rest means nothing.
+inline fn Survey.compare(self, at: Point, owner: Int, ring: Ring) -> Stretch {
+  (own_power, own_y) = (@power(owner, at), @sites.points[owner].y)
+  var gaps = [0.0; slots], drops = [0.0; slots], closer: u64 = 0
+  for k in 0..slots {
+    gaps[k] = @power(ring[k], at) - own_power
+    closer |= if gaps[k] < 0.0 { u64(1) << k } else { 0 }
+
+    // On the way down, the gap closes only to a neighbor whose site is lower.
+    closing = 2.0 * (own_y - @sites.points[ring[k]].y)
+    drops[k] = if closing > 0.0 { gaps[k] / closing } else { F64.infinity() }
+  }
+
+  if closer != 0 {
+    return Stretch { owner: ring[least_of(gaps)], floor: at.y, next: owner }
+  }
+
+  soonest = least_of(drops)
+  Stretch { owner, floor: at.y - drops[soonest], next: ring[soonest] }
+}
+
+// Returns the position of the least, which has to be a number.
+inline fn least_of(values: [F64; slots]) -> Int {
+  var least = copy values, found: u64 = 0
+  for step in [4, 2, 1] {
+    others = least
+    for k in 0..slots {
+      least[k] = if others[k ^ step] < others[k] { others[k ^ step] } else { others[k] }
+    }
+  }
+
+  for k in 0..slots {
+    found |= if values[k] == least[k] { u64(1) << k } else { 0 }
+  }
+
+  found.trailing_zeros()
+}
+
+// The same for all the neighbors of a cell that touches the rim or has a long ring.
+fn Survey.compare_any(self, at: Point, owner: Int) -> Stretch {
+  var best = Stretch { owner, floor: -F64.infinity(), next: owner }
+  for some_neighbors in @diagram.ring(owner).chunks(slots) {
+    var ring = [u32(owner); slots]
+    for k, neighbor in some_neighbors {
+      if neighbor < first_side { ring[k] = neighbor }
+    }
+
+    stretch = @compare(at, owner, ring)
+    if stretch.owner != owner { return stretch }
+    if stretch.floor > best.floor { best = stretch }
+  }
+
+  best
 }
 
 pub fn Survey.any_cell(self) -> Int {
@@ -69,7 +120,7 @@ pub type Descent {
 
 // Gets ready to read the columns from `first_column` on, starting at a row. `from` is any cell
 // that isn't empty, and the nearer the better.
-pub fn Survey.descend(self, first_column: Int, columns: Int, row: Int, from: Int) -> Descent {
+pub simd fn Survey.descend(self, first_column: Int, columns: Int, row: Int, from: Int) -> Descent {
   var owner = from, nexts = List<Int>()
   for column in first_column..first_column + columns {
     owner = @locate(@place(column, row), owner).owner
