@@ -36,8 +36,8 @@ pub inline fn Sites.rate(self, site: Int, neighbor: Int, edge: Point) -> F64 {
 
 // Two borders that turn by less than this, in radians, are too nearly parallel to say where they
 // meet. A corner may be outside the tile by `rim_margin`, for rounding.
-pub const least_turn = 1e-6
-pub const rim_margin = 1e-12
+const least_turn = 1e-6
+const rim_margin = 1e-12
 
 // Returns where two borders meet. Working from an `origin` near there keeps a tiny cell's digits.
 inline fn meeting(a: Border, b: Border, origin: Point) -> Point {
@@ -90,6 +90,105 @@ pub fn Polygon.enclose(edit self, edit borders: List<Border>) {
   for border in borders { @cut(border.normal, border.limit, border.neighbor) }
 }
 
+const lanes = 8
+
+// This is `enclose` for the usual cell, with an edge in each lane of a vector. It takes a site's
+// first `count` neighbors, and the rest of `ring` has to repeat the first. It returns false, and
+// leaves the work to `enclose`, if one of them isn't a site or a corner isn't safely on the tile.
+pub inline fn Polygon.enclose_few(
+  edit self,
+  sites: Sites,
+  site: Int,
+  ring: [u32; lanes],
+  count: Int,
+) -> Bool {
+  var neighbors = copy ring, edges = count, highest: u32 = 0
+  for neighbor in ring { highest = max(highest, neighbor) }
+  if highest >= sites.points.size { return false }
+
+  (own, own_weight) = (sites.points[site], sites.weights[site])
+  var normal_x = [0.0; lanes], normal_y = [0.0; lanes], limits = [0.0; lanes]
+  var x = [0.0; lanes], y = [0.0; lanes]
+  while edges >= 3 {
+    for k in 0..lanes {
+      (theirs, weight) = (sites.points[neighbors[k]], sites.weights[neighbors[k]])
+      (normal_x[k], normal_y[k]) = (theirs.x - own.x, theirs.y - own.y)
+      limits[k] = ((theirs - own).dot(theirs + own) + (own_weight - weight)) / 2.0
+    }
+
+    first = Border { normal: vec2(normal_x[0], normal_y[0]), limit: limits[0], neighbor: 0 }
+    second = Border { normal: vec2(normal_x[1], normal_y[1]), limit: limits[1], neighbor: 0 }
+    origin = meeting(first, second, vec2(0.0, 0.0))
+    for k in 0..lanes {
+      limits[k] -= normal_x[k].mul_add(origin.x, normal_y[k] * origin.y)
+    }
+
+    // Corner k is where edge k ends. The spare ones are put at the first, which is near the origin.
+    var unsafe_corners: u64 = 0
+    for k in 0..lanes {
+      (ax, ay, bx, by) =
+        (normal_x[k], normal_y[k], normal_x[(k + 1) % lanes], normal_y[(k + 1) % lanes])
+      turn = ax.mul_add(by, -ay * bx)
+      x[k] = limits[k].mul_add(by, -limits[(k + 1) % lanes] * ay) * (1.0 / turn)
+      y[k] = limits[(k + 1) % lanes].mul_add(ax, -limits[k] * bx) * (1.0 / turn)
+      is_safe = is_safe_corner(turn, ax.mul_add(bx, ay * by), origin + vec2(x[k], y[k]))
+      unsafe_corners |= if is_safe { 0 } else { u64(1) << k }
+    }
+
+    if unsafe_corners.trailing_zeros() < edges { return false }
+    (first_x, first_y) = (x[0], y[0])
+    for k in 0..lanes {
+      (x[k], y[k]) =
+        (if k < edges { x[k] } else { first_x }, if k < edges { y[k] } else { first_y })
+    }
+
+    var backward: u64 = 0
+    for k in 0..lanes {
+      next = (k + 1) % lanes
+      span = normal_x[next].mul_add(y[next] - y[k], -normal_y[next] * (x[next] - x[k]))
+      backward |= if span < 0.0 { u64(1) << k } else { 0 }
+    }
+
+    if backward == 0 {
+      @corners.grow_to(lanes, Corner { at: origin, neighbor: 0 })
+      for k, edit corner in @corners[..lanes] {
+        corner = Corner { at: origin + vec2(x[k], y[k]), neighbor: neighbors[(k + 1) % lanes] }
+      }
+
+      @corners.truncate(edges)
+      return true
+    }
+
+    // If the squeezed edge was needed after all, the next corner there won't be safe.
+    squeezed = if backward.trailing_zeros() + 1 == edges {
+      0
+    } else {
+      backward.trailing_zeros() + 1
+    }
+
+    edges -= 1
+    before = copy neighbors
+    start = if squeezed == 0 { before[1] } else { before[0] }
+    for k in 0..lanes {
+      neighbors[k] = if k >= edges {
+        start
+      } else if k >= squeezed {
+        before[(k + 1) % lanes]
+      } else {
+        before[k]
+      }
+    }
+  }
+
+  false
+}
+
+// `turn` and `along` are the cross and dot products of the normals that meet there.
+pub inline fn is_safe_corner(turn: F64, along: F64, at: Point) -> Bool {
+  reach = half_side + rim_margin
+  (turn > least_turn * along.abs()) & (at.x.abs() <= reach) & (at.y.abs() <= reach)
+}
+
 // Puts a corner where each border meets the one before. Returns false unless that's safely on the
 // tile each time.
 inline fn Polygon.join_corners(edit self, borders: [Border]) -> Bool {
@@ -99,9 +198,8 @@ inline fn Polygon.join_corners(edit self, borders: [Border]) -> Bool {
   @corners.clear()
   for border in borders {
     at = meeting(before, border, origin)
-    turns = before.normal.cross(border.normal) > least_turn * before.normal.dot(border.normal).abs()
-    reach = half_side + rim_margin
-    is_safe = is_safe & turns & (at.x.abs() <= reach) & (at.y.abs() <= reach)
+    is_safe = is_safe
+      & is_safe_corner(before.normal.cross(border.normal), before.normal.dot(border.normal), at)
     @corners.push(Corner { at, neighbor: border.neighbor })
     before = border
   }

@@ -1,6 +1,7 @@
 // Works out the corners of several cells at once from their rings, with a cell in each lane of a
 // vector. This is `Polygon.enclose` for the usual case, where nothing about a ring has to change.
-import ./geometry { Sites, half_side, least_turn, rim_margin }
+import vectors { vec2 }
+import ./geometry { Sites, is_safe_corner }
 import ./rings { Ring, slots }
 
 pub const lanes = 8
@@ -65,10 +66,8 @@ pub inline fn Outlines.new(sites: Sites, first: Int, rings: [Ring]) -> Outlines 
       scale = 1.0 / turn
       at_x = limits[slot][k].mul_add(by, -limits[next][k] * ay) * scale
       at_y = limits[next][k].mul_add(ax, -limits[slot][k] * bx) * scale
-      reach = half_side + rim_margin
-      is_safe = (turn > least_turn * ax.mul_add(bx, ay * by).abs())
-        & ((origin_x[k] + at_x).abs() <= reach)
-        & ((origin_y[k] + at_y).abs() <= reach)
+      is_safe =
+        is_safe_corner(turn, ax.mul_add(bx, ay * by), vec2(origin_x[k] + at_x, origin_y[k] + at_y))
       skips = (slot > 0) & (is_spare[slot][k] != 0)
       x[slot][k] = if skips { x[before][k] } else { at_x }
       y[slot][k] = if skips { y[before][k] } else { at_y }

@@ -6,7 +6,7 @@
 import ./geometry { Border, Polygon, Sites, first_side }
 import ./index { Index }
 import ./outlines { Outlines, lanes }
-import ./rings { Rings }
+import ./rings { Rings, slots }
 
 // Rounding could keep two cells trading tips forever, so a patch gives up after this many for each
 // of its cells.
@@ -39,14 +39,20 @@ pub fn Workbench.new() -> Workbench {
 }
 
 // Cuts a site's cell by the neighbors in a ring.
-pub fn Workbench.load(edit self, sites: Sites, site: Int, ring: [u32]) {
-  @borders.clear()
+pub simd fn Workbench.load(edit self, sites: Sites, site: Int, ring: [u32]) {
   @known.clear()
-  for neighbor in ring {
-    @borders.push(sites.border(site, neighbor))
-    @known.push(neighbor)
+  @known.extend(ring)
+  if 0 < ring.size <= slots {
+    var padded = [ring[0]; slots]
+    for k in 0..slots {
+      padded[k] = ring[if k < ring.size { k } else { 0 }]
+    }
+
+    if @shape.enclose_few(sites, site, padded, ring.size) { return }
   }
 
+  @borders.clear()
+  for neighbor in ring { @borders.push(sites.border(site, neighbor)) }
   @shape.enclose(edit @borders)
 }
 
