@@ -7,7 +7,7 @@ import ./laplacian { Block, Bridge, Laplacian, Link, max_block_size }
 const weak_fraction: F32 = 0.25
 
 // A smaller matrix than this is one block, since sharing it among threads would cost more.
-const largest_single_block = 2048
+const largest_single_block = 512
 
 // No group crosses a block. Block k's groups are the merged matrix's nodes from `k * stride` on,
 // and `groups[k]` numbers them from 0. A node with no links is put in any group.

@@ -1,4 +1,5 @@
 // Moves between coarse and fine versions of a problem.
+import math
 import parallel
 import vectors { Vec2, vec2 }
 import ./approximate
@@ -168,24 +169,18 @@ inline fn Plane.height(self, x: F64, y: F64) -> F64 {
 
 // Returns how far the planes of two close neighbors part between their points, on average.
 fn typical_drop(points: [Point], planes: [Plane], diagram: Diagram) -> F64 {
-  total = parallel.fold(
-    points.size,
-    parts,
-    0.0,
-    (edit total, i) => {
-      var least = F64.infinity()
-      for neighbor in diagram.ring(i) {
-        if neighbor >= first_side { continue }
-        least =
-          min(least, (points[neighbor] - points[i]).dot(planes[neighbor].slope - planes[i].slope))
-      }
+  drops = parallel.filled_by(points.size, i => {
+    var least = F64.infinity()
+    for neighbor in diagram.ring(i) {
+      if neighbor >= first_side { continue }
+      least =
+        min(least, (points[neighbor] - points[i]).dot(planes[neighbor].slope - planes[i].slope))
+    }
 
-      total += least
-    },
-    (edit total, take more) => { total += more },
-  )
+    least
+  })
 
-  total / F64(points.size)
+  math.sum(drops) / F64(points.size)
 }
 
 // Moves a guess part of the way to no weights at all, where each cell holds its own point.

@@ -4,6 +4,7 @@ import crc
 const signature: [u8] = [0x89, 'P', 'N', 'G', '\r', '\n', 0x1a, '\n']
 const max_block_size = 65535
 const adler_modulus = 65521
+const lanes = 32
 
 table Format | bit_depth: u8 | color_type: u8 {
   gray       | 16            | 0
@@ -91,15 +92,29 @@ fn write_rows<E>(rows: Int, row_size: Int, fill: fn(Int, edit [u8]), add: fn([u8
 // Returns the checksum of some earlier bytes and then these. That of no bytes is 1.
 simd fn adler32(earlier: u32, bytes: [u8]) -> u32 {
   var low = Int(earlier & 0xffff), high = Int(earlier >> 16)
-  for run in bytes.chunks(4096) {
-    // A byte counts toward `high` once for each place from its own to the end.
-    var sum: u32 = 0, weighted: u32 = 0
-    for i, byte in run.first_items(4096) {
-      sum += byte
-      weighted += u32(byte) * u32(run.size - i)
+  whole = bytes.size - bytes.size % lanes
+  for run in bytes[..whole].chunks(256 * lanes) {
+    // Each lane keeps both sums for its own bytes. In 256 rows, neither can wrap.
+    var lows = [u32(0); lanes], highs = [u32(0); lanes]
+    for row in 0..run.size / lanes {
+      for k in 0..lanes {
+        lows[k] = lows[k] +% u32(run[row * lanes + k])
+        highs[k] = highs[k] +% lows[k]
+      }
     }
 
-    (low, high) = ((low + sum) % adler_modulus, (high + low * run.size + weighted) % adler_modulus)
+    high += low * run.size
+    for k in 0..lanes {
+      low += lows[k]
+      high += lanes * Int(highs[k]) - k * Int(lows[k])
+    }
+
+    (low, high) = (low % adler_modulus, high % adler_modulus)
+  }
+
+  for byte in bytes[whole..] {
+    low = (low + byte) % adler_modulus
+    high = (high + low) % adler_modulus
   }
 
   u32(high * 65536 + low)

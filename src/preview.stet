@@ -20,7 +20,7 @@ inline fn share_of_sun(beams: Beams, more: Beams) -> F64 {
 
 // Returns the beams that pass beside the tile along one axis, for each pixel along that axis.
 fn beams_beside(side: Int, shifts_mm: [F64]) -> List<Beams> {
-  List.filled_by(side, pixel => {
+  parallel.filled_by(side, pixel => {
     spot = (F64(pixel) + 0.5) * (view_mm / F64(side)) - view_mm / 2.0
     var beams: Beams = [0, 0]
     for beam, shift in shifts_mm {
