@@ -12,8 +12,9 @@ import ./rings { Ring, Rings }
 // much rounding, none has.
 const overlap_tolerance = 1e-13
 
-// Tips that are still crossing between patches after this many rounds may never stop.
-const max_rounds = 200
+// A cell that began with far-off neighbors may take a round for each cell on its way to the right
+// ones. Tips that go on for much longer than crossing the tile would take may never stop.
+fn max_rounds(count: Int) -> Int { 100 + 10 * count.isqrt() }
 
 // Cell i is in the patch `i >> patch_bits`. Patches trade tips only between rounds, so the result
 // doesn't depend on how they're shared among threads. `rings_agree` says that each corner is known
@@ -68,7 +69,7 @@ inline fn Diagram.each_patch(edit self, work: pure fn(edit Patch, edit [F64])) {
 pub fn Diagram.recut(edit self, sites: Sites) -> Bool {
   rings_agreed = replace(edit @rings_agree, false)
   @each_patch((edit patch, edit areas) => patch.recut(sites, rings_agreed, edit areas))
-  for _ in 0..max_rounds {
+  for _ in 0..max_rounds(@areas.size) {
     if @patches.any(patch => patch.outcome is :found_empty_cell) { return false }
     if @patches.any(patch => patch.outcome is :gave_up) { break }
     if not @deliver_tips() {

@@ -127,7 +127,8 @@ simd fn Patch.announce_all(edit self) {
 
 // Works through the inbox, including the tips that this adds to it.
 pub fn Patch.follow_tips(edit self, sites: Sites, edit areas: [F64]) {
-  var bench = Workbench(), tries_left = patience * @size()
+  if @inbox.is_empty() { return }
+  var bench = Workbench(), tries_left = patience * max(@size(), 100)
   while @outcome is :settled and @inbox.pop() is some(tip) {
     (site, cell) = (Int(tip.to), Int(tip.to) - @first)
     if @rings.has(cell, tip.rival) { continue }

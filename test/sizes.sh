@@ -21,3 +21,12 @@ grep -q '^Every cell is within 0.01% ' report
 # billionths of its share.
 "$PROGRAM" --cells 26447 -- "$(cat "$(dirname "$0")/thin_start.txt")" > report
 grep -q '^Every cell is within 0.01% ' report
+
+# Two of these cells start across a gap from their node, and take hundreds of rounds to find their
+# neighbors.
+"$PROGRAM" 'WWW..' --cells 803133 --pixels 64 > report
+grep -q '^Every cell is within 0.01% ' report
+
+# The largest pictures.
+"$PROGRAM" 'Happy birthday mum' --pixels 4096 > report
+grep -q '^Every cell is within 0.01% ' report
