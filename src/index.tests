@@ -1,4 +1,3 @@
-import arrays
 import ./samples { Layout }
 
 type Count = Int where 1 <= it <= 150
@@ -57,7 +56,8 @@ test "arranging splits each run across one axis" (layout: Layout, count: Count, 
   arrange(edit points)
   while 4 * parts < count {
     for run in 0..parts {
-      [start, middle, end] = arrays.map([0, 1, 2], k => run_start(2 * run + k, 2 * parts, count))
+      [start, middle, end] = List.filled_by(3, k => run_start(2 * run + k, 2 * parts, count))
+        else panic("there are three")
       (_, high) = box_around(points[start..middle], point => point)
       (low, _) = box_around(points[middle..end], point => point)
       expect high.x <= low.x or high.y <= low.y

@@ -26,6 +26,7 @@ const slow_iterations = 10
 
 // The shares are positive, and add up to 1. With none, they're all equal.
 pub data Targets { points: List<Point>, shares: List<F64>? = none }
+  where (shares?.size else points.size) == points.size
 
 pub inline fn Targets.share(self, site: Int) -> F64 {
   if @shares is some(shares) { shares[site] } else { 1.0 / F64(@points.size) }

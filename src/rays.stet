@@ -3,7 +3,6 @@
 //
 // Space is in millimetres. x and y are as the wall's reader sees them, and z runs toward the wall
 // from the lowest point of the shaped face. A patch is the square between four samples of the map.
-import hint
 import math { pi }
 import parallel
 import random
@@ -102,14 +101,15 @@ fn Tally.new(side: Int) -> Tally {
 
 type Pixels = [u32; lanes]
 
-fn Tally.add(edit self, rays: [Pixels; rays_per_patch]) {
-  hint.no_inline()
+fn Tally.add(edit self, rays: [Pixels]) {
+  require rays.size <= rays_per_patch
+
   edit counts = @counts[..]
 
   // Each count begins below `carry`, so it can't wrap.
   var bits: u16 = 0
-  for ray in 0..rays_per_patch {
-    for pixel in rays[ray] {
+  for pixels in rays {
+    for pixel in pixels {
       count = counts[pixel] +% 1
       counts[pixel] = count
       bits |= count
@@ -117,8 +117,8 @@ fn Tally.add(edit self, rays: [Pixels; rays_per_patch]) {
   }
 
   if bits < carry { return }
-  for pixels in rays[..] {
-    for pixel in pixels[..] {
+  for pixels in rays {
+    for pixel in pixels {
       if counts[pixel] >= carry {
         counts[pixel] -= carry
         @carries.push(pixel)
@@ -169,74 +169,105 @@ fn Scales.of(map: HeightMap) -> Scales {
 // corner + along_top * u + along_left * v + twist * u * v. Its corner is at (x, y).
 type Patches { corner: Lanes, along_top: Lanes, along_left: Lanes, twist: Lanes, x: F32, y: Lanes }
 
-simd fn trace_strip(map: HeightMap, beams: [u64; 256], first_row: Int, edit tally: Tally) {
+// The rays of one column of a strip's patches, as they're worked on. Each has a place in its patch,
+// a random byte, the beam that the byte chooses, and then a pixel.
+type Volley {
+  across: [Lanes; rays_per_patch] = [[0.0; lanes]; rays_per_patch],
+  down: [Lanes; rays_per_patch] = [[0.0; lanes]; rays_per_patch],
+  beams: [[u64; lanes]; rays_per_patch] = [[0; lanes]; rays_per_patch],
+  // These are lists so that the loops over them aren't unrolled, which makes them slower.
+  bytes: List<[u8; lanes]> = List.filled(rays_per_patch, [u8(0); lanes]),
+  pixels: List<Pixels> = List.filled(rays_per_patch, [u32(0); lanes]),
+}
+
+// The least and the most of each lane's pixels so far.
+type Spread { first: Pixels = [u32.max_value(); lanes], last: Pixels = [0; lanes] }
+
+// This isn't `simd`, since looking up beams and counting rays are quicker one at a time.
+fn trace_strip(map: HeightMap, beams: [u64; 256], first_row: Int, edit tally: Tally) {
   require 0 <= first_row < map.side
 
-  (scales, zeros) = (Scales.of(map), [F32(0); lanes])
+  scales = Scales.of(map)
+  var generators = Generators(first_row), volley = Volley {}, spread = Spread {}
+  var edge = column_levels(map, 0, first_row)
+  for column in 0..map.side - 1 {
+    volley.draw(edit generators)
+    for ray, bytes in volley.bytes {
+      for k in 0..lanes { volley.beams[ray][k] = beams[bytes[k]] }
+    }
+
+    volley.trace(map, scales, column, first_row, edit edge, edit spread)
+    tally.add(volley.pixels)
+  }
+
+  for k in 0..lanes {
+    tally.first_lit = min(tally.first_lit, spread.first[k])
+    tally.last_lit = max(tally.last_lit, spread.last[k])
+  }
+}
+
+simd fn Volley.draw(edit self, edit generators: Generators) {
+  var state = copy generators
+  for ray in 0..rays_per_patch {
+    @across[ray] = state.fractions()
+    @down[ray] = state.fractions()
+    drawn = state.next()
+    for k in 0..lanes { @bytes[ray][k] = u8(drawn[k] >> 56) }
+  }
+
+  generators = state
+}
+
+// `edge` begins as the column's left edge, and ends as its right one.
+simd fn Volley.trace(
+  edit self,
+  map: HeightMap,
+  scales: Scales,
+  column: Int,
+  first_row: Int,
+  edit edge: Edge,
+  edit spread: Spread,
+) {
+  require 0 <= first_row < map.side, 0 <= column < map.side - 1
+
+  (left_edge, right_edge) = (copy edge, column_levels(map, column + 1, first_row))
+  edge = right_edge
+  zeros = [F32(0); lanes]
+  x = F32(scales.side + 2) - scales.margin - F32(column) * scales.pitch
   var patches = Patches {
     corner: zeros,
     along_top: zeros,
     along_left: zeros,
     twist: zeros,
-    x: 0.0,
+    x,
     y: zeros,
   }
 
-  for k, edit y in patches.y {
-    y = if first_row + k < map.side - 1 {
-      scales.margin + F32(first_row + k) * scales.pitch
+  for k in 0..lanes {
+    patches.corner[k] = left_edge[k]
+    patches.along_top[k] = right_edge[k] - left_edge[k]
+    patches.along_left[k] = left_edge[k + 1] - left_edge[k]
+    patches.twist[k] = right_edge[k + 1] - left_edge[k + 1] - patches.along_top[k]
+
+    // Lanes past the map's last row send their rays to the border.
+    row = i32(first_row) + i32(k)
+    patches.y[k] = if row < i32(scales.side) - 1 {
+      scales.margin + F32(row) * scales.pitch
     } else {
       F32.infinity()
     }
   }
 
-  var generators = Generators(first_row), right_edge = column_levels(map, 0, first_row)
-  var across = [zeros; rays_per_patch], down = [zeros; rays_per_patch]
-  var numbers = [u8(0); lanes * rays_per_patch], chosen = [u64(0); lanes * rays_per_patch]
-  var pixels = [[u32(0); lanes]; rays_per_patch]
-  var first_lit = [u32.max_value(); lanes], last_lit = [u32(0); lanes]
-  for column in 0..map.side - 1 {
-    left_edge = right_edge
-    right_edge = column_levels(map, column + 1, first_row)
-    for ray in 0..rays_per_patch {
-      across[ray] = generators.fractions()
-      down[ray] = generators.fractions()
-      drawn = generators.next()
-      for k in 0..lanes { numbers[ray * lanes + k] = u8(drawn[k] >> 56) }
-    }
-
-    look_up(beams, numbers, edit chosen)
-    patches.x = F32(map.side + 2) - scales.margin - F32(column) * scales.pitch
-    for k in 0..lanes {
-      patches.corner[k] = left_edge[k]
-      patches.along_top[k] = right_edge[k] - left_edge[k]
-      patches.along_left[k] = left_edge[k + 1] - left_edge[k]
-      patches.twist[k] = right_edge[k + 1] - left_edge[k + 1] - patches.along_top[k]
-    }
-
-    for ray in 0..rays_per_patch {
-      landed = land(scales, patches, across[ray], down[ray], chosen[ray * lanes..(ray + 1) * lanes])
-      pixels[ray] = landed
-      for k in 0..lanes {
-        (first_lit[k], last_lit[k]) = (min(first_lit[k], landed[k]), max(last_lit[k], landed[k]))
-      }
-    }
-
-    tally.add(pixels)
-  }
-
-  for k in 0..lanes {
-    tally.first_lit = min(tally.first_lit, first_lit[k])
-    tally.last_lit = max(tally.last_lit, last_lit[k])
-  }
-}
-
-// This is quicker as plain loads and stores than as the vector code that `trace_strip` would get.
-fn look_up(beams: [u64; 256], numbers: [u8; 256], edit chosen: [u64; 256]) {
-  hint.no_inline()
+  var first = spread.first, last = spread.last
   for ray in 0..rays_per_patch {
-    for k in 0..lanes { chosen[ray * lanes + k] = beams[numbers[ray * lanes + k]] }
+    landed = land(scales, patches, @across[ray], @down[ray], @beams[ray])
+    @pixels[ray] = landed
+    for k in 0..lanes {
+      (first[k], last[k]) = (min(first[k], landed[k]), max(last[k], landed[k]))
+    }
   }
+
+  spread = Spread { first, last }
 }
 
 // Follows a ray from inside each patch to its pixel.
@@ -281,8 +312,11 @@ inline fn pixel_for(place: F32, side: Side) -> u32 {
   u32((if place < border { place } else { border }).to_int_clamped(0, 4097))
 }
 
-// The levels down one side of a strip's patches. Lanes past the map's last row repeat it.
-inline fn column_levels(map: HeightMap, column: Int, first_row: Int) -> [F32; lanes + 1] {
+// The levels down one side of a column of patches.
+type Edge = [F32; lanes + 1]
+
+// Lanes past the map's last row repeat it.
+inline fn column_levels(map: HeightMap, column: Int, first_row: Int) -> Edge {
   var levels = [F32(0); lanes + 1]
   for k, edit level in levels {
     level = F32(map.levels[min(first_row + k, map.side - 1) * map.side + column])
