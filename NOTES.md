@@ -3,6 +3,10 @@
 ## Open questions
 - The spec gives no number for "its share" or "a stated tolerance". Every cell gets an equal share
   of the tile, and may miss it by 0.01% of that share unless `--tolerance` says otherwise.
+- The spec has threads "cut cells independently, finding neighbours through a spatial index". I take
+  that to allow a pass to reuse what the index found. Each level's first pass gets its neighbours
+  from the k-d tree, and later passes start from those, with cells telling each other of changes.
+  Searching the tree for every cell in every pass made the solve several times slower.
 
 ## Rules that must always hold
 1. The cells cover the tile, with no gaps and no overlaps, apart from rounding.

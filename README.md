@@ -23,7 +23,7 @@ to ten letters read best, and the command warns if the letters come out too smal
 
 | Option | Default | |
 |-|-|-|
-| `--cells N` | 50000 | The number of facets. A million need about 320 MB. |
+| `--cells N` | 50000 | The number of facets. A million need about 160 MB. |
 | `--tolerance PERCENT` | 0.01 | How far a cell's area may be from its equal share of the tile. |
 | `--pixels N` | 1024 | The side of both pictures, up to 4096. Facets need a few pixels each. |
 | `--threads N` | every core | The most threads to use. It never changes the result. |
@@ -31,15 +31,21 @@ to ten letters read best, and the command warns if the letters come out too smal
 The exit code is 1 if it failed to converge, 2 for a bad message or option, and 3 if it couldn't save.
 
 ## How it works
-1. Points are scattered evenly over the lettering (`font`, `lettering`).
-2. Each point's cell of a power diagram is clipped from the tile by itself, on any thread. A k-d tree
-   finds the neighbours (`geometry`, `index`, `diagram`).
-3. Damped Newton steps adjust the weights until the areas are equal (`newton`, `linear`). Each level
-   starts from the solution for about a quarter as many points (`levels`, `transport`).
-4. Each cell becomes a shallow lens that's focused on its point, for small angles (`relief`).
+1. Points are scattered evenly over the lettering (`font`, `lettering`), and put in the order of a
+   k-d tree (`index`). Each level of the solve is a level of that tree, with a quarter as many points
+   as the next (`levels`, `transport`).
+2. Each point's cell of a power diagram is clipped by itself, on any thread (`geometry`, `outlines`).
+   A level's first pass finds its neighbours among the nearby nodes of the tree (`nearby`,
+   `wrapping`). Later passes start from the last neighbours, and a cell whose edges change tips off
+   those around it (`rings`, `patch`). A missed neighbour would show as an overlap, and then the pass
+   searches the whole tree for every cell (`diagram`, `index`).
+3. Damped Newton steps adjust the weights until the areas are equal (`newton`, `rates`, `linear`).
+   The last few stray cells are mended where they are (`polish`).
+4. Each cell becomes a shallow lens that's focused on its point, for small angles (`survey`,
+   `relief`). Sixteen rays go through each patch of the map to the wall (`rays`, `preview`).
 
-On four cores, the default tile takes 0.6 s in all. One pass over a million cells takes about a
-second, and their whole solve takes 9 s.
+On four 2.2 GHz cores, the default tile takes 0.13 s in all, and 18 MB. A million cells are solved in
+about a second. With both pictures they take 1.2 s at 2048 pixels, and 1.6 s at 4096.
 
 ## What's proved, checked and tested
 **Proved**
@@ -53,6 +59,8 @@ measuring of the areas, which they rely on, is only tested.
 
 **Only tested**
 - The cells match those of a plain version that tries every point, and leave no gaps or overlaps.
+- The points, the heights and the preview match plain versions too. The preview's rays are traced in
+  32-bit floats, so a ray that lands on the line between two pixels may be counted in either.
 - The solver converges, and is quick enough at 50,000 cells and at a million.
 - The files are the same, byte for byte, on different numbers of threads.
 - Each facet slopes toward its point, and the preview follows Snell's law. A separate script reads

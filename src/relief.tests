@@ -89,3 +89,15 @@ test "a message's heights are those that trying every site gives" {
   map = HeightMap.carve(solution.diagram, solution.sites(), 140)
   expect_plain_heights(map, solution.points, solution.weights)
 }
+
+test "a tile is within a level of the one that the first, plain solver made" {
+  first_levels = [
+    5320, 22252, 30429, 29118, 20272, 0, 35405, 40548, 47326, 46444, 37671, 29055, 52595, 57945,
+    59702, 58278, 51491, 46010, 60521, 64721, 65534, 63979, 58151, 50737, 57976, 60990, 61728,
+    59773, 53371, 46021, 44920, 47360, 47613, 45814, 38486, 31393,
+  ]
+  solution = transport.solve(Lettering("Hi there").scatter(3000), 1e-4, (_, _) => {})
+  map = HeightMap.carve(solution.diagram, solution.sites(), 6)
+  expect map.depth_mm == 13.143
+  for i, level in first_levels { expect (Int(map.levels[i]) - level).abs() <= 1 }
+}

@@ -1,6 +1,6 @@
 #!/bin/sh
-# Runs the built program, $PROGRAM, at the sizes that the spec names. Each limit is about twenty
-# times what four cores need, since other scripts run beside this one.
+# Runs the built program, $PROGRAM, at the sizes that the spec names. The limits are far above
+# what four cores need, since other scripts run beside this one.
 set -eu
 
 timeout 20 "$PROGRAM" 'Happy birthday mum' --cells 50000 > report
