@@ -114,6 +114,11 @@ pub inline fn Diagram.short_ring(self, site: Int) -> Ring {
   @patches[site >> @patch_bits].rings.short[site & ((1 << @patch_bits) - 1)]
 }
 
+// Whether a cell has a short ring, with one neighbor just after another.
+pub inline fn Diagram.has_corner(self, site: Int, first: u32, second: u32) -> Bool {
+  @patches[site >> @patch_bits].rings.has_corner(site & ((1 << @patch_bits) - 1), first, second)
+}
+
 // This matrix times a small change in the weights is the change in the areas.
 pub fn Diagram.rates(self, sites: Sites) -> Laplacian {
   blocks = parallel.filled_by(@patches.size, k => @block_of_rates(k, sites))

@@ -16,6 +16,10 @@ pub data Border { normal: Point, limit: F64, neighbor: u32 }
 // A power diagram. A site's cell is where its power, |x - point|² - weight, is least.
 pub data Sites { points: [Point], weights: [F64] }
 
+pub inline fn Sites.power(self, site: Int, at: Point) -> F64 {
+  (at - @points[site]).length_squared() - @weights[site]
+}
+
 // Two cells get exactly the same line, with opposite signs.
 pub inline fn Sites.border(self, site: Int, neighbor: u32) -> Border {
   if neighbor >= first_side {
@@ -40,7 +44,7 @@ const least_turn = 1e-6
 const rim_margin = 1e-12
 
 // Returns where two borders meet. Working from an `origin` near there keeps a tiny cell's digits.
-inline fn meeting(a: Border, b: Border, origin: Point) -> Point {
+pub inline fn meeting(a: Border, b: Border, origin: Point) -> Point {
   (to_a, to_b) = (a.limit - a.normal.dot(origin), b.limit - b.normal.dot(origin))
   across = b.normal * to_a - a.normal * to_b
   origin + vec2(across.y, -across.x) / a.normal.cross(b.normal)

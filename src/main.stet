@@ -114,6 +114,7 @@ fn solve_problem(problem: SolveError, tolerance: Percent) -> Text {
       "a cell is {percent_text(worst)} off its share, and the tolerance is {tolerance.without_exponent()}%"
     }
     :not_covered(total) => "the cells add up to {total} times the tile"
+    :not_joined => "some cells don't meet edge to edge"
   }
 
   "failed to converge: {reason}. Nothing was saved."

@@ -2,9 +2,10 @@
 import random
 import vectors { vec2 }
 import ./diagram { Diagram }
-import ./geometry { Point, Polygon, Sites }
+import ./geometry { Corner, Point, Polygon, Sites }
 import ./laplacian { Block, Bridge, Laplacian, Link }
 import ./relief { HeightMap, Side }
+import ./rings { Rings }
 
 // Grids and lines are here for their ties, and islands for their long, thin cells.
 pub table Layout {
@@ -44,6 +45,24 @@ pub fn plain_cell(sites: [Point], site_weights: [F64], own: Int) -> Polygon {
   }
 
   cell
+}
+
+// Makes a diagram whose cells haven't been cut, with whatever rings it's given.
+pub fn diagram_with(lists: [List<u32>]) -> Diagram {
+  Diagram.guess(lists.size, (first, size) => {
+    var rings = Rings(size)
+    for cell, ring in lists[first..first + size] {
+      rings.set(cell, ring.map(neighbor => Corner { at: vec2(0.0, 0.0), neighbor }))
+    }
+
+    rings
+  }) else panic("it didn't give up")
+}
+
+pub fn plain_rings(sites: [Point], site_weights: [F64]) -> List<List<u32>> {
+  List.filled_by(sites.size, site => {
+    plain_cell(sites, site_weights, site).corners.map(corner => corner.neighbor)
+  })
 }
 
 pub fn carve(sites: [Point], site_weights: [F64], side: Side) -> HeightMap {

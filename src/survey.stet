@@ -20,10 +20,6 @@ pub inline fn Survey.place(self, column: Int, row: Int) -> Point {
   vec2(@coordinate(column), @coordinate(row))
 }
 
-inline fn Survey.power(self, site: Int, at: Point) -> F64 {
-  (at - @sites.points[site]).length_squared() - @sites.weights[site]
-}
-
 // A place is in the cell of `owner`, and so is all that's below it, down to `floor`. There the cell
 // of `next` begins.
 data Stretch { owner: Int, floor: F64, next: Int }
@@ -49,10 +45,10 @@ inline fn Survey.locate(self, at: Point, from: Int) -> Stretch {
 // Compares a cell with some of its neighbors. If one has less power at the place, this returns that
 // one for the owner, and the rest means nothing.
 inline fn Survey.compare(self, at: Point, owner: Int, ring: Ring) -> Stretch {
-  (own_power, own_y) = (@power(owner, at), @sites.points[owner].y)
+  (own_power, own_y) = (@sites.power(owner, at), @sites.points[owner].y)
   var gaps = [0.0; slots], drops = [0.0; slots], closer: u64 = 0
   for k in 0..slots {
-    gaps[k] = @power(ring[k], at) - own_power
+    gaps[k] = @sites.power(ring[k], at) - own_power
     closer |= if gaps[k] < 0.0 { u64(1) << k } else { 0 }
 
     // On the way down, the gap closes only to a neighbor whose site is lower.
@@ -181,7 +177,7 @@ pub fn Survey.extremes(self) -> (F64, F64) {
   var least = F64.infinity(), most = -F64.infinity()
   for down, row in lines {
     for across, column in lines {
-      power = @power(owners[down][across], @place(column, row))
+      power = @sites.power(owners[down][across], @place(column, row))
       (least, most) = (min(least, power), max(most, power))
     }
   }
@@ -192,10 +188,10 @@ pub fn Survey.extremes(self) -> (F64, F64) {
     (down, across) = (square / squares, square % squares)
     var low = F64.infinity(), high = -F64.infinity()
     for (i, j) in [(down, across), (down, across + 1), (down + 1, across), (down + 1, across + 1)] {
-      low = min(low, @power(owners[i][j], @place(lines[j], lines[i])))
+      low = min(low, @sites.power(owners[i][j], @place(lines[j], lines[i])))
 
       // One site's power is never below the least, and is highest at a corner.
-      high = max(high, @power(owners[down][across], @place(lines[j], lines[i])))
+      high = max(high, @sites.power(owners[down][across], @place(lines[j], lines[i])))
     }
 
     if low - sag >= least and high <= most { return (least, most) }

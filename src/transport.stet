@@ -1,4 +1,7 @@
 // Shares the tile equally among target points, working from coarse to fine.
+import math
+import parallel
+import ./audit
 import ./diagram { Diagram }
 import ./geometry { Point, Sites }
 import ./index
@@ -21,17 +24,77 @@ const cover_tolerance = 1e-9
 // How far a cell's area may be from its share, as a fraction of that share.
 pub type Tolerance = F64 where 0.0 <= it < 1.0
 
-pub type SolveError = not_converged(worst_error: F64) | not_covered(total_area: F64)
+pub type SolveError = not_converged(worst_error: F64) | not_covered(total_area: F64) | not_joined
 
-// Only `solve` makes one of these. `diagram` has the cells that the weights give.
+// Points and weights whose cells have passed the audit. `diagram` has their rings.
 pub type Solution {
   pub readonly points: List<Point>,
   pub readonly weights: List<F64>,
   pub readonly diagram: Diagram,
+  pub readonly areas: List<F64>,
+  pub readonly tolerance: Tolerance,
   pub readonly worst_error: F64,
 }
+  // Each point has a cell that meets its neighbors, and its area was measured with these weights.
+  claim @areas.size == @points.size
+  claim every site, area in @areas {
+    audit.cell_area(Sites { points: @points, weights: @weights }, @diagram, site) is some(measured)
+      and identical(measured, area)
+  }
+  // Together they have the tile's area.
+  claim (total_of(@areas) - 1.0).abs() <= 1e-9
+  // The worst error is that of a real cell, none is worse, and it's within the tolerance.
+  claim any area in @areas { (area * F64(@points.size) - 1.0).abs() == @worst_error }
+  claim every area in @areas { (area * F64(@points.size) - 1.0).abs() <= @worst_error }
+  claim @worst_error <= @tolerance
 
 pub fn Solution.sites(self) -> Sites { Sites { points: @points, weights: @weights } }
+
+fn total_of(areas: [F64]) -> F64 { math.sum(areas) }
+
+fn worst_error_of(areas: [F64]) -> F64 {
+  require areas.size > 0
+
+  claim result.is_nan() or every area in areas { error_of(area, areas.size) <= result }
+  claim result.is_nan() or any area in areas { error_of(area, areas.size) == result }
+
+  var worst = error_of(areas[0], areas.size)
+  for done, area in areas {
+    invariant worst.is_nan() or every i in 0..done { error_of(areas[i], areas.size) <= worst }
+    invariant worst.is_nan() or any other in areas { error_of(other, areas.size) == worst }
+
+    error = error_of(area, areas.size)
+    if error > worst or error.is_nan() { worst = error }
+  }
+
+  worst
+}
+
+// How far an area is from an equal share of the tile, as a fraction of that share.
+inline fn error_of(area: F64, cells: Int) -> F64 { (area * F64(cells) - 1.0).abs() }
+
+// The solver only proposes. These checks decide, and they refuse a NaN too.
+fn Solution.new(
+  take points: List<Point>,
+  take weights: List<F64>,
+  take diagram: Diagram,
+  tolerance: Tolerance,
+) -> Solution {
+  require points.size > 0
+
+  claim if succeeds {
+    identical(result.points, old points) and result.tolerance == tolerance
+  }
+
+  (sites, count) = (Sites { points, weights }, points.size)
+  areas = parallel.filled_by(count, site => audit.cell_area(sites, diagram, site) else 0.0)
+  if areas.has(0.0) { fail SolveError.not_joined }
+  total_area = total_of(areas)
+  if not ((total_area - 1.0).abs() <= cover_tolerance) { fail SolveError.not_covered(total_area) }
+  worst_error = worst_error_of(areas)
+  if not (worst_error <= tolerance) { fail SolveError.not_converged(worst_error) }
+  Solution { points, weights, diagram, areas, tolerance, worst_error }
+}
 
 // Finds weights that give each point's cell an equal share of the tile. The points have to be
 // different and inside the tile, and come back in another order. `report` is told the number of
@@ -39,33 +102,14 @@ pub fn Solution.sites(self) -> Sites { Sites { points: @points, weights: @weight
 pub fn solve(take points: List<Point>, tolerance: Tolerance, report: fn(Int, Effort)) -> Solution {
   require points.size > 0
 
-  // There's a cell for each point, each one is within the tolerance of an equal share, and together
-  // they have the tile's area.
-  claim if succeeds { result.diagram.areas.size == (old points).size }
   claim if succeeds {
-    every area in result.diagram.areas {
-      (area / (1.0 / F64(result.diagram.areas.size)) - 1.0).abs() <= tolerance
-    }
+    result.points.size == (old points).size and result.tolerance == tolerance
   }
 
-  claim if succeeds { (result.diagram.total_area() - 1.0).abs() <= 1e-9 }
-
-  count = points.size
-  share = 1.0 / F64(count)
   index.arrange(edit points)
   targets = Targets { points }
   trial = solve_level(targets, Goal { worst_error: tolerance }, report)
-
-  // The solver only proposes. These checks decide, and they refuse a NaN too.
-  if trial.diagram.areas.size != count { panic("a pass cuts a cell for each point") }
-  total_area = trial.diagram.total_area()
-  if not ((total_area - 1.0).abs() <= cover_tolerance) { fail SolveError.not_covered(total_area) }
-  worst_error = trial.fit.worst_error
-  if not trial.diagram.areas.all(area => (area / share - 1.0).abs() <= tolerance) {
-    fail SolveError.not_converged(worst_error)
-  }
-
-  Solution { points: targets.points, weights: trial.weights, diagram: trial.diagram, worst_error }
+  Solution(targets.points, trial.weights, trial.diagram, tolerance)
 }
 
 fn solve_level(targets: Targets, goal: Goal, report: fn(Int, Effort)) -> Trial {

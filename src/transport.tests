@@ -65,3 +65,33 @@ test "a tolerance that rounding can't meet fails to converge" {
 test "cells that overlap are refused" {
   expect solve_quietly([vec2(0.1, 0.1), vec2(0.1, 0.1)], 0.5) fails :not_covered(_)
 }
+
+test "the worst error is the one that trying every site finds" (layout: Layout, count: Count) {
+  solution = solve_quietly(samples.points(layout, count, 1), 0.01)
+  errors = List.filled_by(count, site => {
+    (samples.plain_cell(solution.points, solution.weights, site).area() * F64(count) - 1.0).abs()
+  })
+
+  expect solution.worst_error.is_near(errors.max() else panic("there's a cell"), 1e-9)
+}
+
+test "a weight that changed after the last pass is noticed" {
+  solved = solve_quietly(samples.points(:scattered, 100, 1), 1e-4)
+  var weights = copy solved.weights
+  expect Solution(solved.points, weights, solved.diagram, 1e-4) succeeds
+  weights[7] += 1e-5
+  expect Solution(solved.points, weights, solved.diagram, 1e-4) fails :not_converged(_)
+  weights[7] = F64.nan()
+  expect Solution(solved.points, weights, solved.diagram, 1e-4) fails :not_joined
+}
+
+test "an overlap that's too small to show in the total area is refused" {
+  // The first and the third cells share a very short edge, which their rings leave out.
+  points = [vec2(-0.25, -0.25), vec2(0.25, -0.25), vec2(0.25, 0.25), vec2(-0.25, 0.25)]
+  weights = [1e-8, 0.0, 0.0, 0.0]
+  var rings = samples.plain_rings(points, weights)
+  expect Solution(points, weights, samples.diagram_with(rings), 1e-4) succeeds
+  rings[0].retain(neighbor => neighbor != 2)
+  rings[2].retain(neighbor => neighbor != 0)
+  expect Solution(points, weights, samples.diagram_with(rings), 1e-4) fails :not_joined
+}
