@@ -53,6 +53,22 @@ fn percent_text(fraction: F64) -> Text {
   "{percent.to_fixed((1.0 - percent.log10().floor()).to_int_clamped(0, 100))}%"
 }
 
+// Two digits could put an error that's close to the tolerance on the wrong side of it.
+fn error_text(error: F64, tolerance: Percent) -> Text {
+  rounded = percent_text(error)
+  shown = rounded.trim_suffix("%").to_float() else return rounded
+  if error <= tolerance / 100.0 {
+    if shown <= tolerance { rounded } else { "{tolerance.without_exponent()}%" }
+  } else {
+    if shown > tolerance { rounded } else { "{(100.0 * error).without_exponent()}%" }
+  }
+}
+
+fn verdict(tolerance: Percent, worst_error: F64) -> Text {
+  (stated, worst) = (tolerance.without_exponent(), error_text(worst_error, tolerance))
+  "Every cell is within {stated}% of its share. The worst is off by {worst}."
+}
+
 // All that a workshop needs to know besides the picture.
 fn description(map: HeightMap) -> Text {
   lines = [
@@ -71,6 +87,18 @@ fn shape_tile(lettering: Lettering, options: Options) -> (HeightMap, F64) {
 }
 
 fn run(options: Options) {
+  // The first line that's printed has the tolerance that the cells were held to, and the worst
+  // error that the audit found.
+  claim before Console.print(line) {
+    Console.print called or any transport.solve(_, _, _) returned solution {
+      solution.tolerance == options.tolerance / 100.0
+        and line == verdict(options.tolerance, solution.worst_error)
+    }
+  }
+
+  claim transport.solve.calls.size <= 1
+  claim if succeeds { Console.print called }
+
   lettering = Lettering(options.message)
   for warning in legibility.warnings(lettering, options.cells) {
     io.print_error("sunlight-tile: warning: {warning}")
@@ -89,9 +117,7 @@ fn run(options: Options) {
     add => png.write_indexed(map.side, shades, preview.palette(), add),
   )
 
-  tolerance = options.tolerance.without_exponent()
-  worst = percent_text(worst_error)
-  Console.print("Every cell is within {tolerance}% of its share. The worst is off by {worst}.")
+  Console.print(verdict(options.tolerance, worst_error))
   Console.print("Saved heights.png and wall.png in {options.out?.text() else "tile"}.")
   Console.print(description(map))
 }
@@ -111,7 +137,8 @@ fn message_problem(problem: MessageError) -> Text {
 fn solve_problem(problem: SolveError, tolerance: Percent) -> Text {
   reason = match problem {
     :not_converged(worst) => {
-      "a cell is {percent_text(worst)} off its share, and the tolerance is {tolerance.without_exponent()}%"
+      stated = tolerance.without_exponent()
+      "a cell is {error_text(worst, tolerance)} off its share, and the tolerance is {stated}%"
     }
     :not_covered(total) => "the cells add up to {total} times the tile"
     :not_joined => "some cells don't meet edge to edge"
@@ -124,6 +151,13 @@ fn main() -> u8 {
   // Nothing is saved unless the cells have passed their checks.
   claim before io.save_with(_, _, _) { transport.solve returned _ }
   claim never uses files except [io.save_with, io.make_folders]
+
+  // A failed solve is reported, with the tolerance that it missed.
+  claim if transport.solve failed _ { result == 1 }
+  claim after transport.solve(_, _, _) failed _ { solve_problem called and io.report called }
+  claim before solve_problem(_, stated) {
+    any transport.solve(_, checked, _) failed _ { checked == stated / 100.0 }
+  }
 
   options = cli.read<Options>("sunlight-tile") catch e { return cli.report(e) }
   if options.threads is some(threads) { cores.at_most(threads) }

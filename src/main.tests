@@ -88,3 +88,34 @@ test percent_text {
   12.0        => "1200%"
   0.000012345 => "0.0012%"
 }
+
+test error_text {
+  0.000123, 0.02     => "0.012%"
+  0.0001257, 0.0126  => "0.0126%"
+  0.00125, 0.124     => "0.13%"
+  0.001234375, 0.123 => "0.1234375%"
+  F64.infinity(), 1  => "Infinity%"
+}
+
+test "a printed error is close to the real one, and on the same side of the tolerance" (
+  hundredths: u8,
+  ratio: i8,
+) {
+  tolerance = (F64(hundredths) + 1.0) / 100.0
+  error = tolerance / 100.0 * (1.0 + F64(ratio) / 2000.0)
+  shown = error_text(error, tolerance).trim_suffix("%").to_float() else panic("it's a number")
+  expect (shown <= tolerance) == (ratio <= 0)
+  expect shown.is_near(100.0 * error, 5.0 * error)
+}
+
+test "the report has the tolerance that was asked for, and a worst error within it" with scenarios {
+  with_tool(() => {
+    (stated, tolerance) = each(("25", 25.0), ("0.5", 0.5), ("0.000001", 1e-6))
+    report = run_command("Hi {small} --tolerance {stated}").stdout
+    rest = report.strip_prefix("Every cell is within {stated}% of its share. The worst is off by ")
+    worst = (rest else "").cut('%').0.to_float() else panic("the report is {report}")
+
+    // The solver stops once it's within the tolerance, so a far smaller error is in the wrong unit.
+    expect tolerance / 50.0 < worst <= tolerance
+  })
+}

@@ -106,6 +106,9 @@ pub fn solve(take points: List<Point>, tolerance: Tolerance, report: fn(Int, Eff
     result.points.size == (old points).size and result.tolerance == tolerance
   }
 
+  // It doesn't blame a cell that's within the tolerance.
+  claim if fails SolveError.not_converged(worst_error) { not (worst_error <= tolerance) }
+
   index.arrange(edit points)
   targets = Targets { points }
   trial = solve_level(targets, Goal { worst_error: tolerance }, report)
