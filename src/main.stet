@@ -96,8 +96,45 @@ fn run(options: Options) {
     }
   }
 
-  claim transport.solve.calls.size <= 1
   claim if succeeds { Console.print called }
+
+  // There's one solve, of points that were scattered over the message.
+  claim transport.solve.calls.size <= 1
+  claim before Lettering.scatter(lettering, count) {
+    count == options.cells
+      and any Lettering.new(message) returned made {
+        message == options.message and identical(made, lettering)
+      }
+  }
+
+  claim before transport.solve(points, _, _) {
+    any Lettering.scatter(_, _) returned scattered { identical(points, scattered) }
+  }
+
+  // There's one map, which is carved from the points, weights and rings that passed the audit.
+  claim HeightMap.carve.calls.size <= 1
+  claim before HeightMap.carve(diagram, sites, side) {
+    side == options.pixels and any transport.solve(_, _, _) returned solution {
+      identical(sites.points, solution.points[..])
+        and identical(sites.weights, solution.weights[..])
+        and identical(diagram, solution.diagram)
+    }
+  }
+
+  // That map is the one that's written, and the one that's traced for the preview.
+  claim before png.write_gray(side, levels, comment, _) {
+    any HeightMap.carve(_, _, _) returned map {
+      side == map.side and levels == map.levels and comment == description(map)
+    }
+  }
+
+  claim before png.write_indexed(side, pixels, _, _) {
+    any preview.shades(traced) returned shades {
+      side == traced.side
+        and pixels == shades
+        and any HeightMap.carve(_, _, _) returned map { identical(traced, map) }
+    }
+  }
 
   lettering = Lettering(options.message)
   for warning in legibility.warnings(lettering, options.cells) {
