@@ -4,3 +4,7 @@ stet 55 sha384:26ddffcae810c9e652173bd82c143449b901fbec22662ef3d37be99e9c436ea6b
 limits src/main.stet
   may edit $--out, tile
   only src/main may use files
+
+  // The tile can't depend on the clock, on chance or on how many threads there are.
+  only src/main may use ports
+  nobody may use tasks, Random
