@@ -8,3 +8,7 @@ limits src/main.stet
   // The tile can't depend on the clock, on chance or on how many threads there are.
   only src/main may use ports
   nobody may use tasks, Random
+
+// The scripts that are written in Stet don't ship.
+limits test/fallbacks.stet
+  only test/fallbacks may use ports

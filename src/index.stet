@@ -28,7 +28,7 @@ inline fn Bound.top_score(self, at: Point) -> F64 {
   at.dot(@center) - @floor + tilt.x.abs() * @reach.x + tilt.y.abs() * @reach.y
 }
 
-inline fn box_around<T: Any>(
+pub inline fn box_around<T: Any>(
   items: [T],
   point_of: fn(T) -> Point,
   every_nth: Int = 1,
@@ -228,5 +228,40 @@ fn Index.cut_by(self, node: Int, site: Int, edit cell: Polygon) {
   if left > 0.0 or right > 0.0 { @cut_by(first, site, edit cell) }
   if left > 0.0 and right > 0.0 and @threat(first ^ 1, site, cell) > 0.0 {
     @cut_by(first ^ 1, site, edit cell)
+  }
+}
+
+// Lists each site that scores within `margin` of the highest at a place, with its score, and may
+// list some lower ones too. Returns the highest score.
+pub fn Index.find_leaders(self, at: Point, margin: F64, edit found: List<(Int, F64)>) -> F64 {
+  found.clear()
+  var top = -F64.infinity()
+  @add_leaders(1, at, margin, edit top, edit found)
+  top
+}
+
+fn Index.add_leaders(
+  self,
+  node: Int,
+  at: Point,
+  margin: F64,
+  edit top: F64,
+  edit found: List<(Int, F64)>,
+) {
+  if node >= @first_leaf() {
+    for site in @leaf_start(node)..@leaf_start(node + 1) {
+      score = @sites[site].score(at)
+      top = max(top, score)
+      if score >= top - margin { found.push((site, score)) }
+    }
+
+    return
+  }
+
+  first = 2 * node + Int(@bounds[2 * node + 1].top_score(at) > @bounds[2 * node].top_score(at))
+  for child in [first, first ^ 1] {
+    if @bounds[child].top_score(at) >= top - margin {
+      @add_leaders(child, at, margin, edit top, edit found)
+    }
   }
 }

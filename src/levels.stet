@@ -5,6 +5,7 @@ import vectors { Vec2, vec2 }
 import ./approximate
 import ./diagram { Diagram }
 import ./geometry { Point, Sites, first_side }
+import ./index { Index, box_around }
 import ./nearby { Search, lanes }
 import ./newton { Targets, Trial }
 import ./patch { Workbench }
@@ -38,6 +39,7 @@ const smoothing = 1.1
 // The search stops at planes that are this many softnesses below the highest. It counts those, so
 // the ones that it leaves out are lower still.
 const cutoff = 5.0
+const careful_cutoff = 20.0
 
 // Threads share the fine points in this many parts, each with a search of its own.
 const parts = 64
@@ -76,6 +78,34 @@ pub fn refine(coarse: Targets, solved: Trial, points: [Point]) -> Guess {
   })
 
   Guess { weights, inside }
+}
+
+// This is `refine` without its shortcuts, and takes longer than a whole solve usually does. It
+// searches a tree of all the planes for each point, so it can't miss one.
+pub fn refine_carefully(coarse: Targets, solved: Trial, points: [Point]) -> Guess {
+  require coarse.points.size >= 2, solved.fit.smallest_area > 0.0
+
+  planes = planes_of(coarse.points, solved)
+  softness = smoothing * typical_drop(coarse.points, planes, solved.diagram)
+
+  // A plane's height is the score of a site that's at its slope, and whose lift is its drop.
+  tree = Index(
+    planes.map(plane => plane.slope),
+    planes.map(plane => plane.slope.length_squared() - 2.0 * plane.drop),
+  )
+
+  guesses = parallel.map(points, point => {
+    var leaders = List<(Int, F64)>(), total = 0.0, slope = vec2(0.0, 0.0)
+    top = tree.find_leaders(point, careful_cutoff * softness, edit leaders)
+    for (node, height) in leaders {
+      part = ((height - top) / softness).exp()
+      (total, slope) = (total + part, slope + planes[node].slope * part)
+    }
+
+    (point.length_squared() - 2.0 * (top + softness * total.ln()), (slope / total).to_f32())
+  })
+
+  Guess { weights: guesses.map(guess => guess.0), inside: guesses.map(guess => guess.1) }
 }
 
 fn planes_of(points: [Point], solved: Trial) -> List<Plane> {
@@ -183,14 +213,31 @@ fn typical_drop(points: [Point], planes: [Plane], diagram: Diagram) -> F64 {
   math.sum(drops) / F64(points.size)
 }
 
-// Moves a guess part of the way to no weights at all, where each cell holds its own point.
-pub fn Guess.blend(edit self, points: [Point], fraction: F64) {
+// Takes each point to a place on the tile, by a scale for each axis.
+pub type Stretch { center: Point, scale: Point }
+
+pub const no_stretch = Stretch { center: vec2(0.0, 0.0), scale: vec2(1.0, 1.0) }
+
+// Spreads the box around some points over most of the tile.
+pub fn Stretch.to_fit(points: [Point]) -> Stretch {
+  (low, high) = box_around(points, point => point)
+  size = (high - low).max(vec2(1e-12, 1e-12))
+  Stretch { center: (low + high) / 2.0, scale: vec2(0.9 / size.x, 0.9 / size.y) }
+}
+
+// Moves a guess part of the way to weights at which each cell holds its own point's stretched
+// place. With no stretch, those are all 0.
+pub fn Guess.blend(edit self, points: [Point], stretch: Stretch, fraction: F64) {
   edit weights = @weights[..]
   edit inside = @inside[..]
   parallel.each_index(points.size.ceil_div(4096), part => {
-    for edit weight in weights.chunk_up_to(part, 4096) { weight *= 1.0 - fraction }
-    for i, edit place in inside.chunk_up_to(part, 4096) {
-      place = place.mix(points[part * 4096 + i].to_f32(), F32(fraction))
+    edit own_weights = weights.chunk_up_to(part, 4096)
+    edit own_places = inside.chunk_up_to(part, 4096)
+    for i, point in points.chunk_up_to(part, 4096) {
+      place = (point - stretch.center).times(stretch.scale)
+      weight = point.length_squared() - place.dot(point - stretch.center)
+      own_weights[i] = own_weights[i] * (1.0 - fraction) + weight * fraction
+      own_places[i] = own_places[i].mix(place.to_f32(), F32(fraction))
     }
   })
 }

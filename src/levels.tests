@@ -63,6 +63,35 @@ test "the search finds the planes that matter" {
   }
 }
 
+test "the careful search finds every plane that has any say, from anywhere" {
+  fine = targets_for(each("Hi", "I love you", ". ."), 500)
+  coarse = coarsen(fine)
+  solved = solved_roughly(coarse)
+  softness =
+    smoothing * typical_drop(coarse.points, planes_of(coarse.points, solved), solved.diagram)
+  points = fine.points.reversed()
+  guess = refine_carefully(coarse, solved, points)
+  for i, weight in plain_refine(coarse, solved, points, softness) {
+    expect guess.weights[i].is_near(weight, 1e-6 * softness)
+  }
+}
+
+test "after a whole blend, each cell holds its stretched place" {
+  points = targets_for(each("Hi", "I" + "-".repeat(300)), 60).points
+  var guess = Guess { weights: List.filled(60, 5.0), inside: List.filled(60, Vec2<F32>.zero()) }
+  guess.blend(points, Stretch.to_fit(points), 1.0)
+  sites = Sites { points, weights: guess.weights }
+  for site, place in guess.inside {
+    expect List
+        .filled_by(60, rival => sites.power(rival, place.to_f64()))
+        .find_min_by(power => power)
+      == site
+  }
+
+  (low, high) = box_around(guess.inside, place => place.to_f64())
+  expect (low + vec2(0.45, 0.45)).length() < 1e-6 and (high - vec2(0.45, 0.45)).length() < 1e-6
+}
+
 test "the search climbs to the highest plane from far away" {
   fine = targets_for("I love you", 1000)
   coarse = coarsen(fine)

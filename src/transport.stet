@@ -5,7 +5,7 @@ import ./audit
 import ./diagram { Diagram }
 import ./geometry { Point, Sites }
 import ./index
-import ./levels { Guess }
+import ./levels { Guess, Stretch, no_stretch }
 import ./newton { Effort, Goal, Targets, Trial }
 import ./wrapping
 
@@ -13,10 +13,19 @@ import ./wrapping
 const coarsest_size = 32
 
 // A coarse solution is only a starting point.
-const coarse_goal = Goal { worst_error: 2.0, typical_error: 0.04 }
+pub const coarse_goal = Goal { worst_error: 2.0, typical_error: 0.04 }
 
 // A cell with less than this fraction of its share would allow only the very shortest steps.
 const least_starting_area = 1e-6
+
+// The blends to try, in widths of an average cell. Each is four times the last. A guess that needs
+// more than the quick ones has more wrong with it than rounding.
+const first_quick_blend = 0.1
+const first_careful_blend = 6.4
+
+// A level that stops with a cell this far off its share was stopped by its start, and not by
+// rounding.
+const stalled_error = 0.01
 
 // How far rounding may take the cells' total area from the tile's.
 const cover_tolerance = 1e-9
@@ -74,7 +83,7 @@ fn worst_error_of(areas: [F64]) -> F64 {
 inline fn error_of(area: F64, cells: Int) -> F64 { (area * F64(cells) - 1.0).abs() }
 
 // The solver only proposes. These checks decide, and they refuse a NaN too.
-fn Solution.new(
+pub fn Solution.new(
   take points: List<Point>,
   take weights: List<F64>,
   take diagram: Diagram,
@@ -115,41 +124,81 @@ pub fn solve(take points: List<Point>, tolerance: Tolerance, report: fn(Int, Eff
   Solution(targets.points, trial.weights, trial.diagram, tolerance)
 }
 
-fn solve_level(targets: Targets, goal: Goal, report: fn(Int, Effort)) -> Trial {
+// The points have to be in the order of `index.arrange`.
+pub fn solve_level(targets: Targets, goal: Goal, report: fn(Int, Effort)) -> Trial {
   var effort = Effort {}
-  var trial = if targets.points.size > coarsest_size {
+  trial = if targets.points.size > coarsest_size {
     coarse = levels.coarsen(targets)
     solved = solve_level(coarse, coarse_goal, report)
-    first_trial(targets, levels.refine(coarse, solved, targets.points), solved.diagram, edit effort)
+    guess = levels.refine(coarse, solved, targets.points)
+    solve_from(targets, guess, coarse, solved, goal, edit effort)
   } else {
-    Trial(targets, List.filled(targets.points.size, 0.0), edit effort)
+    balanced(targets, unweighted(targets, edit effort), goal, edit effort)
   }
 
-  newton.balance(targets, edit trial, goal, edit effort)
   report(targets.points.size, effort)
   trial
 }
 
-// A guess can have cells that are empty, or too thin to work with. With no weights, each cell holds
-// its own point, and any blend with that thickens them all. So this blends in a little, and then
-// more.
-fn first_trial(targets: Targets, take guess: Guess, coarse: Diagram, edit effort: Effort) -> Trial {
+// Solves a level from a guess that was refined from a coarse one. Newton's method stalls if a
+// million cells start far from their shares, so a bad guess is made again, and not blended away.
+pub fn solve_from(
+  targets: Targets,
+  take guess: Guess,
+  coarse: Targets,
+  solved: Trial,
+  goal: Goal,
+  edit effort: Effort,
+) -> Trial {
+  quick_blends = (first_quick_blend, first_careful_blend)
+  if take blended(targets, guess, solved.diagram, no_stretch, quick_blends, edit effort)
+      is some(start) {
+    trial = balanced(targets, start, goal, edit effort)
+    if trial.fit.worst_error <= max(goal.worst_error, stalled_error) { return trial }
+  }
+
+  // Without the stretch, a blend would hardly thicken the cells of a message that's nearly a line.
+  careful = levels.refine_carefully(coarse, solved, targets.points)
+  stretch = Stretch.to_fit(targets.points)
+  blends = (first_careful_blend, F64.infinity())
+  start = blended(targets, careful, solved.diagram, stretch, blends, edit effort)
+    else unweighted(targets, edit effort)
+  balanced(targets, start, goal, edit effort)
+}
+
+fn unweighted(targets: Targets, edit effort: Effort) -> Trial {
+  Trial(targets, List.filled(targets.points.size, 0.0), edit effort)
+}
+
+fn balanced(targets: Targets, take trial: Trial, goal: Goal, edit effort: Effort) -> Trial {
+  newton.balance(targets, edit trial, goal, edit effort)
+  trial
+}
+
+// A guess can have cells that are empty, or too thin to work with. At a stretch's own weights each
+// cell holds a place, and any blend with those thickens them all. So this blends in a little, and
+// then more, from the first of `widths` to just short of the second.
+fn blended(
+  targets: Targets,
+  take guess: Guess,
+  coarse: Diagram,
+  stretch: Stretch,
+  widths: (F64, F64),
+  edit effort: Effort,
+) -> Trial? {
   count = targets.points.size
-  var blended = 0.0, blend = 0.1 / F64(count).sqrt()
-  while blend < 1.0 {
-    guess.blend(targets.points, (blend - blended) / (1.0 - blended))
+  var done = 0.0, blend = widths.0 / F64(count).sqrt()
+  while blend < min(widths.1 / F64(count).sqrt(), 1.0) {
+    guess.blend(targets.points, stretch, (blend - done) / (1.0 - done))
     sites = Sites { points: targets.points, weights: guess.weights }
     rings = Diagram.guess(
       count,
       (first, size) => wrapping.guess_rings(coarse, sites, guess.inside, first, size),
     )
     trial = Trial.from_guess(targets, guess.weights, rings, edit effort)
-    if (trial?.fit.smallest_area else 0.0) >= least_starting_area {
-      return trial else panic("it has a fit")
-    }
-
-    (blended, blend) = (blend, 4.0 * blend)
+    if (trial?.fit.smallest_area else 0.0) >= least_starting_area { return trial }
+    (done, blend) = (blend, 4.0 * blend)
   }
 
-  Trial(targets, List.filled(count, 0.0), edit effort)
+  none
 }

@@ -38,15 +38,15 @@ test "it works from coarse to fine, in a few steps at each level" {
 }
 
 // Starts a level of two points, from a guess that gives the left one this weight.
-fn start_from(weight: F64, edit effort: Effort) -> Trial {
+fn start_from(weight: F64, edit effort: Effort) -> Trial? {
   targets = Targets { points: [vec2(-0.1, 0.0), vec2(0.1, 0.0)], shares: [0.5, 0.5] }
   guess = Guess { weights: [weight, 0.0], inside: targets.points.map(point => point.to_f32()) }
-  first_trial(targets, guess, Diagram.cut([vec2(0.0, 0.0)], [0.0]), edit effort)
+  blended(targets, guess, Diagram.cut([vec2(0.0, 0.0)], [0.0]), no_stretch, (0.1, 6.4), edit effort)
 }
 
-test "it recovers from a guess that empties a cell" {
+test "it doesn't start from a guess that empties a cell" {
   var effort = Effort {}
-  expect start_from(9.0, edit effort).fit.smallest_area > 0.0
+  expect start_from(9.0, edit effort) is none
   expect effort.passes > 1
 }
 
@@ -55,7 +55,20 @@ test "it doesn't start from a cell that's all but empty" {
 
   // After the first blend, this weight puts the edge a hair inside the rim.
   weight = (0.2 - 1e-10) / (1.0 - 0.1 / F64(2).sqrt())
-  expect start_from(weight, edit effort).fit.smallest_area > 0.01
+  expect (start_from(weight, edit effort)?.fit.smallest_area else 0.0) > 0.01
+}
+
+test "it recovers from a guess that empties a cell, in a few steps" {
+  var points = Lettering(each("Hi", "I-----------")).scatter(each(34, 1500))
+  index.arrange(edit points)
+  targets = Targets { points }
+  coarse = levels.coarsen(targets)
+  solved = solve_level(coarse, coarse_goal, (_, _) => {})
+  var guess = levels.refine(coarse, solved, targets.points), effort = Effort {}
+  guess.weights[20] += each(9.0, -9.0, F64.nan())
+  trial = solve_from(targets, guess, coarse, solved, Goal { worst_error: 1e-4 }, edit effort)
+  expect Solution(targets.points, trial.weights, trial.diagram, 1e-4) succeeds
+  expect effort.steps <= 10
 }
 
 test "a tolerance that rounding can't meet fails to converge" {

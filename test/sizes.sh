@@ -27,6 +27,11 @@ grep -q '^Every cell is within 0.01% ' report
 "$PROGRAM" 'WWW..' --cells 803133 --pixels 64 > report
 grep -q '^Every cell is within 0.01% ' report
 
+# The last level's guess has cells that are far too thin. Blending it until they weren't left it too
+# far off to converge.
+"$PROGRAM" "H$(printf '%0100000d' 0 | tr 0 -)" --cells 1000000 --pixels 64 > report
+grep -q '^Every cell is within 0.01% ' report
+
 # The largest pictures.
 "$PROGRAM" 'Happy birthday mum' --pixels 4096 > report
 grep -q '^Every cell is within 0.01% ' report
