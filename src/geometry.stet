@@ -32,6 +32,20 @@ pub inline fn Sites.border(self, site: Int, neighbor: u32) -> Border {
   Border { normal: theirs - own, limit, neighbor }
 }
 
+// A border is where its two sites have the same power, and each has less on its own side.
+pub proof fn border_is_fair(sites: Sites, site: u32, neighbor: u32, at: Point) {
+  require site < sites.points.size, neighbor < sites.points.size, sites.points.size <= first_side
+  require sites.weights.size == sites.points.size
+  require is_within(sites.points[site], 0.5),
+    is_within(sites.points[neighbor], 0.5),
+    is_within(at, 1.0)
+  require sites.weights[site].abs() <= 4.0, sites.weights[neighbor].abs() <= 4.0
+
+  spec border = sites.border(site, neighbor)
+  spec lead = sites.power(site, at) - sites.power(neighbor, at)
+  claim (2.0 * excess(at, border.normal, border.limit) - lead).abs() <= 1e-13
+}
+
 // How fast a cell gains area from a neighbor as its weight rises. Their edge moves by the change in
 // the weight, over twice the distance between the two sites.
 pub inline fn Sites.rate(self, site: Int, neighbor: Int, edge: Point) -> F64 {
@@ -211,12 +225,88 @@ inline fn Polygon.join_corners(edit self, borders: [Border]) -> Bool {
   is_safe
 }
 
+// How far a place is past a line, times the length of its normal.
+inline fn excess(at: Point, normal: Point, limit: F64) -> F64 { normal.dot(at) - limit }
+
+spec fn is_past(at: Point, normal: Point, limit: F64) -> Bool { excess(at, normal, limit) > 0.0 }
+
+spec fn is_within(at: Point, reach: F64) -> Bool { at.x.abs() <= reach and at.y.abs() <= reach }
+
+// Returns where an edge crosses a line.
+inline fn crossing(from: Point, to: Point, normal: Point, limit: F64) -> Point {
+  (from_excess, to_excess) = (excess(from, normal, limit), excess(to, normal, limit))
+  from.mix(to, from_excess / (from_excess - to_excess))
+}
+
+// A new corner is on the line, apart from rounding.
+pub proof fn crossing_is_on_the_line(from: Point, to: Point, normal: Point, limit: F64) {
+  require is_within(from, 1.0), is_within(to, 1.0), is_within(normal, 2.0), limit.abs() <= 4.0
+  require is_past(from, normal, limit) != is_past(to, normal, limit)
+
+  claim excess(crossing(from, to, normal, limit), normal, limit).abs() <= 1e-13
+
+  spec a = excess(from, normal, limit)
+  spec b = excess(to, normal, limit)
+  spec t = a / (a - b)
+  prove a.abs() <= 9.0 and b.abs() <= 9.0
+  prove 0.0 <= t <= 1.0
+  prove (t * (a - b) - a).abs() <= 1e-14
+  excess_is_linear(from, to, normal, limit, t)
+}
+
+proof fn excess_is_linear(from: Point, to: Point, normal: Point, limit: F64, t: F64) {
+  require is_within(from, 1.0), is_within(to, 1.0), is_within(normal, 2.0), limit.abs() <= 4.0
+  require 0.0 <= t <= 1.0
+
+  spec a = excess(from, normal, limit)
+  spec b = excess(to, normal, limit)
+  claim (excess(from.mix(to, t), normal, limit) + (t * (a - b) - a)).abs() <= 5e-14
+}
+
 // Gives the part where `normal.dot(x) > limit` away to a neighbor, and returns whether there was
 // any. Each neighbor has one line.
 pub inline fn Polygon.cut(edit self, normal: Point, limit: F64, neighbor: u32) -> ignorable Bool {
+  // A cut is skipped only if no corner is past its line, or if that neighbor already has an edge.
+  claim result
+    == ((any corner in old @corners { normal.dot(corner.at) > limit })
+      and (every corner in old @corners { corner.neighbor != neighbor }))
+  claim result or identical(@corners, old @corners)
+
+  // Otherwise it leaves the near part of each edge, in order.
+  claim if result {
+    identical(@corners[..], near_parts(old @corners, old @corners.size, Border {
+      normal,
+      limit,
+      neighbor,
+    }))
+  }
+
+  // No corner on the near side is lost, which would leave a gap.
+  claim every corner in old @corners {
+    is_past(corner.at, normal, limit) or any kept in @corners { identical(kept, corner) }
+  }
+
   var crosses = false
   for corner in @corners { crosses = crosses | (normal.dot(corner.at) > limit) }
   crosses and @cut_across(normal, limit, neighbor)
+}
+
+// What a border leaves of the edges that end at the first `count` corners. An edge that crosses it
+// gets a corner there, and the neighbor's edge starts where one leaves.
+spec fn near_parts(corners: [Corner], count: Int, border: Border) -> [Corner] {
+  if not (0 < count <= corners.size) { return [] }
+  (from, to) = (corners[if count == 1 { corners.size - 1 } else { count - 2 }], corners[count - 1])
+  at = crossing(from.at, to.at, border.normal, border.limit)
+  near_parts(corners, count - 1, border)
+    + match (
+      is_past(from.at, border.normal, border.limit),
+      is_past(to.at, border.normal, border.limit),
+    ) {
+      (false, false) => [to]
+      (false, true) => [Corner { at, neighbor: border.neighbor }]
+      (true, true) => []
+      (true, false) => [Corner { at, neighbor: from.neighbor }, to]
+    }
 }
 
 fn Polygon.cut_across(edit self, normal: Point, limit: F64, neighbor: u32) -> Bool {
@@ -225,17 +315,21 @@ fn Polygon.cut_across(edit self, normal: Point, limit: F64, neighbor: u32) -> Bo
 
   @spare.clear()
   var from = @corners.last() else return false
-  var from_excess = normal.dot(from.at) - limit
-  for to in @corners {
-    to_excess = normal.dot(to.at) - limit
-    is_lost = to_excess > 0.0
-    if is_lost != (from_excess > 0.0) {
-      at = from.at.mix(to.at, from_excess / (from_excess - to_excess))
+  for done, to in @corners {
+    invariant identical(from, @corners[if done == 0 { @corners.size - 1 } else { done - 1 }])
+    invariant identical(@spare[..], near_parts(@corners, done, Border { normal, limit, neighbor }))
+    invariant every i in 0..done {
+      is_past(@corners[i].at, normal, limit) or any kept in @spare { identical(kept, @corners[i]) }
+    }
+
+    is_lost = excess(to.at, normal, limit) > 0.0
+    if is_lost != (excess(from.at, normal, limit) > 0.0) {
+      at = crossing(from.at, to.at, normal, limit)
       @spare.push(Corner { at, neighbor: if is_lost { neighbor } else { from.neighbor } })
     }
 
     if not is_lost { @spare.push(to) }
-    (from, from_excess) = (to, to_excess)
+    from = to
   }
 
   swap(edit @corners, edit @spare)

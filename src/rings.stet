@@ -35,10 +35,16 @@ pub inline fn Rings.has(self, cell: Int, neighbor: u32) -> Bool {
 
 // Whether a short ring has one neighbor just after another.
 pub inline fn Rings.has_corner(self, cell: Int, first: u32, second: u32) -> Bool {
+  ring_has_corner(@short[cell], first, second)
+}
+
+inline fn ring_has_corner(ring: Ring, first: u32, second: u32) -> Bool {
+  claim result == (any k in 0..8 { ring[k] == first and ring[(k + 1) % 8] == second }) by bits
+
   var firsts: u32 = 0, seconds: u32 = 0
   for k in 0..slots {
-    firsts |= if @short[cell][k] == first { u32(1) << k } else { 0 }
-    seconds |= if @short[cell][k] == second { u32(1) << k } else { 0 }
+    firsts |= if ring[k] == first { u32(1) << k } else { 0 }
+    seconds |= if ring[k] == second { u32(1) << k } else { 0 }
   }
 
   ((firsts << 1) | (firsts >> (slots - 1))) & seconds != 0
