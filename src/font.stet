@@ -5,7 +5,7 @@ import ./geometry { Point }
 
 // These are in font units. A capital's strokes run from y = 1 to y = 9.
 pub const pen_radius = 0.55
-pub const middle_height = 5.0
+pub const middle_height = 5
 
 const pieces_in_curve = 6
 
@@ -69,8 +69,10 @@ table strokes(symbol: Char) -> Str? {
 
 data Segment { from: Point, to: Point }
 
+pub type Width = Int where 0 <= it <= 9
+
 // The strokes run from x = 0 to x = width.
-pub type Glyph { pub readonly width: Int, segments: List<Segment> }
+pub type Glyph { pub readonly width: Width, segments: List<Segment> }
 
 // A small letter is drawn as its capital.
 pub fn Glyph.of(symbol: Char) -> Glyph? {
@@ -80,7 +82,7 @@ pub fn Glyph.of(symbol: Char) -> Glyph? {
   }
 
   for segment in segments { width = max(width, max(segment.from.x, segment.to.x)) }
-  Glyph { width: width.ceil().to_int() else panic("a coordinate is one digit"), segments }
+  Glyph { width: width.ceil().to_int(0, 9) else panic("a coordinate is one digit"), segments }
 }
 
 fn point_at(stroke: [u8], at: Int) -> Point {

@@ -17,14 +17,27 @@ const tail_depth = 1
 
 pub type MessageError = blank | no_glyph(Char)
 
-data Word { text: Str, width: Int }
+type Word { text: Str, width: Int }
+  claim @width == advance(@text.chars.remaining()) - letter_gap
+
+// How far the pen moves in writing some symbols.
+spec fn advance(symbols: [Char]) -> Int {
+  symbols.sum(symbol => Int(Glyph.of(symbol)?.width else 0) + letter_gap)
+}
+
+spec fn symbols_of(words: [Word]) -> [Char] { words.flat_map(word => word.text.chars.remaining()) }
 
 fn glyph_for(symbol: Char) -> Glyph { Glyph.of(symbol) else fail MessageError.no_glyph(symbol) }
 
 fn Word.new(text: Str) -> Word {
-  var width = -letter_gap
-  for symbol in text.chars { width += glyph_for(symbol).width + letter_gap }
-  Word { text, width }
+  claim if succeeds {
+    result.text == text and codes_of(text.chars.remaining()) == utf8_chars(text)
+  }
+
+  Word {
+    text,
+    width: text.char_list().sum(symbol => glyph_for(symbol).width + letter_gap) - letter_gap,
+  }
 }
 
 fn line_width(line: [Word]) -> Int { line.sum(word => word.width + word_gap) - word_gap }
@@ -58,53 +71,194 @@ fn block_height(lines: [List<Word>]) -> Int {
 
 // The side of the smallest square that holds these lines.
 fn block_side(lines: [List<Word>]) -> Int {
+  claim result >= (lines.size - 1) * line_pitch + capital_height + 2 * tail_depth
+  claim every line in lines { line.sum(word => word.width + word_gap) - word_gap <= result }
+
   var side = block_height(lines)
   for line in lines { side = max(side, line_width(line)) }
   side
 }
 
+fn wrap_all(paragraphs: [List<Word>], room: Int) -> List<List<Word>> {
+  claim result.flat_map(line => line) == paragraphs.flat_map(words => words)
+
+  var lines = List<List<Word>>()
+  for done, words in paragraphs {
+    invariant lines.flat_map(line => line) == paragraphs[..done].flat_map(earlier => earlier)
+
+    lines.append(wrap(words, room))
+  }
+
+  lines
+}
+
 // Tries wider and wider lines, and keeps those that let the letters be largest.
 fn best_lines(paragraphs: [List<Word>]) -> List<List<Word>> {
-  var best = paragraphs.flat_map(words => wrap(words, 0)), room = 0
+  claim result.flat_map(line => line) == paragraphs.flat_map(words => words)
+
+  var best = wrap_all(paragraphs, 0), room = 0
   while room < block_side(best) {
     room += 1 + room / 32
-    lines = paragraphs.flat_map(words => wrap(words, room))
+    lines = wrap_all(paragraphs, room)
     if block_side(lines) <= block_side(best) { best = lines }
   }
 
   best
 }
 
-// `origin` is in font units, from the middle of the wall.
-type Letter { glyph: Glyph, origin: Point }
+// `x` and `y` are the glyph's origin, in halves of a font unit from the middle of the wall.
+type Letter { symbol: Char, glyph: Glyph, x: Int, y: Int }
+  // No character is drawn as another.
+  claim Glyph.of(@symbol) is some(own) and identical(own, @glyph)
 
-// `scale` is the size of a font unit on the wall.
-pub type Lettering { letters: List<Letter>, scale: F64 } where letters.size > 0
+inline fn Letter.origin(self) -> Point { vec2(F64(@x), F64(@y)) / 2.0 }
+
+spec fn Letter.right(self) -> Int { @x + 2 * @glyph.width }
+
+// Each letter is a gap to the right of the one before, or else a line below it.
+spec fn is_in_reading_order(letters: [Letter]) -> Bool {
+  every i in 1..letters.size {
+    (letters[i].y == letters[i - 1].y and letters[i].x >= letters[i - 1].right() + 2 * letter_gap)
+      or letters[i].y <= letters[i - 1].y - 2 * line_pitch
+  }
+}
+
+spec fn is_row(letters: [Letter], left: Int, right: Int, y: Int) -> Bool {
+  is_in_reading_order(letters) and every letter in letters {
+    letter.y == y and left <= letter.x and letter.right() <= right
+  }
+}
+
+fn place_word(word: Word, left: Int, y: Int) -> List<Letter> {
+  claim if succeeds {
+    result.map(letter => letter.symbol) == word.text.chars.remaining()
+  }
+
+  claim if succeeds { is_row(result, left, left + 2 * word.width, y) }
+
+  var letters = List<Letter>(), x = left
+  for symbol in word.text.chars {
+    invariant letters.map(letter => letter.symbol) + _rest.chars.remaining()
+      == word.text.chars.remaining()
+    invariant x + 2 * advance(_rest.chars.remaining()) == left + 2 * (word.width + letter_gap)
+    invariant x >= left and is_row(letters, left, x - 2 * letter_gap, y)
+
+    glyph = glyph_for(symbol)
+    next = x + 2 * (glyph.width + letter_gap)
+    letters.push(Letter { symbol, glyph, x, y })
+    x = next
+  }
+
+  letters
+}
+
+// Centers a line, with a gap between its words.
+fn place_line(line: [Word], y: Int) -> List<Letter> {
+  spec width = line.sum(word => word.width + word_gap) - word_gap
+  claim if succeeds { result.map(letter => letter.symbol) == symbols_of(line) }
+  claim if succeeds { is_row(result, -width, width, y) }
+
+  var letters = List<Letter>(), x = -line_width(line)
+  for done, word in line {
+    invariant letters.map(letter => letter.symbol) == symbols_of(line[..done])
+    invariant x == 2 * line[..done].sum(earlier => earlier.width + word_gap) - width
+    invariant x >= -width and is_row(letters, -width, x - 2 * word_gap, y)
+
+    letters.append(place_word(word, x, y))
+    x += 2 * (word.width + word_gap)
+  }
+
+  letters
+}
+
+// A glyph's strokes are from 0 to 9 units above its origin.
+spec fn is_in_square(letter: Letter, side: Int) -> Bool {
+  -side <= letter.x and letter.right() <= side and -side <= letter.y and letter.y + 18 <= side
+}
+
+// `side` is that of a square around the middle of the wall, in font units, and `scale` is the size
+// of one unit there.
+pub type Lettering { letters: List<Letter>, side: Int, scale: F64 } where letters.size > 0
+  claim is_in_reading_order(@letters)
+  claim every letter in @letters { is_in_square(letter, @side) }
+  claim identical(@scale, scale_for(@side))
+
+fn scale_for(side: Int) -> F64 { span / (F64(side) + 2.0 * font.pen_radius) }
+
+fn Lettering.of_lines(lines: [List<Word>]) -> Lettering {
+  claim if succeeds {
+    result.letters.map(letter => letter.symbol) == symbols_of(lines.flat_map(line => line))
+  }
+
+  side = block_side(lines)
+  var letters = List<Letter>()
+  top = (lines.size - 1) * line_pitch - 2 * font.middle_height
+  for row, line in lines {
+    invariant letters.map(letter => letter.symbol)
+      == symbols_of(lines[..row].flat_map(done => done))
+    invariant is_in_reading_order(letters)
+    invariant every letter in letters {
+      is_in_square(letter, side) and letter.y >= top - 2 * (row - 1) * line_pitch
+    }
+
+    letters.append(place_line(line, top - 2 * row * line_pitch))
+  }
+
+  if letters.is_empty() { fail MessageError.blank }
+  Lettering { letters, side, scale: scale_for(side) }
+}
+
+spec fn codes_of(symbols: [Char]) -> [Int] { symbols.map(symbol => Int(u32(symbol))) }
+
+// The code points of each word of each line, in order.
+spec fn typed_codes(lines: [Str]) -> [Int] {
+  lines.flat_map(line => line.word_list().flat_map(word => utf8_chars(word)))
+}
+
+fn words_of(line: Str) -> List<Word> {
+  spec typed = line.word_list().flat_map(word => utf8_chars(word))
+  claim if succeeds { codes_of(symbols_of(result)) == typed }
+
+  var words = List<Word>()
+  for text in line.words() {
+    invariant codes_of(symbols_of(words)) + _rest.remaining().flat_map(word => utf8_chars(word))
+      == typed
+
+    words.push(Word(text))
+  }
+
+  words
+}
+
+fn paragraphs_of(lines: [Str]) -> List<List<Word>> {
+  claim if succeeds {
+    codes_of(symbols_of(result.flat_map(words => words))) == typed_codes(lines)
+  }
+
+  var paragraphs = List<List<Word>>()
+  for done, line in lines {
+    invariant codes_of(symbols_of(paragraphs.flat_map(words => words)))
+      == typed_codes(lines[..done])
+
+    paragraphs.push(words_of(line))
+  }
+
+  paragraphs
+}
+
+// Phones put an invisible mark after a heart, to ask for it in color.
+fn without_color_marks(message: Str) -> Text { message.replace("\u{fe0f}", "") }
 
 // A line break in the message starts a new line, and long lines wrap between words.
 pub fn Lettering.new(message: Str) -> Lettering {
-  // Phones put an invisible mark after a heart, to ask for it in color.
-  plain = message.replace("\u{fe0f}", "")
-  paragraphs = plain.lines().map(line => line.words().map(word => Word(word)))
-  lines = best_lines(paragraphs)
-  if lines.is_empty() { fail MessageError.blank }
-
-  var letters = List<Letter>()
-  top = F64((lines.size - 1) * line_pitch) / 2.0 - font.middle_height
-  for row, line in lines {
-    var pen = vec2(-F64(line_width(line)) / 2.0, top - F64(row * line_pitch))
-    for word in line {
-      for symbol in word.text.chars {
-        glyph = glyph_for(symbol)
-        letters.push(Letter { glyph, origin: pen })
-        pen.x += F64(glyph.width + letter_gap)
-      }
-
-      pen.x += F64(word_gap - letter_gap)
-    }
+  // There's a letter for each character of each word, in the order that they were typed.
+  claim if succeeds {
+    codes_of(result.letters.map(letter => letter.symbol))
+      == typed_codes(without_color_marks(message).lines())
   }
 
-  Lettering { letters, scale: span / (F64(block_side(lines)) + 2.0 * font.pen_radius) }
+  plain = without_color_marks(message)
+  Lettering.of_lines(best_lines(paragraphs_of(plain.lines())))
 }
 
 pub fn Lettering.letter_count(self) -> Int { @letters.size }
@@ -198,7 +352,7 @@ fn Lettering.place_hits(self, first: Int, sheets: [u64], edit points: [Point]) {
     var hits = sheet
     while hits != 0 {
       at = place_to_try(letter, layer * rounds_in_sheet + hits.trailing_zeros())
-      points[next] = (@letters[letter].origin + at) * @scale
+      points[next] = (@letters[letter].origin() + at) * @scale
       next += 1
       hits &= hits - 1
     }

@@ -18,7 +18,7 @@ expect Lettering("I ❤\u{fe0f} U").letter_count() == 3
 test "letters read from left to right, and lines from the top" {
   letters = Lettering("IL\nM").letters
   expect letters.map(letter => letter.glyph.width) == [0, 5, 8]
-  expect letters.map(letter => letter.origin)
+  expect letters.map(letter => letter.origin())
     == [vec2(-4.5, 1.5), vec2(-0.5, 1.5), vec2(-4.0, -11.5)]
 }
 
@@ -41,7 +41,7 @@ test "the points are all different, on the ink and inside the shadow" (
   for point in points {
     expect max(point.x.abs(), point.y.abs()) < 0.5
     expect lettering.letters.any(
-      letter => letter.glyph.has_ink(point / lettering.scale - letter.origin)
+      letter => letter.glyph.has_ink(point / lettering.scale - letter.origin())
     )
   }
 }
@@ -67,7 +67,7 @@ fn plain_scatter(lettering: Lettering, count: Int) -> List<Point> {
     fraction = vec2(F64(x >> 11), F64(y >> 11)) / F64(1 << 53)
     at = font.box_low + fraction.times(font.box_high - font.box_low)
     letter = lettering.letters[which]
-    if letter.glyph.has_ink(at) { points.push((letter.origin + at) * lettering.scale) }
+    if letter.glyph.has_ink(at) { points.push((letter.origin() + at) * lettering.scale) }
     number += 1
   }
 
@@ -86,4 +86,51 @@ test "it finds the plain version's points" (pieces: List<Piece>, count: u8) {
 
 test "it finds the plain version's points for a real message" {
   expect_plain_points("Happy 50th birthday, Grandma ♥", 6000)
+}
+
+table Key | text: Str   | drawn: Str {
+  capital | "R"         | "R"
+  small   | "g"         | "g"
+  digit   | "7"         | "7"
+  heart   | "❤\u{fe0f}" | "❤"
+  quote   | "’"         | "’"
+  space   | " "         | ""
+  tab     | "\t"        | ""
+  newline | "\n"        | ""
+  both    | "\r\n"      | ""
+}
+
+test "all that's typed is drawn, on centered lines, with wider gaps between words" (
+  keys: List<Key>,
+) {
+  (message, drawn) = (keys.map(key => key.text).join(""), keys.map(key => key.drawn).join(""))
+  if drawn.is_empty() {
+    expect Lettering(message) fails MessageError.blank
+    return
+  }
+
+  // Read the wall back, by its gaps.
+  var read = List<Text>()
+  for line in Lettering(message).letters.chunks_by(letter => letter.y) {
+    var right = line[0].x - 18
+    for letter in line {
+      expect letter.x - right is 8 | 18
+      if letter.x - right == 18 { read.push("") }
+      read[read.size - 1].push_char(letter.symbol)
+      right = letter.x + 2 * letter.glyph.width
+    }
+
+    expect right == -line[0].x
+  }
+
+  expect read == message.words().map(word => word.replace("\u{fe0f}", ""))
+}
+
+test "a character that has no glyph is refused wherever it is" (before: List<Key>, symbol: Char) {
+  if Glyph.of(symbol) is not none or symbol is ' ' | '\t' | '\n' | '\r' | '\u{c}' | '\u{fe0f}' {
+    return
+  }
+
+  message = "A" + before.map(key => key.text).join("") + "{symbol}B"
+  expect Lettering(message) fails MessageError.no_glyph(refused) and refused == symbol
 }
