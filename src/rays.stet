@@ -87,6 +87,7 @@ inline fn Generators.fractions(edit self) -> Lanes {
 // Most batches light only a band of it, and the rest of `counts` is never touched, so it takes no
 // memory. `carries` lists a pixel each time that `carry` is taken off its count.
 type Tally { counts: List<u16>, carries: List<u32> = [], first_lit: Int, last_lit: Int = 0 }
+  claim every count in @counts { count < carry }
 
 const carry: u16 = 0x8000
 
@@ -101,27 +102,87 @@ fn Tally.new(side: Int) -> Tally {
 
 type Pixels = [u32; lanes]
 
+spec fn count_at(counts: [u16], pixel: u32) -> Int { counts.get(pixel) else 0 }
+
+spec fn total_at(counts: [u16], carries: [u32], pixel: u32) -> Int {
+  count_at(counts, pixel) + carry * carries.count_of(pixel)
+}
+
+spec fn rays_at(rays: [Pixels], pixel: u32) -> Int { rays.sum(pixels => pixels.count_of(pixel)) }
+
 fn Tally.add(edit self, rays: [Pixels]) {
   require rays.size <= rays_per_patch
 
-  edit counts = @counts[..]
+  // Each ray is counted once, on its own pixel, however many have landed there.
+  claim every pixel: u32 {
+    total_at(@counts, @carries, pixel)
+      == total_at(old @counts, old @carries, pixel) + rays_at(rays, pixel)
+  }
 
-  // Each count begins below `carry`, so it can't wrap.
+  if count_rays(rays, edit @counts) >= carry { take_carries(rays, edit @counts, edit @carries) }
+}
+
+// Any count that needs a carry shows in `bits`, and is on the pixel of one of these rays.
+spec fn shows_every_carry(counts: [u16], bits: u16, rays: [Pixels]) -> Bool {
+  every i, count in counts {
+    count < carry
+      or (bits >= carry and any pixels in rays {
+        any pixel in pixels { pixel == i }
+      })
+  }
+}
+
+// Returns all the bits of the counts that it changed.
+inline fn count_rays(rays: [Pixels], edit counts: [u16]) -> u16 {
+  proved require rays.size <= rays_per_patch, every count in counts { count < carry }
+  claim every at: u32 {
+    count_at(counts, at) == count_at(old counts, at) + rays_at(rays, at)
+  }
+
+  claim shows_every_carry(counts, result, rays)
+
   var bits: u16 = 0
-  for pixels in rays {
-    for pixel in pixels {
+  for done, pixels in rays {
+    invariant every at: u32 {
+      count_at(counts, at) == count_at(old counts, at) + rays_at(rays[..done], at)
+    }
+
+    invariant every count in counts { count < carry + lanes * done }
+    invariant shows_every_carry(counts, bits, rays)
+
+    for k, pixel in pixels {
+      invariant every at: u32 {
+        count_at(counts, at)
+          == count_at(old counts, at) + rays_at(rays[..done], at) + pixels[..k].count_of(at)
+      }
+
+      invariant every count in counts { count < carry + lanes * done + k }
+      invariant shows_every_carry(counts, bits, rays)
+
       count = counts[pixel] +% 1
       counts[pixel] = count
       bits |= count
     }
   }
 
-  if bits < carry { return }
+  bits
+}
+
+fn take_carries(rays: [Pixels], edit counts: [u16], edit carries: List<u32>) {
+  claim every pixel: u32 {
+    total_at(counts, carries, pixel) == total_at(old counts, old carries, pixel)
+  }
+
+  claim every i, count in counts { count <= (old counts)[i] }
+  claim every pixels in rays {
+    every pixel in pixels { pixel < counts.size and counts[pixel] < carry }
+  }
+
   for pixels in rays {
     for pixel in pixels {
       if counts[pixel] >= carry {
         counts[pixel] -= carry
-        @carries.push(pixel)
+        carries.push(pixel)
       }
     }
   }

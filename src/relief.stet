@@ -57,6 +57,11 @@ pub fn HeightMap.carve(diagram: Diagram, sites: Sites, side: Side) -> HeightMap 
 simd fn round_to_levels(powers: [F64], most: F64, levels_for_power: F64, edit levels: [u16]) {
   require levels.size == powers.size
 
+  // Each height goes to the nearest level. None is clamped.
+  claim every i, power in powers {
+    F64(levels[i]) <= (power - most).mul_add(levels_for_power, 0.5) < F64(Int(levels[i]) + 1)
+  }
+
   var misfits = 0
   for i, power in powers {
     level = (power - most).mul_add(levels_for_power, 0.5)

@@ -24,8 +24,26 @@ pub inline fn Survey.place(self, column: Int, row: Int) -> Point {
 // of `next` begins.
 data Stretch { owner: Int, floor: F64, next: Int }
 
+// No site's power at the place is huge or a NaN, and no site's number could be taken for a marker.
+spec fn Survey.is_usual(self, at: Point) -> Bool {
+  @sites.points.size <= 1_000_000_000
+    and @sites.weights.size == @sites.points.size
+    and every site in 0..@sites.points.size { @sites.power(site, at).abs() <= 1e6 }
+}
+
+// None of these rivals has less power at the place. The rim's sides aren't sites.
+spec fn Survey.is_unbeaten(self, at: Point, site: Int, rivals: [u32]) -> Bool {
+  every rival in rivals {
+    if rival < @sites.points.size {
+      0 <= site < @sites.points.size and @sites.power(rival, at) - @sites.power(site, at) >= 0.0
+    }
+  }
+}
+
 // Walks to the cell that holds a place, from any that isn't empty.
 inline fn Survey.locate(self, at: Point, from: Int) -> Stretch {
+  claim if @is_usual(at) { @is_unbeaten(at, result.owner, @diagram.ring(result.owner)) }
+
   var owner = from
   loop {
     ring = @diagram.short_ring(owner)
@@ -45,9 +63,17 @@ inline fn Survey.locate(self, at: Point, from: Int) -> Stretch {
 // Compares a cell with some of its neighbors. If one has less power at the place, this returns that
 // one for the owner, and the rest means nothing.
 inline fn Survey.compare(self, at: Point, owner: Int, ring: Ring) -> Stretch {
+  claim if @is_usual(at) and result.owner == owner { @is_unbeaten(at, owner, ring) }
+
   (own_power, own_y) = (@sites.power(owner, at), @sites.points[owner].y)
   var gaps = [0.0; slots], drops = [0.0; slots], closer: u64 = 0
   for k in 0..slots {
+    invariant every i in 0..k {
+      ring[i] < @sites.points.size and identical(gaps[i], @sites.power(ring[i], at) - own_power)
+    }
+
+    invariant (closer != 0) == any i in 0..k { gaps[i] < 0.0 }
+
     gaps[k] = @sites.power(ring[k], at) - own_power
     closer |= if gaps[k] < 0.0 { u64(1) << k } else { 0 }
 
@@ -56,6 +82,11 @@ inline fn Survey.compare(self, at: Point, owner: Int, ring: Ring) -> Stretch {
     drops[k] = if closing > 0.0 { gaps[k] / closing } else { F64.infinity() }
   }
 
+  prove if @is_usual(at) {
+    every gap in gaps { not gap.is_nan() }
+  }
+
+  prove if @is_usual(at) { own_power - own_power == 0.0 }
   if closer != 0 {
     return Stretch { owner: ring[least_of(gaps)], floor: at.y, next: owner }
   }
@@ -66,16 +97,53 @@ inline fn Survey.compare(self, at: Point, owner: Int, ring: Ring) -> Stretch {
 
 // Returns the position of the least, which has to be a number.
 inline fn least_of(values: [F64; slots]) -> Int {
-  var least = copy values, found: u64 = 0
-  for step in [4, 2, 1] {
-    others = least
-    for k in 0..slots {
-      least[k] = if others[k ^ step] < others[k] { others[k ^ step] } else { others[k] }
-    }
+  claim if every value in values { not value.is_nan() } {
+    0 <= result < slots and every value in values { values[result] <= value }
   }
 
+  least = lesser_of_pairs(lesser_of_pairs(lesser_of_pairs(values, 4), 2), 1)
+  spec is_numbers = every value in values { not value.is_nan() }
+  prove if is_numbers {
+    every k in 0..slots { least[0] <= values[k] }
+  }
+
+  prove if is_numbers {
+    every k in 0..slots { least[k] == least[0] }
+  }
+
+  prove if is_numbers {
+    any k in 0..slots { values[k] == least[0] }
+  }
+
+  first_equal(values, least)
+}
+
+inline fn lesser_of_pairs(values: [F64; slots], step: Int) -> [F64; slots] {
+  require 0 <= step < slots
+
+  claim every k in 0..slots {
+    identical(result[k], if values[k ^ step] < values[k] { values[k ^ step] } else { values[k] })
+  }
+
+  var least = copy values
   for k in 0..slots {
-    found |= if values[k] == least[k] { u64(1) << k } else { 0 }
+    least[k] = if values[k ^ step] < values[k] { values[k ^ step] } else { values[k] }
+  }
+
+  least
+}
+
+inline fn first_equal(values: [F64; slots], others: [F64; slots]) -> Int {
+  claim if any k in 0..slots { values[k] == others[k] } {
+    0 <= result < slots and values[result] == others[result]
+  }
+
+  var found: u64 = 0
+  for k in 0..slots {
+    invariant found < 1 << k
+    invariant every i in 0..k { ((found >> i) & 1 == 1) == (values[i] == others[i]) }
+
+    found |= if values[k] == others[k] { u64(1) << k } else { 0 }
   }
 
   found.trailing_zeros()
@@ -83,10 +151,23 @@ inline fn least_of(values: [F64; slots]) -> Int {
 
 // The same for all the neighbors of a cell that touches the rim or has a long ring.
 fn Survey.compare_any(self, at: Point, owner: Int) -> Stretch {
+  claim if @is_usual(at) and result.owner == owner { @is_unbeaten(at, owner, @diagram.ring(owner)) }
+
   var best = Stretch { owner, floor: -F64.infinity(), next: owner }
-  for some_neighbors in @diagram.ring(owner).chunks(slots) {
+  neighbors = @diagram.ring(owner)
+  for part in 0..neighbors.size.ceil_div(slots) {
+    invariant best.owner == owner
+    invariant if @is_usual(at) {
+      @is_unbeaten(at, owner, neighbors[..min(part * slots, neighbors.size)])
+    }
+
+    some_neighbors = neighbors.chunk_up_to(part, slots)
     var ring = [u32(owner); slots]
     for k, neighbor in some_neighbors {
+      invariant every i in 0..k {
+        some_neighbors[i] >= first_side or ring[i] == some_neighbors[i]
+      }
+
       if neighbor < first_side { ring[k] = neighbor }
     }
 
