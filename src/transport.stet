@@ -13,7 +13,7 @@ import ./wrapping
 const coarsest_size = 32
 
 // A coarse solution is only a starting point.
-pub const coarse_goal = Goal { worst_error: 2.0, typical_error: 0.04 }
+const coarse_goal = Goal { worst_error: 2.0, typical_error: 0.04 }
 
 // A cell with less than this fraction of its share would allow only the very shortest steps.
 const least_starting_area = 1e-6
@@ -124,14 +124,11 @@ pub fn solve(take points: List<Point>, tolerance: Tolerance, report: fn(Int, Eff
   Solution(targets.points, trial.weights, trial.diagram, tolerance)
 }
 
-// The points have to be in the order of `index.arrange`.
-pub fn solve_level(targets: Targets, goal: Goal, report: fn(Int, Effort)) -> Trial {
+fn solve_level(targets: Targets, goal: Goal, report: fn(Int, Effort)) -> Trial {
   var effort = Effort {}
   trial = if targets.points.size > coarsest_size {
-    coarse = levels.coarsen(targets)
-    solved = solve_level(coarse, coarse_goal, report)
-    guess = levels.refine(coarse, solved, targets.points)
-    solve_from(targets, guess, coarse, solved, goal, edit effort)
+    (guess, coarse) = guess_from_coarse(targets, report)
+    solve_from(targets, guess, coarse, goal, edit effort)
   } else {
     balanced(targets, unweighted(targets, edit effort), goal, edit effort)
   }
@@ -140,30 +137,43 @@ pub fn solve_level(targets: Targets, goal: Goal, report: fn(Int, Effort)) -> Tri
   trial
 }
 
-// Solves a level from a guess that was refined from a coarse one. Newton's method stalls if a
-// million cells start far from their shares, so a bad guess is made again, and not blended away.
+// Solves the next coarser level, and returns a guess from it, and its cells. The points have to be
+// in the order of `index.arrange`.
+pub fn guess_from_coarse(targets: Targets, report: fn(Int, Effort)) -> (Guess, Diagram) {
+  coarse = levels.coarsen(targets)
+  solved = solve_level(coarse, coarse_goal, report)
+  (levels.refine(coarse, solved, targets.points), solved.diagram)
+}
+
+// Newton's method stalls if a million cells start far from their shares, so a bad guess is made
+// again, and not blended away.
 pub fn solve_from(
   targets: Targets,
   take guess: Guess,
-  coarse: Targets,
-  solved: Trial,
+  take coarse: Diagram,
   goal: Goal,
   edit effort: Effort,
 ) -> Trial {
-  quick_blends = (first_quick_blend, first_careful_blend)
-  if take blended(targets, guess, solved.diagram, no_stretch, quick_blends, edit effort)
-      is some(start) {
+  blends = (first_quick_blend, first_careful_blend)
+  if take blended(targets, guess, coarse, no_stretch, blends, edit effort) is some(start) {
     trial = balanced(targets, start, goal, edit effort)
     if trial.fit.worst_error <= max(goal.worst_error, stalled_error) { return trial }
   }
 
+  balanced(targets, careful_start(targets, edit effort), goal, edit effort)
+}
+
+// This solves the coarse level again, since keeping it would take memory in every run.
+fn careful_start(targets: Targets, edit effort: Effort) -> Trial {
+  coarse = levels.coarsen(targets)
+  solved = solve_level(coarse, coarse_goal, (_, _) => {})
+  guess = levels.refine_carefully(coarse, solved, targets.points)
+
   // Without the stretch, a blend would hardly thicken the cells of a message that's nearly a line.
-  careful = levels.refine_carefully(coarse, solved, targets.points)
   stretch = Stretch.to_fit(targets.points)
   blends = (first_careful_blend, F64.infinity())
-  start = blended(targets, careful, solved.diagram, stretch, blends, edit effort)
+  blended(targets, guess, solved.diagram, stretch, blends, edit effort)
     else unweighted(targets, edit effort)
-  balanced(targets, start, goal, edit effort)
 }
 
 fn unweighted(targets: Targets, edit effort: Effort) -> Trial {
@@ -181,7 +191,7 @@ fn balanced(targets: Targets, take trial: Trial, goal: Goal, edit effort: Effort
 fn blended(
   targets: Targets,
   take guess: Guess,
-  coarse: Diagram,
+  take coarse: Diagram,
   stretch: Stretch,
   widths: (F64, F64),
   edit effort: Effort,

@@ -62,11 +62,10 @@ test "it recovers from a guess that empties a cell, in a few steps" {
   var points = Lettering(each("Hi", "I-----------")).scatter(each(34, 1500))
   index.arrange(edit points)
   targets = Targets { points }
-  coarse = levels.coarsen(targets)
-  solved = solve_level(coarse, coarse_goal, (_, _) => {})
-  var guess = levels.refine(coarse, solved, targets.points), effort = Effort {}
+  var (guess, coarse) = guess_from_coarse(targets, (_, _) => {})
+  var effort = Effort {}
   guess.weights[20] += each(9.0, -9.0, F64.nan())
-  trial = solve_from(targets, guess, coarse, solved, Goal { worst_error: 1e-4 }, edit effort)
+  trial = solve_from(targets, guess, coarse, Goal { worst_error: 1e-4 }, edit effort)
   expect Solution(targets.points, trial.weights, trial.diagram, 1e-4) succeeds
   expect effort.steps <= 10
 }

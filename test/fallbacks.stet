@@ -15,12 +15,11 @@ fn solve_from_spoiled_guess(count: Size) -> Solution {
   var points = Lettering("WWW..").scatter(count)
   index.arrange(edit points)
   targets = Targets { points }
-  coarse = levels.coarsen(targets)
-  solved = transport.solve_level(coarse, transport.coarse_goal, (_, _) => {})
-  var guess = levels.refine(coarse, solved, targets.points), effort = Effort {}
+  var (guess, coarse) = transport.guess_from_coarse(targets, (_, _) => {})
+  var effort = Effort {}
   for site in 1600..1616 { guess.weights[site] += 3000.0 / F64(count) }
   goal = Goal { worst_error: 1e-4 }
-  trial = transport.solve_from(targets, guess, coarse, solved, goal, edit effort)
+  trial = transport.solve_from(targets, guess, coarse, goal, edit effort)
   if effort.steps > 12 { panic("{count} cells took {effort.steps} steps") }
   Solution(targets.points, trial.weights, trial.diagram, 1e-4)
 }
