@@ -12,3 +12,6 @@ limits src/main.stet
 // The scripts that are written in Stet don't ship.
 limits test/fallbacks.stet
   only test/fallbacks may use ports
+
+limits test/plain.stet
+  only test/plain may use ports

@@ -52,24 +52,30 @@ pub fn landing(map: HeightMap, column: Int, row: Int, within: Point, ray: Direct
 
 // Counts the rays that reach each pixel through the tile.
 pub fn count_rays(map: HeightMap) -> List<u32> {
-  side = map.side
+  var counts = List.filled(map.side * map.side, u32(0))
+  for row in 0..map.side - 1 {
+    for pixel in pixels_lit_by(map, row) { counts[pixel] += 1 }
+  }
+
+  counts
+}
+
+// Lists the pixel of each ray that gets through a row of patches and lands on the picture.
+pub fn pixels_lit_by(map: HeightMap, row: Int) -> List<Int> {
   inside = sunbeams().map(beam => {
     refract(beam, vec3(0.0, 0.0, 1.0), 1.0 / refractive_index) else panic("light can always enter")
   })
 
-  var counts = List.filled(side * side, u32(0))
-  for row in 0..side - 1 {
-    var rng = random.stream(0, row)
-    for column in 0..side - 1 {
-      for _ in 0..rays_per_patch {
-        within = vec2(rng.float(), rng.float())
-        spot = landing(map, column, row, within, inside[rng.below(sun_samples)]) else continue
-        if pixel_at(side, spot) is some(pixel) { counts[pixel] += 1 }
-      }
+  var pixels = List<Int>(), rng = random.stream(0, row)
+  for column in 0..map.side - 1 {
+    for _ in 0..rays_per_patch {
+      within = vec2(rng.float(), rng.float())
+      spot = landing(map, column, row, within, inside[rng.below(sun_samples)]) else continue
+      if pixel_at(map.side, spot) is some(pixel) { pixels.push(pixel) }
     }
   }
 
-  counts
+  pixels
 }
 
 fn pixel_at(side: Int, spot: Point) -> Int? {
