@@ -84,6 +84,17 @@ test "a ring that goes around twice doesn't double its cell's area" {
   expect area.is_near(samples.plain_cell(points, weights, 0).area(), 1e-12)
 }
 
+test "a cell whose ring is out of order has its neighbors' edges checked too" {
+  (points, weights) = (samples.points(:line, 3, 0), [0.0; 3])
+  var rings = samples.plain_rings(points, weights)
+  rings[0].reverse()
+  expect audited(Sites { points, weights }, samples.diagram_with(rings))[0] is not none
+
+  // The first cell's own edge is still right, but the second's other edge has nothing across it.
+  rings[2].retain(neighbor => neighbor != 1)
+  expect audited(Sites { points, weights }, samples.diagram_with(rings))[0] is none
+}
+
 test "nearly every cell passes the quick tests" {
   (points, weights) = (samples.points(:scattered, 300, 1), List.filled(300, 0.0))
   (sites, diagram) = (Sites { points, weights }, Diagram.cut(points, weights))

@@ -100,7 +100,7 @@ test "a weight that changed after the last pass is noticed" {
 test "an overlap that's too small to show in the total area is refused" {
   // The first and the third cells share a very short edge, which their rings leave out.
   points = [vec2(-0.25, -0.25), vec2(0.25, -0.25), vec2(0.25, 0.25), vec2(-0.25, 0.25)]
-  weights = [1e-8, 0.0, 0.0, 0.0]
+  weights = [each(1e-8, 1e-11), 0.0, 0.0, 0.0]
   var rings = samples.plain_rings(points, weights)
   expect Solution(points, weights, samples.diagram_with(rings), 1e-4) succeeds
   rings[0].retain(neighbor => neighbor != 2)
