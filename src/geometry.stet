@@ -317,6 +317,8 @@ fn Polygon.cut_across(edit self, normal: Point, limit: F64, neighbor: u32) -> Bo
   var from = @corners.last() else return false
   for done, to in @corners {
     invariant identical(from, @corners[if done == 0 { @corners.size - 1 } else { done - 1 }])
+
+    // `spare` has what's left of the edges so far.
     invariant identical(@spare[..], near_parts(@corners, done, Border { normal, limit, neighbor }))
     invariant every i in 0..done {
       is_past(@corners[i].at, normal, limit) or any kept in @spare { identical(kept, @corners[i]) }

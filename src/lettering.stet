@@ -83,11 +83,7 @@ fn wrap_all(paragraphs: [List<Word>], room: Int) -> List<List<Word>> {
   claim result.flat_map(line => line) == paragraphs.flat_map(words => words)
 
   var lines = List<List<Word>>()
-  for done, words in paragraphs {
-    invariant lines.flat_map(line => line) == paragraphs[..done].flat_map(earlier => earlier)
-
-    lines.append(wrap(words, room))
-  }
+  for words in paragraphs { lines.append(wrap(words, room)) }
 
   lines
 }
@@ -160,7 +156,6 @@ fn place_line(line: [Word], y: Int) -> List<Letter> {
 
   var letters = List<Letter>(), x = -line_width(line)
   for done, word in line {
-    invariant letters.map(letter => letter.symbol) == symbols_of(line[..done])
     invariant x == 2 * line[..done].sum(earlier => earlier.width + word_gap) - width
     invariant x >= -width and is_row(letters, -width, x - 2 * word_gap, y)
 
@@ -196,7 +191,6 @@ fn Lettering.of_lines(lines: [List<Word>]) -> Lettering {
   for row, line in lines {
     invariant letters.map(letter => letter.symbol)
       == symbols_of(lines[..row].flat_map(done => done))
-    invariant is_in_reading_order(letters)
     invariant every letter in letters {
       is_in_square(letter, side) and letter.y >= top - 2 * (row - 1) * line_pitch
     }
@@ -236,12 +230,7 @@ fn paragraphs_of(lines: [Str]) -> List<List<Word>> {
   }
 
   var paragraphs = List<List<Word>>()
-  for done, line in lines {
-    invariant codes_of(symbols_of(paragraphs.flat_map(words => words)))
-      == typed_codes(lines[..done])
-
-    paragraphs.push(words_of(line))
-  }
+  for line in lines { paragraphs.push(words_of(line)) }
 
   paragraphs
 }

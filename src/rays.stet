@@ -156,6 +156,7 @@ inline fn count_rays(rays: [Pixels], edit counts: [u16]) -> u16 {
           == count_at(old counts, at) + rays_at(rays[..done], at) + pixels[..k].count_of(at)
       }
 
+      // Each count begins below `carry`, so it can't wrap.
       invariant every count in counts { count < carry + lanes * done + k }
       invariant shows_every_carry(counts, bits, rays)
 

@@ -156,7 +156,6 @@ fn Survey.compare_any(self, at: Point, owner: Int) -> Stretch {
   var best = Stretch { owner, floor: -F64.infinity(), next: owner }
   neighbors = @diagram.ring(owner)
   for part in 0..neighbors.size.ceil_div(slots) {
-    invariant best.owner == owner
     invariant if @is_usual(at) {
       @is_unbeaten(at, owner, neighbors[..min(part * slots, neighbors.size)])
     }
@@ -164,10 +163,6 @@ fn Survey.compare_any(self, at: Point, owner: Int) -> Stretch {
     some_neighbors = neighbors.chunk_up_to(part, slots)
     var ring = [u32(owner); slots]
     for k, neighbor in some_neighbors {
-      invariant every i in 0..k {
-        some_neighbors[i] >= first_side or ring[i] == some_neighbors[i]
-      }
-
       if neighbor < first_side { ring[k] = neighbor }
     }
 

@@ -68,10 +68,7 @@ fn worst_error_of(areas: [F64]) -> F64 {
   claim result.is_nan() or any area in areas { error_of(area, areas.size) == result }
 
   var worst = error_of(areas[0], areas.size)
-  for done, area in areas {
-    invariant worst.is_nan() or every i in 0..done { error_of(areas[i], areas.size) <= worst }
-    invariant worst.is_nan() or any other in areas { error_of(other, areas.size) == worst }
-
+  for area in areas {
     error = error_of(area, areas.size)
     if error > worst or error.is_nan() { worst = error }
   }
