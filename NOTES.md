@@ -26,6 +26,9 @@
 - Letters under 7 mm tall, or with fewer than 200 cells each, get a warning. The tile is still made.
 - The tolerance is about the cells. The height map samples them, so a patch between samples that
   crosses a crease scatters a little light, which the preview shows.
+- The worst error is printed to two digits, or to more where two would put it on the wrong side of
+  the tolerance.
+- Cells that don't meet edge to edge, or don't add up to the tile, count as a failure to converge.
 - Progress, warnings and errors go to standard error. Standard output has no timings.
 - The files don't hold the message as text.
 - Each file is saved whole, heights.png first. After exit code 3, wall.png may be from an older run.

@@ -40,30 +40,62 @@ The exit code is 1 if it failed to converge, 2 for a bad message or option, and 
    those around it (`rings`, `patch`). A missed neighbour would show as an overlap, and then the pass
    searches the whole tree for every cell (`diagram`, `index`).
 3. Damped Newton steps adjust the weights until the areas are equal (`newton`, `rates`, `linear`).
-   The last few stray cells are mended where they are (`polish`).
-4. Each cell becomes a shallow lens that's focused on its point, for small angles (`survey`,
+   The last few stray cells are mended where they are (`polish`). If a level's first guess is too
+   poor to start from, or its steps stall, it starts again from a slower, careful guess.
+4. Plain code measures each cell again, and checks that it meets its neighbours (`audit`).
+5. Each cell becomes a shallow lens that's focused on its point, for small angles (`survey`,
    `relief`). Sixteen rays go through each patch of the map to the wall (`rays`, `preview`).
 
-On four 2.2 GHz cores, the default tile takes 0.13 s in all, and 18 MB. A million cells are solved in
-about a second. With both pictures they take 1.2 s at 2048 pixels, and 1.6 s at 4096.
+On four 2.2 GHz cores, the default tile takes 0.13 s in all, and 18 MB. A million cells are solved
+in about a second. With both pictures they take 1.2 s at 2048 pixels, and 1.6 s at 4096. Those times
+were taken before the audit, which adds about 0.06 s for a million cells.
 
 ## What's proved, checked and tested
-**Proved**
-- No file is saved unless the solver has returned, and so has passed the checks below.
-- Wrapping a paragraph into lines loses, repeats and moves no word. Placing the letters is only tested.
-
-**Checked on every run.** It's proved that the solver can't return without these checks. The
-measuring of the areas, which they rely on, is only tested.
+**Checked on every run,** by the audit. It's proved that no file is saved unless these checks have
+passed, on the very points, weights and neighbours that are then carved.
 - There's a cell for each point, and each one's area is within the tolerance of an equal share.
-- The areas add up to the tile's, to within a billionth.
+- Each edge of each cell is also an edge of the cell across it, to within rounding, and the areas
+  add up to the tile's, to within a billionth. Together those leave no gap and no overlap.
+
+The audit doesn't use the solver's areas, so a fault in the tuned cutting can't pass as a good tile.
+Its own measuring and matching of edges are only tested, on true cells and on damaged ones. Why its
+checks rule out gaps is argued in src/audit.stet, and not proved.
+
+**Proved**
+- The report is given the tolerance that was checked and the largest error that the audit found. A
+  failed solve exits with 1 and reports the tolerance that it missed. The wording and the rounding
+  of those numbers are only tested.
+- The solver is given the points that were scattered over the message. The map that's carved is the
+  one that's passed to the PNG writer, and the one that's traced for the preview.
+- Each character of each word gets its own glyph, in the order typed. Each letter is clear to the
+  right of the last or on a lower line, and its strokes' box is inside the lettering's square.
+  Centring, word gaps, the glyphs' shapes and scattering points on them are only tested.
+- Clipping a cell by a line leaves the near part of each edge, in order, and loses no corner on the
+  near side. It skips a neighbour that already has an edge. For places near the tile and weights of
+  up to 4, new corners are on the line, and the line is where the two cells' powers are equal, both
+  to within 1e-13. The vector code that stands in for clipping is only tested, and audited.
+- In carving, a walk stops only in a cell that none of its neighbours beats at that place, as long
+  as no power there is over a million. Each height that's found goes to the nearest level. Skipping
+  down a column between walks, and finding the lowest and highest points, are only tested.
+- In tracing, each ray adds one to its own pixel's tally, and no count overflows. Where a ray lands,
+  and adding the tallies into a picture, are only tested.
+
+**Checked by the compiler.** No code can ask how many threads there are, or draw on chance, and only
+`main` can read the clock. That the tile is then the same on any number of threads rests on Stet's
+promise that a parallel loop gives a plain loop's result.
 
 **Only tested**
-- The cells match those of a plain version that tries every point, and leave no gaps or overlaps.
-- The points, the heights and the preview match plain versions too. The preview's rays are traced in
-  32-bit floats, so a ray that lands on the line between two pixels may be counted in either.
-- The solver converges, and is quick enough at 50,000 cells and at a million.
-- The files are the same, byte for byte, on different numbers of threads.
+- The files are the same, byte for byte, on 1, 2, 3 and all threads, at up to a million cells. So
+  are the weights and areas on the two slow paths, at 140,000 cells.
+- The solver converges, and is quick enough at 50,000 cells and at a million. That includes a
+  million cells from a spoiled guess. It keeps every point, though it reorders them.
+- The cells, the points, the heights and the preview match plain versions. At a million cells and
+  4096 pixels, samples of the cells, heights and rays do. The rays are traced in 32-bit floats, so
+  one that lands on the line between two pixels may be counted in either.
 - Each facet slopes toward its point, and the preview follows Snell's law. A separate script reads
   the saved files, and checks that the light lands on the letter, the right way round.
+
+The proofs are about calls that return, and don't rule out a panic. Run the scripts with
+`stet test --thorough --scripts`, since without `--thorough` they get a slow build.
 
 No tile has been made and held in the sun. The preview leaves out reflections and color fringes.
