@@ -57,9 +57,9 @@ passed, on the very points, weights and neighbours that are then carved.
 - Each edge of each cell is also an edge of the cell across it, to within rounding, and the areas
   add up to the tile's, to within a billionth. Together those leave no gap and no overlap.
 
-The audit doesn't use the solver's areas, so a fault in the tuned cutting can't pass as a good tile.
-Its own measuring and matching of edges are only tested, on true cells and on damaged ones. Why its
-checks rule out gaps is argued in src/audit.stet, and not proved.
+The audit doesn't use the solver's areas or its vector code, though they share the formulas for a
+border, a corner and a cut. Its own measuring and matching of edges are only tested, on true cells
+and on damaged ones. Why its checks rule out gaps is argued in src/audit.stet, and not proved.
 
 **Proved**
 - The report is given the tolerance that was checked and the largest error that the audit found. A
