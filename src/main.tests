@@ -1,5 +1,5 @@
 // These tests run the real main on a simulated machine.
-import server/scenarios { CommandResult, read_file_bytes, run_command }
+import server/scenarios { CommandResult, main_host, read_file_bytes, run_command }
 
 const small = "--cells 100 --pixels 16"
 
@@ -74,6 +74,17 @@ test "a folder that can't be made is reported" with scenarios {
     result = run_command("Hi {small} -o taken")
     expect result.exit_code == 3 and result.stdout == ""
     expect result.stderr.contains("sunlight-tile: couldn't save the tile: ")
+  })
+}
+
+test "a preview that can't be replaced isn't left beside another message's map" with scenarios {
+  with_tool(() => {
+    expect run_command("Yes {small}").exit_code == 0
+    earlier = (saved("tile/heights.png"), saved("tile/wall.png"))
+    main_host().edit_disk(disk => { disk.denied = ["tile/wall.png"] })
+    expect run_command("No {small}").exit_code == 3
+    main_host().edit_disk(disk => { disk.denied = [] })
+    expect (saved("tile/heights.png"), saved("tile/wall.png")) == earlier
   })
 }
 
