@@ -2,6 +2,10 @@
 import server/scenarios { CommandResult, main_host, read_file_bytes, run_command }
 
 const small = "--cells 100 --pixels 16"
+const tiny = "--cells 4 --pixels 4"
+
+// A run makes fewer changes to the disk than this.
+const most_changes = 30
 
 fn with_tool(scene: fn()) {
   scenarios.run(main, autostart: false, files: [("taken", "a file")], scene)
@@ -86,6 +90,34 @@ test "a preview that can't be replaced isn't left beside another message's map" 
     main_host().edit_disk(disk => { disk.denied = [] })
     expect (saved("tile/heights.png"), saved("tile/wall.png")) == earlier
   })
+}
+
+fn pictures_for(message: Str) -> (List<u8>, List<u8>) {
+  expect run_command("{message} {tiny}").exit_code == 0
+  (saved("tile/heights.png"), saved("tile/wall.png"))
+}
+
+test "wherever a save is cut short, the map is whole and any preview is its own" with scenarios {
+  with_tool(() => {
+    (later, earlier) = (pictures_for("No"), pictures_for("Yes"))
+    (is_power_cut, changes) = (each(false, true), each(0..=most_changes))
+    main_host().edit_disk(disk => {
+      if is_power_cut { disk.power_loss_after = changes } else { disk.failing_changes = [changes] }
+    })
+
+    exit_code = run_command("No {tiny}").exit_code
+    if is_power_cut { scenarios.power_loss() }
+    (map, wall) = (saved("tile/heights.png"), saved("tile/wall.png"))
+    expect [earlier, later].any(pair => map == pair.0 and (wall == pair.1 or wall.is_empty()))
+    if exit_code == 0 { expect (map, wall) == later }
+
+    // The last fault comes too late to matter, so every change has had its turn.
+    if changes == most_changes { expect exit_code == 0 }
+  })
+}
+
+test "two runs that save in one folder leave the pictures of one of them" with scenarios {
+  with_tool(() => scenarios.check_concurrent("Yes {tiny}", "No {tiny}"))
 }
 
 test "the smallest tile is one facet in four samples" with scenarios {
