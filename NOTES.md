@@ -31,4 +31,5 @@
 - Cells that don't meet edge to edge, or don't add up to the tile, count as a failure to converge.
 - Progress, warnings and errors go to standard error. Standard output has no timings.
 - The files don't hold the message as text.
-- Each file is saved whole, heights.png first. After exit code 3, wall.png may be from an older run.
+- heights.png is always a whole map, old or new, and wall.png never shows another map. After a failed
+  save, a kill or a power cut, wall.png may be empty. Runs that share a folder take turns to save.

@@ -80,13 +80,15 @@ and on damaged ones. Why its checks rule out gaps is argued in src/audit.stet, a
 - In tracing, each ray adds one to its own pixel's tally, and no count overflows. Where a ray lands,
   and adding the tallies into a picture, are only tested.
 
-**Checked by the compiler.** No code can ask how many threads there are, or draw on chance, and only
-`main` can read the clock. That the tile is then the same on any number of threads rests on Stet's
-promise that a parallel loop gives a plain loop's result.
+**Checked by the compiler.** No code can ask how many threads there are, only the wait for the
+folder's lock can draw on chance, and only `main` can read the clock. That the tile is then the same
+on any number of threads rests on Stet's promise that a parallel loop gives a plain loop's result.
 
 **Only tested**
 - The files are the same, byte for byte, on 1, 2, 3 and all threads, at up to a million cells. So
   are the weights and areas on the two slow paths, at 140,000 cells.
+- wall.png never shows another map than the one beside it, after a failing disk, a power cut or two
+  runs at once. It may be left empty.
 - The solver converges, and is quick enough at 50,000 cells and at a million. That includes a
   million cells from a spoiled guess. It keeps every point, though it reorders them.
 - The cells, the points, the heights and the preview match plain versions. At a million cells and

@@ -7,7 +7,10 @@ limits src/main.stet
 
   // The tile can't depend on the clock, on chance or on how many threads there are.
   only src/main may use ports
-  nobody may use tasks, Random
+  nobody may use tasks
+
+  // A lock waits a random time between tries. A claim on main rules out any other use.
+  only src/main may use Random
 
 // The scripts that are written in Stet don't ship.
 limits test/fallbacks.stet

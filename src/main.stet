@@ -86,6 +86,22 @@ fn shape_tile(lettering: Lettering, options: Options) -> (HeightMap, F64) {
   (HeightMap.carve(solution.diagram, solution.sites(), options.pixels), solution.worst_error)
 }
 
+// Nobody can read a map by eye, so it must never be left beside another map's preview.
+fn save_pictures(map: HeightMap, folder: Path) {
+  shades = preview.shades(map)
+  wall: Path = "{folder}/wall.png"
+  io.make_folders(folder)
+  _lock = io.lock("{folder}/")
+  io.save_with("{folder}/heights.png", add => {
+    png.write_gray(map.side, map.levels, description(map), add)
+
+    // The old preview goes just before its map does. Removing it would lose its permissions.
+    io.save(wall, "")
+  })
+
+  io.save_with(wall, add => png.write_indexed(map.side, shades, preview.palette(), add))
+}
+
 fn run(options: Options) {
   // The first line that's printed has the tolerance that the cells were held to, and the worst
   // error that the audit found.
@@ -143,16 +159,7 @@ fn run(options: Options) {
 
   (map, worst_error) = shape_tile(lettering, options)
   folder: Path = if options.out is some(named) { named.path() } else { "tile" }
-  shades = preview.shades(map)
-  io.make_folders(folder)
-  io.save_with(
-    "{folder}/heights.png",
-    add => png.write_gray(map.side, map.levels, description(map), add),
-  )
-  io.save_with(
-    "{folder}/wall.png",
-    add => png.write_indexed(map.side, shades, preview.palette(), add),
-  )
+  save_pictures(map, folder)
 
   Console.print(verdict(options.tolerance, worst_error))
   Console.print("Saved heights.png and wall.png in {options.out?.text() else "tile"}.")
@@ -187,7 +194,11 @@ fn solve_problem(problem: SolveError, tolerance: Percent) -> Text {
 fn main() -> u8 {
   // Nothing is saved unless the cells have passed their checks.
   claim before io.save_with(_, _, _) { transport.solve returned _ }
-  claim never uses files except [io.save_with, io.make_folders]
+  claim before io.save(_, _, _) { transport.solve returned _ }
+  claim never uses files except [io.save_with, io.save, io.make_folders, io.lock]
+
+  // Chance has no part in the tile.
+  claim never uses Random except [io.lock]
 
   // A failed solve is reported, with the tolerance that it missed.
   claim if transport.solve failed _ { result == 1 }
