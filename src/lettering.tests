@@ -8,6 +8,7 @@ test lines_of {
   "happy birthday mum" => ["happy", "birthday", "mum"]
   "will you marry me?" => ["will", "you", "marry", "me?"]
   "I am so happy"      => ["I am", "so", "happy"]
+  "new I dad"          => ["new", "I dad"]
   "a\n\n  b \t c \n"   => ["a", "b c"]
 }
 
