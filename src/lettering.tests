@@ -1,3 +1,5 @@
+import random
+
 fn lines_of(message: Str) -> List<Text> {
   paragraphs = message.lines().map(line => line.words().map(word => Word(word)))
   best_lines(paragraphs).map(line => line.map(word => word.text).join(" "))
@@ -10,6 +12,30 @@ test lines_of {
   "I am so happy"      => ["I am", "so", "happy"]
   "new I dad"          => ["new", "I dad"]
   "a\n\n  b \t c \n"   => ["a", "b c"]
+}
+
+// Tries a break or a space in each gap between the words.
+fn least_side(words: [Word]) -> Int {
+  sides = List.filled_by(1 << (words.size - 1), breaks => {
+    var lines: List<List<Word>> = [[words[0]]]
+    for gap, word in words[1..] {
+      if (breaks >> gap) & 1 == 1 { lines.push([]) }
+      lines[lines.size - 1].push(word)
+    }
+
+    block_side(lines)
+  })
+
+  sides.min() else panic("there's a way to break them")
+}
+
+test "no other line breaks would make the letters larger" (seed: u16) {
+  known = "I a my you mum dad all our love best happy".words().map(word => Word(word))
+  var rng = random.new(seed)
+  for count in 1..=7 {
+    words = List.filled_by(count, _ => known[rng.below(known.size)])
+    expect block_side(best_lines([words])) == least_side(words)
+  }
 }
 
 expect Lettering(" \n ") fails MessageError.blank
