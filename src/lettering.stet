@@ -99,7 +99,12 @@ fn best_lines(paragraphs: [List<Word>]) -> List<List<Word>> {
     if block_side(lines) <= block_side(best) { best = lines }
   }
 
-  best
+  // Those steps skip some widths. If any smaller square holds the words, the next size down does.
+  loop {
+    narrower = wrap_all(paragraphs, block_side(best) - 1)
+    if block_side(narrower) >= block_side(best) { return best }
+    best = narrower
+  }
 }
 
 // `x` and `y` are the glyph's origin, in halves of a font unit from the middle of the wall.
