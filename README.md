@@ -65,18 +65,20 @@ and on damaged ones. Why its checks rule out gaps is argued in src/audit.stet, a
 - The report is given the tolerance that was checked and the largest error that the audit found. A
   failed solve exits with 1 and reports the tolerance that it missed. The wording and the rounding
   of those numbers are only tested.
+- If saving either picture fails, the exit code is 3. Which file gets which is only tested.
 - The solver is given the points that were scattered over the message. The map that's carved is the
   one that's passed to the PNG writer, and the one that's traced for the preview.
 - Each character of each word gets its own glyph, in the order typed. Each letter is clear to the
   right of the last or on a lower line, and its strokes' box is inside the lettering's square.
-  Centring, word gaps, the glyphs' shapes and scattering points on them are only tested.
+  Wrapping, centring, word gaps, the glyphs' shapes and scattering points on them are only tested.
 - Clipping a cell by a line leaves the near part of each edge, in order, and loses no corner on the
   near side. It skips a neighbour that already has an edge. For places near the tile and weights of
   up to 4, new corners are on the line, and the line is where the two cells' powers are equal, both
   to within 1e-13. The vector code that stands in for clipping is only tested, and audited.
 - In carving, a walk stops only in a cell that none of its neighbours beats at that place, as long
-  as no power there is over a million. Each height that's found goes to the nearest level. Skipping
-  down a column between walks, and finding the lowest and highest points, are only tested.
+  as no power there is over a million. Each height that's found goes to the nearest level, and that
+  it's between black and white is checked on every call. Skipping down a column between walks, and
+  finding the lowest and highest points, are only tested.
 - In tracing, each ray adds one to its own pixel's tally, and no count overflows. Where a ray lands,
   and adding the tallies into a picture, are only tested.
 

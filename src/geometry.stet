@@ -44,6 +44,9 @@ pub proof fn border_is_fair(sites: Sites, site: u32, neighbor: u32, at: Point) {
   spec border = sites.border(site, neighbor)
   spec lead = sites.power(site, at) - sites.power(neighbor, at)
   claim (2.0 * excess(at, border.normal, border.limit) - lead).abs() <= 1e-13
+
+  // It's one of the lines that `crossing_is_on_the_line` covers.
+  claim is_within(border.normal, 2.0) and border.limit.abs() <= 4.5
 }
 
 // How fast a cell gains area from a neighbor as its weight rises. Their edge moves by the change in
@@ -240,7 +243,7 @@ inline fn crossing(from: Point, to: Point, normal: Point, limit: F64) -> Point {
 
 // A new corner is on the line, apart from rounding.
 pub proof fn crossing_is_on_the_line(from: Point, to: Point, normal: Point, limit: F64) {
-  require is_within(from, 1.0), is_within(to, 1.0), is_within(normal, 2.0), limit.abs() <= 4.0
+  require is_within(from, 1.0), is_within(to, 1.0), is_within(normal, 2.0), limit.abs() <= 4.5
   require is_past(from, normal, limit) != is_past(to, normal, limit)
 
   claim excess(crossing(from, to, normal, limit), normal, limit).abs() <= 1e-13
@@ -255,7 +258,7 @@ pub proof fn crossing_is_on_the_line(from: Point, to: Point, normal: Point, limi
 }
 
 proof fn excess_is_linear(from: Point, to: Point, normal: Point, limit: F64, t: F64) {
-  require is_within(from, 1.0), is_within(to, 1.0), is_within(normal, 2.0), limit.abs() <= 4.0
+  require is_within(from, 1.0), is_within(to, 1.0), is_within(normal, 2.0), limit.abs() <= 4.5
   require 0.0 <= t <= 1.0
 
   spec a = excess(from, normal, limit)

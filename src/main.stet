@@ -197,6 +197,12 @@ fn main() -> u8 {
   claim before io.save(_, _, _) { transport.solve returned _ }
   claim never uses files except [io.save_with, io.save, io.make_folders, io.lock]
 
+  // It doesn't report success if a save has failed, or if none was tried.
+  claim if io.save_with failed _ { result == 3 }
+  claim if result == 0 {
+    after transport.solve(_, _, _) returned _ { io.save_with returned _ }
+  }
+
   // Chance has no part in the tile.
   claim never uses Random except [io.lock]
 
