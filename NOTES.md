@@ -7,6 +7,11 @@
   that to allow a pass to reuse what the index found. Each level's first pass gets its neighbours
   from the k-d tree, and later passes start from those, with cells telling each other of changes.
   Searching the tree for every cell in every pass made the solve several times slower.
+- Should a small `--pixels` or a loose `--tolerance` get a warning, as too few cells do? Today
+  `--pixels 2` saves a tile that can't write anything, and only the preview shows it.
+- Is "failed to converge" enough if Newton's steps stall? Their directions are in 32-bit floats,
+  which can be too rough if a million cells start far from their shares. No message is known to do
+  that. 64-bit floats might help, and would double the memory that those vectors take.
 
 ## Rules that must always hold
 1. The cells cover the tile, with no gaps and no overlaps, apart from rounding.
