@@ -1,17 +1,11 @@
 # Notes
 
 ## Open questions
-- The spec gives no number for "its share" or "a stated tolerance". Every cell gets an equal share
-  of the tile, and may miss it by 0.01% of that share unless `--tolerance` says otherwise.
-- The spec has threads "cut cells independently, finding neighbours through a spatial index". I take
-  that to allow a pass to reuse what the index found. Each level's first pass gets its neighbours
-  from the k-d tree, and later passes start from those, with cells telling each other of changes.
-  Searching the tree for every cell in every pass made the solve several times slower.
-- Should a small `--pixels` or a loose `--tolerance` get a warning, as too few cells do? Today
-  `--pixels 2` saves a tile that can't write anything, and only the preview shows it.
-- Is "failed to converge" enough if Newton's steps stall? Their directions are in 32-bit floats,
-  which can be too rough if a million cells start far from their shares. No message is known to do
-  that. 64-bit floats might help, and would double the memory that those vectors take.
+- A tile can need stock over 200 mm, which `--thickness` refuses, and yet a suggestion has to work
+  when it's typed in. The error then gives the thickness that's needed, and says that none up to 200
+  would do, in place of suggesting it.
+- "Where small angles put it" is taken to be where the facet was aimed, over the whole distance.
+  The ray that follows Snell's law starts at its patch's own height, as the preview's do.
 
 ## Rules that must always hold
 1. The cells cover the tile, with no gaps and no overlaps, apart from rounding.
@@ -22,19 +16,35 @@
 5. The tile writes the message that I typed. No character is dropped or swapped without a word.
 6. The preview shows what the saved height map does to sunlight, and not what it was meant to do.
 7. A pass over a million cells takes seconds, and so does a whole solve of tens of thousands.
+8. The solid is closed: every edge joins exactly two triangles, and every triangle has area and
+   faces outward.
+9. A solid is always the whole of the tile that the map beside it shows, to within 0.001 mm, and
+   never mirrored.
+10. A tile whose relief reaches the wall, or leaves under 1 mm of its stock, is refused, and the
+    folder is untouched. A thickness or a distance that the error suggests works when it's typed in.
+11. At 4096 pixels and the default cells, a run stays under 300 MB of memory.
 
 ## Other rules
 - A character that the lettering lacks, such as é, is refused by name. So is a blank message.
 - A line break starts a new line. Blank lines are dropped, and a run of spaces counts as one.
 - Lines are centred, and wrap where that makes the letters largest. A word is never split.
 - Curly quotes are drawn as straight ones, and ❤ and ♡ as ♥.
-- Letters under 7 mm tall, or with fewer than 200 cells each, get a warning. The tile is still made.
+- Letters under 2.5 times the sun's blur at the wall's distance, or with fewer than 200 cells each,
+  get a warning. The tile is still made. Few pixels or a loose tolerance get none.
+- A tile that fits gets a warning if over 5% of its rays stray, even at the default distance. The
+  percentage comes from an even sample of patches, and is rounded up to a tenth.
+- The size, distance, index and thickness may have any number of decimal places, or an exponent as
+  the tolerance may. The thickness at black is printed with all the places that it needs.
 - The tolerance is about the cells. The height map samples them, so a patch between samples that
   crosses a crease scatters a little light, which the preview shows.
 - The worst error is printed to two digits, or to more where two would put it on the wrong side of
   the tolerance.
 - Cells that don't meet edge to edge, or don't add up to the tile, count as a failure to converge.
+  So does a solve that stalls.
 - Progress, warnings and errors go to standard error. Standard output has no timings.
 - The files don't hold the message as text.
 - heights.png is always a whole map, old or new, and wall.png never shows another map. After a failed
   save, a kill or a power cut, wall.png may be empty. Runs that share a folder take turns to save.
+- tile.stl may be missing or empty after a failed save, a kill or a power cut.
+- `--thickness` changes neither picture, nor the map's comment.
+- Between four pixels, the solid's shaped face is two flat triangles.
