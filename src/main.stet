@@ -8,6 +8,7 @@ import io
 import system
 import ./legibility
 import ./lettering { Lettering, MessageError }
+import ./optics { Distance, Optics, RefractiveIndex, TileSize, default_optics }
 import ./png
 import ./preview
 import ./relief { HeightMap, Side }
@@ -21,18 +22,28 @@ type Percent = F64 where 0.0 < it < 100.0, "has to be above 0 and below 100"
 // Shapes a clear tile that writes a message on the wall in sunlight.
 data Options {
   message: Text,
-  out: cli.File?,             // the folder for heights.png and wall.png (default: tile)
+  out: cli.File?,  // the folder for heights.png and wall.png (default: tile)
+  size: TileSize = default_optics.size_mm,  // the tile's side, from 20 to 1000
+  distance: Distance = default_optics.distance_mm,  // how far away the wall is, from 50 to 5000
+  index: RefractiveIndex = default_optics.index,  // the refractive index, from 1.3 to 2
   cells: CellCount = 50_000,  // how many facets the tile has
   tolerance: Percent = 0.01,  // how far a cell's area may be from its share
-  pixels: Side = 1024,        // the width and height of both pictures
-  threads: ThreadCount?,      // use at most N threads (default: one for each core)
+  pixels: Side = 1024,  // the width and height of both pictures
+  threads: ThreadCount?,  // use at most N threads (default: one for each core)
 }
 
 Options is cli.Cli {
   message as "MESSAGE",
   out as "-o --out FOLDER",
+  size as "--size MM",
+  distance as "--distance MM",
+  index as "--index N",
   cells as "-c --cells",
   tolerance as "--tolerance PERCENT"
+}
+
+fn Options.optics(self) -> Optics {
+  Optics { size_mm: @size, distance_mm: @distance, index: @index }
 }
 
 fn solve(lettering: Lettering, options: Options) -> Solution {
@@ -71,10 +82,11 @@ fn verdict(tolerance: Percent, worst_error: F64) -> Text {
 
 // All that a workshop needs to know besides the picture.
 fn description(map: HeightMap) -> Text {
+  Optics { size_mm, distance_mm, index } = map.optics
   lines = [
-    "The tile is {relief.tile_mm} mm square, with a refractive index of {relief.refractive_index}.",
+    "The tile is {size_mm} mm square, with a refractive index of {index}.",
     "The map shows its shaped face, where white is {map.depth_mm} mm higher than black.",
-    "Turn the flat face to the sun, and the shaped face to a wall {relief.wall_distance_mm} mm away.",
+    "Turn the flat face to the sun, and the shaped face to a wall {distance_mm} mm away.",
   ]
 
   lines.join("\n")
@@ -83,7 +95,8 @@ fn description(map: HeightMap) -> Text {
 // Returns the tile's shape and its worst cell's error. The cells aren't kept, since they're large.
 fn shape_tile(lettering: Lettering, options: Options) -> (HeightMap, F64) {
   solution = solve(lettering, options)
-  (HeightMap.carve(solution.diagram, solution.sites(), options.pixels), solution.worst_error)
+  map = HeightMap.carve(solution.diagram, solution.sites(), options.pixels, options.optics())
+  (map, solution.worst_error)
 }
 
 // Nobody can read a map by eye, so it must never be left beside another map's preview.
@@ -129,17 +142,19 @@ fn run(options: Options) {
 
   // There's one map, which is carved from the points, weights and rings that passed the audit.
   claim HeightMap.carve.calls.size <= 1
-  claim before HeightMap.carve(diagram, sites, side) {
-    side == options.pixels and any transport.solve(_, _, _) returned solution {
-      identical(sites.points, solution.points[..])
-        and identical(sites.weights, solution.weights[..])
-        and identical(diagram, solution.diagram)
-    }
+  claim before HeightMap.carve(diagram, sites, side, optics) {
+    side == options.pixels
+      and identical(optics, options.optics())
+      and any transport.solve(_, _, _) returned solution {
+        identical(sites.points, solution.points[..])
+          and identical(sites.weights, solution.weights[..])
+          and identical(diagram, solution.diagram)
+      }
   }
 
   // That map is the one that's written, and the one that's traced for the preview.
   claim before png.write_gray(side, levels, comment, _) {
-    any HeightMap.carve(_, _, _) returned map {
+    any HeightMap.carve(_, _, _, _) returned map {
       side == map.side and levels == map.levels and comment == description(map)
     }
   }
@@ -148,12 +163,12 @@ fn run(options: Options) {
     any preview.shades(traced) returned shades {
       side == traced.side
         and pixels == shades
-        and any HeightMap.carve(_, _, _) returned map { identical(traced, map) }
+        and any HeightMap.carve(_, _, _, _) returned map { identical(traced, map) }
     }
   }
 
   lettering = Lettering(options.message)
-  for warning in legibility.warnings(lettering, options.cells) {
+  for warning in legibility.warnings(lettering, options.cells, options.optics()) {
     io.print_error("sunlight-tile: warning: {warning}")
   }
 

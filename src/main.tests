@@ -73,6 +73,38 @@ test "an option that's out of range is refused" with scenarios {
   })
 }
 
+test "a measurement takes both ends of its range, and is refused by name outside it"
+    with scenarios {
+  with_tool(() => {
+    (option, ends, outside) = each(
+      ("--size", ["20", "1000"], ["19.999", "1000.001"]),
+      ("--distance", ["50", "5000"], ["49.999", "5000.001"]),
+      ("--index", ["1.3", "2"], ["1.29", "2.001"]),
+    )
+
+    // The last use of an option is the one that counts.
+    command = "Love {tiny} --size 20 --distance 5000 {option}"
+    for value in ends { expect run_command("{command} {value}").exit_code == 0 }
+    for value in [outside[0], outside[1], "-100", "nan", "inf", "1,5", "100mm", "''", ""] {
+      result = run_command("{command} {value}")
+      expect result.exit_code == 2 and result.stdout == "" and result.stderr.contains(option)
+    }
+  })
+}
+
+test "the description and the map's comment follow the options, and the cells don't"
+    with scenarios {
+  with_tool(() => {
+    usual = run_command("Hi {small}").stdout
+    report = run_command("Hi {small} --size 152.40 --distance 600.0 --index 1.520").stdout
+    lines = report.lines()
+    expect lines[..2] == usual.lines()[..2]
+    expect lines[2] == "The tile is 152.4 mm square, with a refractive index of 1.52."
+    expect lines[4].ends_with("to a wall 600 mm away.")
+    expect saved("tile/heights.png").contains(lines[2..5].join("\n"))
+  })
+}
+
 test "a folder that can't be made is reported" with scenarios {
   with_tool(() => {
     result = run_command("Hi {small} -o taken")

@@ -3,9 +3,9 @@ import math { pi }
 import random
 import vectors { Vec3, vec2, vec3 }
 import ./geometry { Point }
-import ./relief { HeightMap, refractive_index, tile_mm, wall_distance_mm }
+import ./relief { HeightMap }
 
-const view_mm = 130.0
+const view_in_tiles = 1.3
 const sun_radius = 0.00465
 const sun_samples = 128
 const rays_per_patch = 16
@@ -44,10 +44,11 @@ pub fn landing(map: HeightMap, column: Int, row: Int, within: Point, ray: Direct
   height = top_left + (top_right - top_left) * within.x + rise.y * within.y
 
   // The map's columns run against x, and its rows against y.
+  tile_mm = map.optics.size_mm
   pitch = tile_mm / F64(map.side - 1)
   at = vec2(tile_mm, tile_mm) / 2.0 - (vec2(F64(column), F64(row)) + within) * pitch
-  out = try refract(ray, unit(vec3(rise.x, rise.y, pitch)), refractive_index)
-  at + out.xy() * ((wall_distance_mm - height) / out.z)
+  out = try refract(ray, unit(vec3(rise.x, rise.y, pitch)), map.optics.index)
+  at + out.xy() * ((map.optics.distance_mm - height) / out.z)
 }
 
 // Counts the rays that reach each pixel through the tile.
@@ -63,7 +64,7 @@ pub fn count_rays(map: HeightMap) -> List<u32> {
 // Lists the pixel of each ray that gets through a row of patches and lands on the picture.
 pub fn pixels_lit_by(map: HeightMap, row: Int) -> List<Int> {
   inside = sunbeams().map(beam => {
-    refract(beam, vec3(0.0, 0.0, 1.0), 1.0 / refractive_index) else panic("light can always enter")
+    refract(beam, vec3(0.0, 0.0, 1.0), 1.0 / map.optics.index) else panic("light can always enter")
   })
 
   var pixels = List<Int>(), rng = random.stream(0, row)
@@ -71,14 +72,15 @@ pub fn pixels_lit_by(map: HeightMap, row: Int) -> List<Int> {
     for _ in 0..rays_per_patch {
       within = vec2(rng.float(), rng.float())
       spot = landing(map, column, row, within, inside[rng.below(sun_samples)]) else continue
-      if pixel_at(map.side, spot) is some(pixel) { pixels.push(pixel) }
+      if pixel_at(map, spot) is some(pixel) { pixels.push(pixel) }
     }
   }
 
   pixels
 }
 
-fn pixel_at(side: Int, spot: Point) -> Int? {
+fn pixel_at(map: HeightMap, spot: Point) -> Int? {
+  (side, view_mm) = (map.side, view_in_tiles * map.optics.size_mm)
   column = try ((0.5 + spot.x / view_mm) * F64(side)).floor().to_int(0, side - 1)
   row = try ((0.5 - spot.y / view_mm) * F64(side)).floor().to_int(0, side - 1)
   row * side + column
@@ -87,11 +89,12 @@ fn pixel_at(side: Int, spot: Point) -> Int? {
 // Returns the light on each pixel of the wall, from the top row down, where open sunlight is 1. The
 // picture has as many pixels as the map.
 pub fn light_on_wall(map: HeightMap) -> List<F64> {
-  side = map.side
+  (side, tile_mm) = (map.side, map.optics.size_mm)
+  view_mm = view_in_tiles * tile_mm
   counts = count_rays(map)
   pixel_mm = view_mm / F64(side)
   ray_light = (tile_mm / F64(side - 1) / pixel_mm).powi(2) / F64(rays_per_patch)
-  shifts = sunbeams().map(beam => beam.xy() * (wall_distance_mm / beam.z))
+  shifts = sunbeams().map(beam => beam.xy() * (map.optics.distance_mm / beam.z))
   List.filled_by(side * side, pixel => {
     corner = vec2(F64(pixel % side), F64(side - 1 - pixel / side))
     spot = (corner + vec2(0.5, 0.5)) * pixel_mm - vec2(view_mm, view_mm) / 2.0

@@ -2,12 +2,13 @@
 import math
 import parallel
 import ./approximate
+import ./optics { Optics }
 import ./png { Color }
 import ./rays { Hits, rays_per_patch, sun_radius, sun_samples, view_mm }
-import ./relief { HeightMap, tile_mm, wall_distance_mm }
+import ./relief { HeightMap }
 
 // The width of the spot that the sun makes of each point.
-pub const blur_mm = 2.0 * sun_radius * wall_distance_mm
+pub fn blur_mm(optics: Optics) -> F64 { 2.0 * sun_radius * optics.distance_mm }
 
 const rows_in_band = 16
 
@@ -19,12 +20,12 @@ inline fn share_of_sun(beams: Beams, more: Beams) -> F64 {
 }
 
 // Returns the beams that pass beside the tile along one axis, for each pixel along that axis.
-fn beams_beside(side: Int, shifts_mm: [F64]) -> List<Beams> {
+fn beams_beside(side: Int, optics: Optics, shifts_mm: [F64]) -> List<Beams> {
   parallel.filled_by(side, pixel => {
-    spot = (F64(pixel) + 0.5) * (view_mm / F64(side)) - view_mm / 2.0
+    spot = (F64(pixel) + 0.5) * (view_mm(optics) / F64(side)) - view_mm(optics) / 2.0
     var beams: Beams = [0, 0]
     for beam, shift in shifts_mm {
-      beams[beam / 64] |= u64((spot - shift).abs() > tile_mm / 2.0) << (beam % 64)
+      beams[beam / 64] |= u64((spot - shift).abs() > optics.size_mm / 2.0) << (beam % 64)
     }
 
     beams
@@ -42,13 +43,14 @@ type Wall {
 }
 
 fn Wall.new(map: HeightMap) -> Wall {
-  side = map.side
-  shifts = List.filled_by(sun_samples, beam => rays.sunbeam(beam) * wall_distance_mm)
-  beside_columns = beams_beside(side, shifts.map(shift => shift.x))
+  (side, optics) = (map.side, map.optics)
+  shifts = List.filled_by(sun_samples, beam => rays.sunbeam(beam) * optics.distance_mm)
+  beside_columns = beams_beside(side, optics, shifts.map(shift => shift.x))
   Wall {
     hits: Hits.trace(map),
-    ray_light: (tile_mm / F64(side - 1) / (view_mm / F64(side))).powi(2) / F64(rays_per_patch),
-    beside_rows: beams_beside(side, shifts.map(shift => shift.y)).reversed(),
+    ray_light: (optics.size_mm / F64(side - 1) / (view_mm(optics) / F64(side))).powi(2)
+      / F64(rays_per_patch),
+    beside_rows: beams_beside(side, optics, shifts.map(shift => shift.y)).reversed(),
     open_sun: beside_columns.map(beams => share_of_sun(beams, [0, 0])),
     beside_columns,
   }

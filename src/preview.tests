@@ -2,10 +2,12 @@ import random
 import vectors { vec2, vec3 }
 import ./geometry { Point }
 import ./lettering { Lettering }
+import ./optics { default_optics }
 import ./plain_preview
 import ./samples
 import ./transport
 
+const tile_mm = 100.0
 const side = 65  // A pixel of the wall is then 2 mm wide.
 
 fn light_on_wall(map: HeightMap) -> List<F64> {
@@ -41,9 +43,7 @@ fn light_where(light: [F64], is_counted: fn(Point) -> Bool) -> F64 {
 }
 
 // The tile is thickest at the left of its map.
-fn prism(slope: F64) -> HeightMap {
-  HeightMap { side: 2, levels: [65535, 0, 65535, 0], depth_mm: slope * tile_mm }
-}
+fn prism(slope: F64) -> HeightMap { samples.map_of(2, [65535, 0, 65535, 0], slope * tile_mm) }
 
 test "a prism bends light toward its thick side, by Snell's law" {
   angle = F64(0.3).atan()
@@ -58,7 +58,7 @@ test "a face that's too steep lets no light out" {
 }
 
 test "a flat tile casts no shadow" {
-  light = light_on_wall(HeightMap { side, levels: List.filled(side * side, u16(0)), depth_mm: 1.0 })
+  light = light_on_wall(samples.map_of(side, List.filled(side * side, u16(0)), 1.0))
 
   // A pixel gets about 26 random rays, so chance alone gives it a variance of up to 1 / 26.
   expect light.sum(amount => (amount - 1.0).powi(2)) / F64(light.size) < 1.0 / 26.0
@@ -78,7 +78,7 @@ test "a lens gathers the whole tile's light at its point" {
 
 test "a solved tile lights its lettering, and each part of it equally" {
   solution = transport.solve(Lettering("F4\nJ").scatter(400), 1e-3, (_, _) => {})
-  light = light_on_wall(HeightMap.carve(solution.diagram, solution.sites(), side))
+  light = light_on_wall(HeightMap.carve(solution.diagram, solution.sites(), side, default_optics))
   spots = solution.points.map(point => point * tile_mm)
   expect light_where(light, at => spots.any(spot => (spot - at).length() < 3.0)) > 8500.0
 
@@ -119,10 +119,21 @@ type SmallSide = Int where 2 <= it <= 36
 test "any map gives the plain version's picture" (size: SmallSide, depth: u8, seed: u16) {
   var rng = random.new(seed)
   levels = List.filled_by(size * size, _ => u16(rng.below(65536)))
-  expect_plain_picture(HeightMap { side: size, levels, depth_mm: F64(depth) / F64(size) })
+  expect_plain_picture(samples.map_of(size, levels, F64(depth) / F64(size)))
 }
 
 test "a message's tile gives the plain version's picture" {
   solution = transport.solve(Lettering("I ♥ you").scatter(400), 1e-3, (_, _) => {})
-  expect_plain_picture(HeightMap.carve(solution.diagram, solution.sites(), 150))
+  expect_plain_picture(HeightMap.carve(solution.diagram, solution.sites(), 150, default_optics))
+}
+
+test "any size, distance and index give the plain version's picture" (
+  size: u8,
+  distance: u8,
+  index: u8,
+  seed: u16,
+) {
+  optics = samples.optics_for(size, distance, index)
+  map = samples.carve(samples.points(:scattered, 9, seed), [0.0; 9], 20, optics)
+  expect_plain_picture(map)
 }

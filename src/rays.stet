@@ -8,10 +8,11 @@ import parallel
 import random
 import vectors { vec2 }
 import ./geometry { Point }
-import ./relief { HeightMap, Side, refractive_index, tile_mm, top_level, wall_distance_mm }
+import ./optics { Optics }
+import ./relief { HeightMap, Side, top_level }
 
 // The width of the piece of wall that's shown.
-pub const view_mm = 130.0
+pub fn view_mm(optics: Optics) -> F64 { 1.3 * optics.size_mm }
 
 // The tangent of the angle from the sun's center to its edge.
 pub const sun_radius = 0.00465
@@ -212,17 +213,27 @@ pub fn Hits.trace(map: HeightMap) -> Hits {
 
 // Lengths in the wall's pixels. Places there are measured from the top left of the border, so they
 // run as the map's rows and columns do, except that the map is a mirror image.
-type Scales { pitch: F32, margin: F32, level: F32, slope_for_level: F32, distance: F32, side: Side }
+type Scales {
+  pitch: F32,
+  margin: F32,
+  level: F32,
+  slope_for_level: F32,
+  distance: F32,
+  index: F32,
+  side: Side,
+}
 
 fn Scales.of(map: HeightMap) -> Scales {
-  (pitch_mm, pixel_mm) = (tile_mm / F64(map.side - 1), view_mm / F64(map.side))
+  optics = map.optics
+  (pitch_mm, pixel_mm) = (optics.size_mm / F64(map.side - 1), view_mm(optics) / F64(map.side))
   level_mm = map.depth_mm / F64(top_level)
   Scales {
     pitch: F32(pitch_mm / pixel_mm),
-    margin: F32(1.0 + (view_mm - tile_mm) / 2.0 / pixel_mm),
+    margin: F32(1.0 + (view_mm(optics) - optics.size_mm) / 2.0 / pixel_mm),
     level: F32(level_mm / pixel_mm),
     slope_for_level: F32(level_mm / pitch_mm),
-    distance: F32(wall_distance_mm / pixel_mm),
+    distance: F32(optics.distance_mm / pixel_mm),
+    index: F32(optics.index),
     side: map.side,
   }
 }
@@ -340,7 +351,7 @@ inline fn land(
   down: Lanes,
   beams: [u64],
 ) -> Pixels {
-  (index, stride) = (F32(refractive_index), u32(row_stride(scales.side)))
+  (index, stride) = (scales.index, u32(row_stride(scales.side)))
   var pixels = [u32(0); lanes]
   for k in 0..lanes {
     (u, v) = (across[k], down[k])

@@ -1,4 +1,5 @@
 import ./plain_preview
+import ./samples
 
 test "each lane draws its own row's numbers" (first_row: u16) {
   var generators = Generators(first_row)
@@ -37,7 +38,7 @@ test "the first and the last strips of the largest map land where the plain vers
     }
   }
 
-  map = HeightMap { side, levels, depth_mm: 8.0 }
+  map = samples.map_of(side, levels, 8.0)
   var tally = Tally(side)
   trace_strip(map, packed_beams(), first_row, edit tally)
   hits = Hits { side, tallies: [tally] }

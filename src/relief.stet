@@ -8,13 +8,8 @@
 // edge, the facets meet without a step.
 import ./diagram { Diagram }
 import ./geometry { Sites }
+import ./optics { Optics }
 import ./survey { Survey }
-
-// A nearer wall would need slopes too steep for small angles, and on a farther one the sun's disc
-// would blur the letters more.
-pub const tile_mm = 100.0
-pub const wall_distance_mm = 300.0
-pub const refractive_index = 1.49  // This is acrylic's.
 
 pub const top_level = 65535
 
@@ -24,19 +19,23 @@ pub type Side = Int where 2 <= it <= 4096
 // The heights as they're seen by someone who looks at the shaped face, from the top row down. The
 // outer samples are on the rim. Level 0 is the lowest point, and the top level is `depth_mm`
 // higher.
-pub data HeightMap { side: Side, levels: List<u16>, depth_mm: F64 } where levels.size == side * side
+pub data HeightMap { side: Side, levels: List<u16>, depth_mm: F64, optics: Optics }
+  where levels.size == side * side
 
 const rows_in_band = 64
-const mm_for_power = -tile_mm * tile_mm / (2.0 * (refractive_index - 1.0) * wall_distance_mm)
+
+fn mm_for_power(optics: Optics) -> F64 {
+  -optics.size_mm * optics.size_mm / (2.0 * (optics.index - 1.0) * optics.distance_mm)
+}
 
 // The diagram has to have been cut for these sites. The map's viewer faces the sun, so their left
 // is the right of someone who reads the wall.
-pub fn HeightMap.carve(diagram: Diagram, sites: Sites, side: Side) -> HeightMap {
+pub fn HeightMap.carve(diagram: Diagram, sites: Sites, side: Side, optics: Optics) -> HeightMap {
   survey = Survey { diagram, sites, side }
   (least, most) = survey.extremes()
 
   // Whole micrometres can be printed exactly, and a flat map still gets a scale.
-  depth_mm = ((mm_for_power * (least - most) * 1000.0).floor() + 1.0) / 1000.0
+  depth_mm = ((mm_for_power(optics) * (least - most) * 1000.0).floor() + 1.0) / 1000.0
   var levels = List.filled(side * side, u16(0))
   levels.parallel_chunks(rows_in_band * side, (start, edit band) => {
     var descent = survey.descend(0, side, start / side, survey.any_cell())
@@ -45,13 +44,13 @@ pub fn HeightMap.carve(diagram: Diagram, sites: Sites, side: Side) -> HeightMap 
       round_to_levels(
         descent.powers,
         most,
-        mm_for_power / depth_mm * F64(top_level),
+        mm_for_power(optics) / depth_mm * F64(top_level),
         edit band.chunk(row, side),
       )
     }
   })
 
-  HeightMap { side, levels, depth_mm }
+  HeightMap { side, levels, depth_mm, optics }
 }
 
 simd fn round_to_levels(powers: [F64], most: F64, levels_for_power: F64, edit levels: [u16]) {

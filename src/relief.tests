@@ -1,6 +1,7 @@
 import vectors { vec2 }
 import ./geometry { Point }
 import ./lettering { Lettering }
+import ./optics { default_optics }
 import ./samples { Layout }
 import ./transport
 
@@ -15,6 +16,13 @@ test "one cell makes a lens" {
   map = samples.carve([vec2(0.0, 0.0)], [0.0], 3)
   expect map.height_mm(0, 0) == 0.0
   expect map.height_mm(1, 1).is_near(5000.0 / (2.0 * 0.49 * 300.0), 0.001)
+}
+
+test "a lens follows the size, the distance and the index" (size: u8, distance: u8, index: u8) {
+  optics = samples.optics_for(size, distance, index)
+  map = samples.carve([vec2(0.1, 0.2)], [0.0], 7, optics)
+  expect map.optics == optics
+  expect_plain_heights(map, [vec2(0.1, 0.2)], [0.0])
 }
 
 test "the map is a mirror image of the wall, the same way up" {
@@ -54,11 +62,12 @@ test "each facet slopes toward its own point" (layout: Layout, count: Count, noi
 
 // Tries every site at every sample.
 fn expect_plain_heights(map: HeightMap, points: [Point], weights: [F64]) {
+  Optics { size_mm, distance_mm, index } = map.optics
   heights = List.filled_by(map.side * map.side, i => {
     var least = F64.infinity()
     at = sample_place(map.side, i % map.side, i / map.side)
     for site, point in points { least = min(least, samples.power(at, point, weights[site])) }
-    least * -10_000.0 / (2.0 * 0.49 * 300.0)
+    -least * size_mm.powi(2) / (2.0 * (index - 1.0) * distance_mm)
   })
 
   (lowest, highest) = (heights.min() else 0.0, heights.max() else 0.0)
@@ -86,7 +95,7 @@ test "the walk finds the heights that trying every site does" (
 
 test "a message's heights are those that trying every site gives" {
   solution = transport.solve(Lettering(each("I ♥ you", "Hello")).scatter(300), 1e-3, (_, _) => {})
-  map = HeightMap.carve(solution.diagram, solution.sites(), 140)
+  map = HeightMap.carve(solution.diagram, solution.sites(), 140, default_optics)
   expect_plain_heights(map, solution.points, solution.weights)
 }
 
@@ -97,7 +106,7 @@ test "a tile is within a level of the one that the first, plain solver made" {
     59773, 53371, 46021, 44920, 47360, 47613, 45814, 38486, 31393,
   ]
   solution = transport.solve(Lettering("Hi there").scatter(3000), 1e-4, (_, _) => {})
-  map = HeightMap.carve(solution.diagram, solution.sites(), 6)
+  map = HeightMap.carve(solution.diagram, solution.sites(), 6, default_optics)
   expect map.depth_mm == 13.143
   for i, level in first_levels { expect (Int(map.levels[i]) - level).abs() <= 1 }
 }

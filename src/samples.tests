@@ -4,6 +4,7 @@ import vectors { vec2 }
 import ./diagram { Diagram }
 import ./geometry { Corner, Point, Polygon, Sites }
 import ./laplacian { Block, Bridge, Laplacian, Link }
+import ./optics { Optics, default_optics }
 import ./relief { HeightMap, Side }
 import ./rings { Rings }
 
@@ -65,11 +66,36 @@ pub fn plain_rings(sites: [Point], site_weights: [F64]) -> List<List<u32>> {
   })
 }
 
-pub fn carve(sites: [Point], site_weights: [F64], side: Side) -> HeightMap {
+// Each byte chooses from its option's whole range, with as many small values as large ones.
+pub fn optics_for(size: u8, distance: u8, index: u8) -> Optics {
+  Optics {
+    size_mm: 20.0 * F64(50).pow(F64(size) / 255.0),
+    distance_mm: 50.0 * F64(100).pow(F64(distance) / 255.0),
+    index: 1.3 + 0.7 * (F64(index) / 255.0),
+  }
+}
+
+// A map that wasn't carved from any cells.
+pub fn map_of(
+  side: Side,
+  take levels: List<u16>,
+  depth_mm: F64,
+  optics: Optics = default_optics,
+) -> HeightMap {
+  HeightMap { side, levels, depth_mm, optics }
+}
+
+pub fn carve(
+  sites: [Point],
+  site_weights: [F64],
+  side: Side,
+  optics: Optics = default_optics,
+) -> HeightMap {
   HeightMap.carve(
     Diagram.cut(sites, site_weights),
     Sites { points: sites, weights: site_weights },
     side,
+    optics,
   )
 }
 

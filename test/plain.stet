@@ -5,6 +5,7 @@ import random
 import vectors { vec2 }
 import /src/geometry { Point, Polygon }
 import /src/lettering { Lettering }
+import /src/optics { default_optics }
 import /src/relief { HeightMap }
 import /src/transport { Solution }
 
@@ -73,6 +74,6 @@ fn main() {
 
   // The tile's corners, and both sides of the line between two bands of rows.
   edges = [0, side - 1, side * (side - 1), side * side - 1, 63 * side + 999, 64 * side + 999]
-  map = HeightMap.carve(solution.diagram, solution.sites(), side)
+  map = HeightMap.carve(solution.diagram, solution.sites(), side, default_optics)
   expect_plain_heights(solution, map, List.filled_by(200, _ => rng.below(side * side)) + edges)
 }
