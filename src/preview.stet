@@ -4,11 +4,8 @@ import parallel
 import ./approximate
 import ./optics { Optics }
 import ./png { Color }
-import ./rays { Hits, rays_per_patch, sun_radius, sun_samples, view_mm }
+import ./rays { Hits, rays_per_patch, sun_samples, view_mm }
 import ./relief { HeightMap }
-
-// The width of the spot that the sun makes of each point.
-pub fn blur_mm(optics: Optics) -> F64 { 2.0 * sun_radius * optics.distance_mm }
 
 const rows_in_band = 16
 

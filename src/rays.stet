@@ -15,14 +15,16 @@ import ./relief { HeightMap, Side, top_level }
 pub fn view_mm(optics: Optics) -> F64 { 1.3 * optics.size_mm }
 
 // The tangent of the angle from the sun's center to its edge.
-pub const sun_radius = 0.00465
+const sun_radius = 0.00465
+
+// The width of the spot that the sun makes of each point.
+pub fn blur_mm(optics: Optics) -> F64 { 2.0 * sun_radius * optics.distance_mm }
 
 pub const sun_samples = 128
 pub const rays_per_patch = 16
 
 // This many rows of patches are traced side by side, one in each lane of a vector.
 const lanes = 16
-const batches = 8
 
 type Lanes = [F32; lanes]
 
@@ -193,11 +195,17 @@ fn take_carries(rays: [Pixels], edit counts: [u16], edit carries: List<u32>) {
 // The rays on each pixel of a picture that's as wide as the map.
 pub type Hits { side: Int, tallies: List<Tally> }
 
+// A wide blur spreads each batch's rays over its whole tally, and at 4096 pixels eight whole
+// tallies would take 270 MB.
+fn batches_for(optics: Optics) -> Int {
+  if blur_mm(optics) < view_mm(optics) / 4.0 { 8 } else { 4 }
+}
+
 // Each row of patches has its own random numbers, and the counts are integers, so the threads can't
 // change the result.
 pub fn Hits.trace(map: HeightMap) -> Hits {
   (beams, strips) = (packed_beams(), (map.side - 1).ceil_div(lanes))
-  parts = min(batches, strips)
+  parts = min(batches_for(map.optics), strips)
   tallies = parallel.filled_by(parts, batch => {
     var tally = Tally(map.side)
     for strip in batch * strips / parts..(batch + 1) * strips / parts {

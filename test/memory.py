@@ -1,0 +1,20 @@
+#!/usr/bin/env python3
+"""At 4096 pixels and the default cells, a run stays under 300 MB of memory."""
+import os
+import resource
+import subprocess
+import sys
+
+
+def expect_small(*arguments):
+    subprocess.run([os.environ["PROGRAM"], "--pixels", "4096", *arguments], check=True)
+    peak = resource.getrusage(resource.RUSAGE_CHILDREN).ru_maxrss
+    peak_bytes = peak if sys.platform == "darwin" else 1024 * peak
+    assert peak_bytes < 300e6, (arguments, peak_bytes)
+
+
+expect_small("Will you marry me?")
+
+# Steep facets throw their light far, and a distant wall blurs it over the whole picture.
+expect_small("Will you marry me?", "--distance", "50")
+expect_small("Love", "--size", "20", "--distance", "5000")
