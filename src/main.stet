@@ -6,6 +6,7 @@ import cli
 import cores
 import io
 import system
+import ./fit { Misfit }
 import ./legibility
 import ./lettering { Lettering, MessageError }
 import ./optics { Distance, Optics, RefractiveIndex, TileSize, default_optics }
@@ -173,6 +174,8 @@ fn run(options: Options) {
   }
 
   (map, worst_error) = shape_tile(lettering, options)
+  if fit.misfit(map.power_range, map.optics) is some(misfit) { fail misfit }
+
   folder: Path = if options.out is some(named) { named.path() } else { "tile" }
   save_pictures(map, folder)
 
@@ -206,6 +209,13 @@ fn solve_problem(problem: SolveError, tolerance: Percent) -> Text {
   "failed to converge: {reason}. Nothing was saved."
 }
 
+fn fit_problem(misfit: Misfit, distance: Distance) -> Text {
+  match misfit {
+    :touches_wall(relief_mm) =>
+      "a relief of {relief_mm} mm would touch the wall, which is {distance} mm away."
+  }
+}
+
 fn main() -> u8 {
   // Nothing is saved unless the cells have passed their checks.
   claim before io.save_with(_, _, _) { transport.solve returned _ }
@@ -234,6 +244,7 @@ fn main() -> u8 {
     return match failure {
       SolveError(problem) => report_error(1, solve_problem(problem, options.tolerance))
       MessageError(problem) => report_error(2, message_problem(problem))
+      Misfit(problem) => report_error(4, fit_problem(problem, options.distance))
       io.Error(problem) => report_error(3, "couldn't save the tile: {problem}")
     }
   }

@@ -53,6 +53,16 @@ test "a solve that doesn't converge says so, and leaves an earlier tile alone" w
   })
 }
 
+test "a tile that would touch the wall is refused, and leaves an earlier one alone" with scenarios {
+  with_tool(() => {
+    earlier = pictures_for("Yes")
+    result = run_command("Love {small} --distance 50")
+    expect result.exit_code == 4 and result.stdout == ""
+    expect result.stderr.ends_with(" mm would touch the wall, which is 50 mm away.\n")
+    expect (saved("tile/heights.png"), saved("tile/wall.png")) == earlier
+  })
+}
+
 test "a message that can't be written is refused" with scenarios {
   with_tool(() => {
     expect run_command("' '")

@@ -18,9 +18,14 @@ pub type Side = Int where 2 <= it <= 4096
 
 // The heights as they're seen by someone who looks at the shaped face, from the top row down. The
 // outer samples are on the rim. Level 0 is the lowest point, and the top level is `depth_mm`
-// higher.
-pub data HeightMap { side: Side, levels: List<u16>, depth_mm: F64, optics: Optics }
-  where levels.size == side * side
+// higher. `power_range` is the samples' most power less their least, which no optics change.
+pub data HeightMap {
+  side: Side,
+  levels: List<u16>,
+  depth_mm: F64,
+  power_range: F64,
+  optics: Optics,
+} where levels.size == side * side
 
 const rows_in_band = 64
 
@@ -28,14 +33,18 @@ fn mm_for_power(optics: Optics) -> F64 {
   -optics.size_mm * optics.size_mm / (2.0 * (optics.index - 1.0) * optics.distance_mm)
 }
 
+// The height of white. Whole micrometres can be printed exactly, and a flat map still gets a scale.
+pub fn depth_for(power_range: F64, optics: Optics) -> F64 {
+  ((-mm_for_power(optics) * power_range * 1000.0).floor() + 1.0) / 1000.0
+}
+
 // The diagram has to have been cut for these sites. The map's viewer faces the sun, so their left
 // is the right of someone who reads the wall.
 pub fn HeightMap.carve(diagram: Diagram, sites: Sites, side: Side, optics: Optics) -> HeightMap {
   survey = Survey { diagram, sites, side }
   (least, most) = survey.extremes()
-
-  // Whole micrometres can be printed exactly, and a flat map still gets a scale.
-  depth_mm = ((mm_for_power(optics) * (least - most) * 1000.0).floor() + 1.0) / 1000.0
+  power_range = most - least
+  depth_mm = depth_for(power_range, optics)
   var levels = List.filled(side * side, u16(0))
   levels.parallel_chunks(rows_in_band * side, (start, edit band) => {
     var descent = survey.descend(0, side, start / side, survey.any_cell())
@@ -50,7 +59,7 @@ pub fn HeightMap.carve(diagram: Diagram, sites: Sites, side: Side, optics: Optic
     }
   })
 
-  HeightMap { side, levels, depth_mm, optics }
+  HeightMap { side, levels, depth_mm, power_range, optics }
 }
 
 simd fn round_to_levels(powers: [F64], most: F64, levels_for_power: F64, edit levels: [u16]) {

@@ -82,7 +82,7 @@ pub fn map_of(
   depth_mm: F64,
   optics: Optics = default_optics,
 ) -> HeightMap {
-  HeightMap { side, levels, depth_mm, optics }
+  HeightMap { side, levels, depth_mm, power_range: 0.0, optics }
 }
 
 pub fn carve(
