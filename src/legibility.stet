@@ -2,12 +2,18 @@
 import ./lettering { Lettering }
 import ./optics { Optics }
 import ./rays
+import ./relief { HeightMap }
+import ./steepness
 
 // Below this many times its width, the sun's blur fills the holes in letters such as B and E.
 const least_height_in_blurs = 2.5
 
 // With this many for the average letter, even a period gets some.
 const least_cells_per_letter = 200
+
+// A ray strays if it misses its aim by more than this part of the letters' height.
+const most_miss_in_heights = 0.1
+const most_stray_percent = 5.0
 
 pub fn warnings(lettering: Lettering, cells: Int, optics: Optics) -> List<Text> {
   var found = List<Text>()
@@ -23,4 +29,14 @@ pub fn warnings(lettering: Lettering, cells: Int, optics: Optics) -> List<Text> 
   }
 
   found
+}
+
+pub fn steepness_warning(lettering: Lettering, map: HeightMap) -> Text? {
+  height_mm = lettering.letter_height() * map.optics.size_mm
+  percent = steepness.stray_percent(map, most_miss_in_heights * height_mm)
+  if percent <= most_stray_percent { return none }
+
+  // Rounding down could show a percentage that isn't over the limit.
+  shown = (10.0 * percent).ceil() / 10.0
+  "the tile is too steep, so {shown}% of its light strays. Try a farther wall, with --distance."
 }

@@ -1,4 +1,5 @@
 import ./optics { default_optics }
+import ./samples
 
 expect warnings(Lettering("Happy birthday"), 50_000, default_optics).is_empty()
 expect warnings(Lettering("Hi"), 400, default_optics).is_empty()
@@ -27,4 +28,29 @@ test "unless there's a warning, the faintest sign among the boldest gets light" 
   // A B and its gap are 10 units wide, and the period is at the right end of the line.
   unit = lettering.letter_height() / 8.0
   expect lettering.scatter(cells).any(point => point.x / unit > 5.0 * F64(length) - 1.0)
+}
+
+// A flat map with a cliff down its first column of patches.
+fn cliff(side: Int) -> HeightMap {
+  samples.map_of(
+    side,
+    List.filled_by(side * side, i => if i % side == 0 { u16(65535) } else { 0 }),
+    20.0,
+  )
+}
+
+expect steepness_warning(Lettering("L"), cliff(21)) is none
+
+expect steepness_warning(Lettering("L"), cliff(20))
+  == "the tile is too steep, so 5.3% of its light strays. Try a farther wall, with --distance."
+
+test "a ray may miss by a tenth of the letters' height" {
+  // On this tile an L is 123.96 mm tall. The prism's middle is 30 mm up, and its slope is 0.3.
+  angle = F64(0.3).atan()
+  tangent = ((1.49 * angle.sin()).asin() - angle).tan()
+  farthest = (12.396 + 30.0 * tangent) / (tangent - 0.49 * 0.3)
+  beyond = each(-1.0, 1.0)
+  optics = Optics { size_mm: 200.0, distance_mm: farthest + beyond, index: 1.49 }
+  prism = samples.map_of(2, [65535, 0, 65535, 0], 60.0, optics)
+  expect (steepness_warning(Lettering("L"), prism) is none) == (beyond < 0.0)
 }

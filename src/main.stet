@@ -116,6 +116,8 @@ fn save_pictures(map: HeightMap, folder: Path) {
   io.save_with(wall, add => png.write_indexed(map.side, shades, preview.palette(), add))
 }
 
+fn warn(warning: Str) { io.print_error("sunlight-tile: warning: {warning}") }
+
 fn run(options: Options) {
   // The first line that's printed has the tolerance that the cells were held to, and the worst
   // error that the audit found.
@@ -169,12 +171,11 @@ fn run(options: Options) {
   }
 
   lettering = Lettering(options.message)
-  for warning in legibility.warnings(lettering, options.cells, options.optics()) {
-    io.print_error("sunlight-tile: warning: {warning}")
-  }
+  for warning in legibility.warnings(lettering, options.cells, options.optics()) { warn(warning) }
 
   (map, worst_error) = shape_tile(lettering, options)
   if fit.misfit(map.power_range, map.optics) is some(misfit) { fail misfit }
+  if legibility.steepness_warning(lettering, map) is some(warning) { warn(warning) }
 
   folder: Path = if options.out is some(named) { named.path() } else { "tile" }
   save_pictures(map, folder)

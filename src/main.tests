@@ -63,6 +63,15 @@ test "a tile that would touch the wall is refused, and leaves an earlier one alo
   })
 }
 
+test "a tile that's too steep gets a warning, and is still made" with scenarios {
+  with_tool(() => {
+    distance = each(100, 300)
+    result = run_command("Love {small} --distance {distance}")
+    expect result.exit_code == 0 and not saved("tile/wall.png").is_empty()
+    expect result.stderr.contains("warning: the tile is too steep") == (distance == 100)
+  })
+}
+
 test "a message that can't be written is refused" with scenarios {
   with_tool(() => {
     expect run_command("' '")
