@@ -1,0 +1,54 @@
+// The tile as it's cut from its stock, and its binary STL file. Lengths are in millimetres.
+import vectors { Vec3, vec3 }
+import ./mesh { Corner, Triangle }
+import ./relief { HeightMap }
+
+pub type Thickness = F64 where 2.0 <= it <= 200.0, "has to be from 2 to 200"
+
+// The flat face is at z = 0, and the map's white is at the stock's thickness.
+pub data Solid { map: read HeightMap, thickness_mm: Thickness } where map.depth_mm < thickness_mm
+
+// Readers take a file that begins with "solid" for the text format.
+const title = "Sunlight tile, in millimetres"
+const title_size = 80
+const record_size = 50
+
+pub fn Solid.black_mm(self) -> F64 { @thickness_mm - @map.depth_mm }
+
+// Every triangle at a corner gets its place from here, so they agree to the last bit.
+fn Solid.place(self, corner: Corner) -> Vec3<F32> {
+  (size_mm, patches) = (@map.optics.size_mm, @map.side - 1)
+  pitch = size_mm / F64(patches)
+  exact = match corner {
+    // The map's rows run down.
+    :shaped(x, y) =>
+      vec3(F64(x) * pitch, F64(y) * pitch, @black_mm() + @map.height_mm(x, patches - y))
+    :flat(x, y) => vec3(F64(x) * pitch, F64(y) * pitch, 0.0)
+    :middle => vec3(size_mm / 2.0, size_mm / 2.0, 0.0)
+  }
+
+  exact.to_f32()
+}
+
+// A triangle's unit normal and its three corners, and then two bytes that are left as 0.
+fn Solid.record(self, triangle: Triangle) -> [u8; record_size] {
+  corners = triangle.corners(@map.side - 1)
+  (a, b, c) = (@place(corners[0]), @place(corners[1]), @place(corners[2]))
+  normal = (b - a).cross(c - a).normalize() else panic("every triangle has area")
+  var record = [u8(0); record_size]
+  for k, vector in [normal, a, b, c] {
+    record.store_le32(12 * k, vector.x.bits())
+    record.store_le32(12 * k + 4, vector.y.bits())
+    record.store_le32(12 * k + 8, vector.z.bits())
+  }
+
+  record
+}
+
+// Passes `add` a piece at a time, since the largest file has 1.7 GB.
+pub fn Solid.write<E>(self, add: fn([u8]) fails E) {
+  patches = @map.side - 1
+  count = mesh.triangle_count(patches)
+  add(concat([title.pad_end(title_size), u32(count).le_bytes()]))
+  for number in 0..count { add(@record(Triangle.numbered(number, patches))) }
+}
