@@ -1,12 +1,45 @@
 // Says when a tile can't be made or used, because its relief is too high.
 import ./optics { Optics }
 import ./relief
+import ./solid { Thickness }
 
-pub type Misfit = touches_wall(relief_mm: F64)
+// `least_thickness_mm` may be more than any Thickness.
+pub data ThinStock { relief_mm: F64, least_thickness_mm: F64, least_distance_mm: WholeDistance? }
+pub type WholeDistance = Int where 50 <= it <= 5000
+
+pub type Misfit = touches_wall(relief_mm: F64) | too_thin(ThinStock)
+
+// A millimetre has to remain under the relief. Adding it in whole micrometres gives the very float
+// that typing the sum does, where 1.006 + 1.0 would be more than 2.006.
+fn least_thickness(power_range: F64, optics: Optics) -> F64 {
+  (relief.depth_um(power_range, optics) + 1000.0) / 1000.0
+}
+
+fn touches_wall(power_range: F64, optics: Optics) -> Bool {
+  relief.depth_for(power_range, optics) >= optics.distance_mm
+}
+
+// This works each relief out afresh, since scaling one that's rounded could miss by a millimetre.
+fn least_distance(power_range: F64, optics: Optics, thickness_mm: Thickness) -> WholeDistance? {
+  for distance in 50..=5000 {
+    moved = Optics { ..optics, distance_mm: F64(distance) }
+    if thickness_mm >= least_thickness(power_range, moved)
+        and not touches_wall(power_range, moved) {
+      return distance
+    }
+  }
+
+  none
+}
 
 // `power_range` is a map's, and gives its relief for any optics.
-pub fn misfit(power_range: F64, optics: Optics) -> Misfit? {
+pub fn misfit(power_range: F64, optics: Optics, stock: Thickness?) -> Misfit? {
   relief_mm = relief.depth_for(power_range, optics)
-  if relief_mm >= optics.distance_mm { return :touches_wall(relief_mm) }
-  none
+  if touches_wall(power_range, optics) { return :touches_wall(relief_mm) }
+
+  thickness_mm = try stock
+  least_thickness_mm = least_thickness(power_range, optics)
+  if thickness_mm >= least_thickness_mm { return none }
+  least_distance_mm = least_distance(power_range, optics, thickness_mm)
+  :too_thin(ThinStock { relief_mm, least_thickness_mm, least_distance_mm })
 }

@@ -1,18 +1,19 @@
 // sunlight-tile MESSAGE [options]
 //
-// Shapes a clear tile that writes the message in sunlight, and saves its height map and a preview
-// of the wall. Only this module uses ports.
+// Shapes a clear tile that writes the message in sunlight, and saves its height map, a preview of
+// the wall and, given the stock's thickness, a solid. Only this module uses ports.
 import cli
 import cores
 import io
 import system
-import ./fit { Misfit }
+import ./fit { Misfit, ThinStock }
 import ./legibility
 import ./lettering { Lettering, MessageError }
 import ./optics { Distance, Optics, RefractiveIndex, TileSize, default_optics }
 import ./png
 import ./preview
 import ./relief { HeightMap, Side }
+import ./solid { Solid, Thickness }
 import ./transport { Solution, SolveError }
 
 // Cells are numbered in 32 bits, and the index multiplies two such numbers.
@@ -23,10 +24,11 @@ type Percent = F64 where 0.0 < it < 100.0, "has to be above 0 and below 100"
 // Shapes a clear tile that writes a message on the wall in sunlight.
 data Options {
   message: Text,
-  out: cli.File?,  // the folder for heights.png and wall.png (default: tile)
+  out: cli.File?,  // the folder to save the files in (default: tile)
   size: TileSize = default_optics.size_mm,  // the tile's side, from 20 to 1000
   distance: Distance = default_optics.distance_mm,  // how far away the wall is, from 50 to 5000
   index: RefractiveIndex = default_optics.index,  // the refractive index, from 1.3 to 2
+  thickness: Thickness?,  // also save tile.stl, for stock this thick, from 2 to 200
   cells: CellCount = 50_000,  // how many facets the tile has
   tolerance: Percent = 0.01,  // how far a cell's area may be from its share
   pixels: Side = 1024,  // the width and height of both pictures
@@ -39,6 +41,7 @@ Options is cli.Cli {
   size as "--size MM",
   distance as "--distance MM",
   index as "--index N",
+  thickness as "--thickness MM",
   cells as "-c --cells",
   tolerance as "--tolerance PERCENT"
 }
@@ -93,6 +96,13 @@ fn description(map: HeightMap) -> Text {
   lines.join("\n")
 }
 
+fn solid_description(solid: Solid) -> Text {
+  // The relief has three places, so any beyond those and the thickness's are only rounding.
+  places = max(3, "{solid.thickness_mm}".cut('.').1?.size else 0)
+  black = solid.black_mm().to_fixed(places).to_float() else panic("it's a number")
+  "The solid is {solid.thickness_mm} mm thick at white, and {black} mm at black."
+}
+
 // Returns the tile's shape and its worst cell's error. The cells aren't kept, since they're large.
 fn shape_tile(lettering: Lettering, options: Options) -> (HeightMap, F64) {
   solution = solve(lettering, options)
@@ -100,20 +110,26 @@ fn shape_tile(lettering: Lettering, options: Options) -> (HeightMap, F64) {
   (map, solution.worst_error)
 }
 
-// Nobody can read a map by eye, so it must never be left beside another map's preview.
-fn save_pictures(map: HeightMap, folder: Path) {
+// Nobody can read a map by eye, so it must never be left beside another map's preview or solid.
+fn save_tile(map: HeightMap, stock: Thickness?, folder: Path) {
   shades = preview.shades(map)
   wall: Path = "{folder}/wall.png"
+  stl: Path = "{folder}/tile.stl"
   io.make_folders(folder)
   _lock = io.lock("{folder}/")
   io.save_with("{folder}/heights.png", add => {
     png.write_gray(map.side, map.levels, description(map), add)
 
-    // The old preview goes just before its map does. Removing it would lose its permissions.
+    // The old preview and solid go just before their map does. One that's about to be replaced is
+    // emptied, since removing it would lose its permissions.
     io.save(wall, "")
+    if stock is none { io.remove(stl) } else { io.save(stl, "") }
   })
 
   io.save_with(wall, add => png.write_indexed(map.side, shades, preview.palette(), add))
+  if stock is some(thickness_mm) {
+    io.save_with(stl, add => Solid { map, thickness_mm }.write(add))
+  }
 }
 
 fn warn(warning: Str) { io.print_error("sunlight-tile: warning: {warning}") }
@@ -174,15 +190,24 @@ fn run(options: Options) {
   for warning in legibility.warnings(lettering, options.cells, options.optics()) { warn(warning) }
 
   (map, worst_error) = shape_tile(lettering, options)
-  if fit.misfit(map.power_range, map.optics) is some(misfit) { fail misfit }
+  if fit.misfit(map.power_range, map.optics, options.thickness) is some(misfit) { fail misfit }
   if legibility.steepness_warning(lettering, map) is some(warning) { warn(warning) }
 
   folder: Path = if options.out is some(named) { named.path() } else { "tile" }
-  save_pictures(map, folder)
+  save_tile(map, options.thickness, folder)
 
   Console.print(verdict(options.tolerance, worst_error))
-  Console.print("Saved heights.png and wall.png in {options.out?.text() else "tile"}.")
+  files = if options.thickness is none {
+    "heights.png and wall.png"
+  } else {
+    "heights.png, wall.png and tile.stl"
+  }
+
+  Console.print("Saved {files} in {options.out?.text() else "tile"}.")
   Console.print(description(map))
+  if options.thickness is some(thickness_mm) {
+    Console.print(solid_description(Solid { map, thickness_mm }))
+  }
 }
 
 // Prints the message on standard error, with any control characters escaped, and returns the code.
@@ -210,18 +235,39 @@ fn solve_problem(problem: SolveError, tolerance: Percent) -> Text {
   "failed to converge: {reason}. Nothing was saved."
 }
 
+fn stock_problem(stock: ThinStock) -> Text {
+  least = stock.least_thickness_mm
+  thicker = if Thickness.of(least) is none {
+    "It needs {least} mm, so no thickness up to 200 would do."
+  } else {
+    "The least that would do is --thickness {least}."
+  }
+
+  farther = if stock.least_distance_mm is some(distance) {
+    "This stock would do at --distance {distance} or more."
+  } else {
+    "No distance up to 5000 would do for this stock."
+  }
+
+  "a relief of {stock.relief_mm} mm would leave under 1 mm of stock. {thicker} {farther}"
+}
+
 fn fit_problem(misfit: Misfit, distance: Distance) -> Text {
-  match misfit {
+  reason = match misfit {
     :touches_wall(relief_mm) =>
       "a relief of {relief_mm} mm would touch the wall, which is {distance} mm away."
+    :too_thin(stock) => stock_problem(stock)
   }
+
+  "{reason} Nothing was saved."
 }
 
 fn main() -> u8 {
   // Nothing is saved unless the cells have passed their checks.
   claim before io.save_with(_, _, _) { transport.solve returned _ }
   claim before io.save(_, _, _) { transport.solve returned _ }
-  claim never uses files except [io.save_with, io.save, io.make_folders, io.lock]
+  claim before io.remove(_, _) { transport.solve returned _ }
+  claim never uses files except [io.save_with, io.save, io.remove, io.make_folders, io.lock]
 
   // It doesn't report success if a save has failed, or if none was tried.
   claim if io.save_with failed _ { result == 3 }

@@ -1,11 +1,13 @@
 // These tests run the real main on a simulated machine.
 import server/scenarios { CommandResult, main_host, read_file_bytes, run_command }
+import ./samples
 
 const small = "--cells 100 --pixels 16"
 const tiny = "--cells 4 --pixels 4"
 
 // A run makes fewer changes to the disk than this.
 const most_changes = 30
+const most_changes_with_solid = 45
 
 fn with_tool(scene: fn()) {
   scenarios.run(main, autostart: false, files: [("taken", "a file")], scene)
@@ -56,10 +58,48 @@ test "a solve that doesn't converge says so, and leaves an earlier tile alone" w
 test "a tile that would touch the wall is refused, and leaves an earlier one alone" with scenarios {
   with_tool(() => {
     earlier = pictures_for("Yes")
-    result = run_command("Love {small} --distance 50")
+    result =
+      run_command("Love {small} --distance 50 {each("", "--thickness 2", "--thickness 200")}")
     expect result.exit_code == 4 and result.stdout == ""
-    expect result.stderr.ends_with(" mm would touch the wall, which is 50 mm away.\n")
+    expect result.stderr.ends_with(
+      " mm would touch the wall, which is 50 mm away. Nothing was saved.\n"
+    )
     expect (saved("tile/heights.png"), saved("tile/wall.png")) == earlier
+  })
+}
+
+// The number that an error gives after an option's name.
+fn suggested(error: Str, option: Str) -> F64 {
+  rest = error.cut_text("{option} ").1 else panic("{option} isn't in {error}")
+  rest.cut(' ').0.trim_suffix(".").to_float() else panic("it's a number")
+}
+
+test "thin stock is refused, and each suggestion is the least that works" with scenarios {
+  with_tool(() => {
+    options = each(
+      "--thickness 2.5",
+      "--thickness 2.5 --size 33.3 --index 1.3",
+      "--thickness 3 --size 250 --index 2",
+    )
+    command = "Love {small} {options}"
+    result = run_command(command)
+    expect result.exit_code == 4 and result.stdout == ""
+    expect read_file_bytes("tile/heights.png") is none
+
+    for (option, step) in [("--thickness", 0.001), ("--distance", 1.0)] {
+      least = suggested(result.stderr, option)
+      expect run_command("{command} {option} {least}").exit_code == 0
+      expect run_command("{command} {option} {least - step}").exit_code == 4
+    }
+  })
+}
+
+test "nothing is suggested that the options would refuse" with scenarios {
+  with_tool(() => {
+    result = run_command("Love {small} --size 1000 --distance 1000 --thickness 10")
+    expect result.exit_code == 4
+    expect result.stderr.contains("no thickness up to 200 would do. No distance up to 5000 would")
+    expect not result.stderr.contains("--thickness") and not result.stderr.contains("--distance")
   })
 }
 
@@ -99,6 +139,7 @@ test "a measurement takes both ends of its range, and is refused by name outside
       ("--size", ["20", "1000"], ["19.999", "1000.001"]),
       ("--distance", ["50", "5000"], ["49.999", "5000.001"]),
       ("--index", ["1.3", "2"], ["1.29", "2.001"]),
+      ("--thickness", ["2", "200"], ["1.999", "200.001"]),
     )
 
     // The last use of an option is the one that counts.
@@ -169,6 +210,84 @@ test "wherever a save is cut short, the map is whole and any preview is its own"
 
 test "two runs that save in one folder leave the pictures of one of them" with scenarios {
   with_tool(() => scenarios.check_concurrent("Yes {tiny}", "No {tiny}"))
+}
+
+type Files = (List<u8>, List<u8>, List<u8>?)
+
+fn saved_files() -> Files {
+  (saved("tile/heights.png"), saved("tile/wall.png"), read_file_bytes("tile/tile.stl"))
+}
+
+fn files_for(arguments: Str) -> Files {
+  expect run_command("{arguments} {tiny}").exit_code == 0
+  saved_files()
+}
+
+test "a thickness adds a solid to the same pictures, and a run without one removes it"
+    with scenarios {
+  with_tool(() => {
+    (map, wall, some(stl)) = files_for("Secret --thickness 30") else panic("there's no solid")
+    expect stl.size == 84 + 50 * 54 and not stl.lower_ascii().contains("secret")
+    expect files_for("Secret") == (map, wall, none)
+  })
+}
+
+test "a run that's refused leaves an earlier solid alone" with scenarios {
+  with_tool(() => {
+    earlier = files_for("Yes --thickness 30")
+    (option, exit_code) = each(("--thickness 2", 4), ("--distance 50", 4), ("--tolerance 1e-16", 1))
+    expect run_command("Love {small} {option}").exit_code == exit_code
+    expect saved_files() == earlier
+  })
+}
+
+test "a solid that can't be replaced or removed isn't left beside another map" with scenarios {
+  with_tool(() => {
+    earlier = files_for("Yes --thickness 30")
+    main_host().edit_disk(disk => { disk.denied = ["tile/tile.stl"] })
+    expect run_command("No {tiny} {each("", "--thickness 30")}").exit_code == 3
+    main_host().edit_disk(disk => { disk.denied = [] })
+    expect saved_files().0 == earlier.0 and saved_files().2 == earlier.2
+  })
+}
+
+test "wherever a save is cut short, any solid is whole and is the map's own" with scenarios {
+  with_tool(() => {
+    arguments = each("No", "No --thickness 30")
+    (later, earlier) = (files_for(arguments), files_for("Yes --thickness 30"))
+    (is_power_cut, changes) = (each(false, true), each(0..=most_changes_with_solid))
+    main_host().edit_disk(disk => {
+      if is_power_cut { disk.power_loss_after = changes } else { disk.failing_changes = [changes] }
+    })
+
+    exit_code = run_command("{arguments} {tiny}").exit_code
+    if is_power_cut { scenarios.power_loss() }
+    (map, _, stl) = saved_files()
+    if stl is some(bytes) and not bytes.is_empty() {
+      expect [earlier, later].any(files => map == files.0 and stl == files.2)
+    }
+
+    if exit_code == 0 { expect saved_files() == later }
+    if changes == most_changes_with_solid { expect exit_code == 0 }
+  })
+}
+
+test "two runs that save in one folder leave the solid of the one whose map it is" with scenarios {
+  other = each("No {tiny}", "No {tiny} --thickness 40")
+  with_tool(() => scenarios.check_concurrent("Yes {tiny} --thickness 30", other))
+}
+
+test "the thickness at black has the places that it needs, and no more" {
+  (thickness_mm, depth_mm, black) = each(
+    (10.0, 7.929, "2.071"),
+    (11.45, 10.45, "1"),
+    (200.0, 100.0, "100"),
+    (4.7625, 3.1, "1.6625"),
+    (2.0000000000000004, 0.5, "1.5000000000000004"),
+  )
+  map = samples.map_of(2, [0, 0, 0, 65535], depth_mm)
+  expect solid_description(Solid { map, thickness_mm })
+    == "The solid is {thickness_mm} mm thick at white, and {black} mm at black."
 }
 
 test "the smallest tile is one facet in four samples" with scenarios {

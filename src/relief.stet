@@ -34,9 +34,11 @@ fn mm_for_power(optics: Optics) -> F64 {
 }
 
 // The height of white. Whole micrometres can be printed exactly, and a flat map still gets a scale.
-pub fn depth_for(power_range: F64, optics: Optics) -> F64 {
-  ((-mm_for_power(optics) * power_range * 1000.0).floor() + 1.0) / 1000.0
+pub fn depth_um(power_range: F64, optics: Optics) -> F64 {
+  (-mm_for_power(optics) * power_range * 1000.0).floor() + 1.0
 }
+
+pub fn depth_for(power_range: F64, optics: Optics) -> F64 { depth_um(power_range, optics) / 1000.0 }
 
 // The diagram has to have been cut for these sites. The map's viewer faces the sun, so their left
 // is the right of someone who reads the wall.
