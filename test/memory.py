@@ -17,4 +17,11 @@ expect_small("Will you marry me?")
 
 # Steep facets throw their light far, and a distant wall blurs it over the whole picture.
 expect_small("Will you marry me?", "--distance", "50")
-expect_small("Love", "--size", "20", "--distance", "5000")
+expect_small("Love", "--size", "20", "--distance", "5000", "--thickness", "200")
+
+# That solid has the most triangles, and the smallest. It takes 1.7 GB, so it isn't kept.
+with open("tile/tile.stl", "rb") as file:
+    count = int.from_bytes(file.read(84)[80:], "little")
+size = os.path.getsize("tile/tile.stl")
+os.remove("tile/tile.stl")
+assert count > 2 * 4095**2 and size == 84 + 50 * count, (count, size)

@@ -26,6 +26,8 @@ expect_same() {
 # The patches have 128 cells up to 8,191 cells, and grow to 4,096 from 131,072 cells on.
 expect_same few 0 'I ♥ you' --cells 1001 --pixels 97
 expect_same usual 0 'Will you marry me?' --cells 30000
+expect_same solid 0 'Love' --pixels 400 --distance 100 --thickness 30
+expect_same blurred 0 'Love' --pixels 400 --size 20 --distance 5000
 expect_same million 0 'Happy birthday mum' --cells 1000000 --pixels 2048
 
 # Thin cells need shortened steps, and these stray ones need hundreds of rounds of tips.

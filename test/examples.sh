@@ -1,0 +1,74 @@
+#!/bin/sh
+# The owner's examples of stock and walls, at the default cells and pixels.
+set -eu
+
+# Takes the exit code to expect, and the program's arguments.
+run() {
+  code=$1
+  shift
+  rm -rf tile
+  "$PROGRAM" "$@" > report 2> log && ended=0 || ended=$?
+  test "$ended" = "$code"
+  if [ "$code" != 0 ]; then
+    test ! -s report
+    test ! -e tile
+  fi
+}
+
+run 0 'Will you marry me?' --thickness 10
+diff - report <<END
+Every cell is within 0.01% of its share. The worst is off by 0.0090%.
+Saved heights.png, wall.png and tile.stl in tile.
+The tile is 100 mm square, with a refractive index of 1.49.
+The map shows its shaped face, where white is 7.929 mm higher than black.
+Turn the flat face to the sun, and the shaped face to a wall 300 mm away.
+The solid is 10 mm thick at white, and 2.071 mm at black.
+END
+
+run 0 'Happy birthday' --size 152.4 --distance 600 --index 1.520
+diff - report <<END
+Every cell is within 0.01% of its share. The worst is off by 0.0090%.
+Saved heights.png and wall.png in tile.
+The tile is 152.4 mm square, with a refractive index of 1.52.
+The map shows its shaped face, where white is 11.436 mm higher than black.
+Turn the flat face to the sun, and the shaped face to a wall 600 mm away.
+END
+
+run 4 'Happy birthday' --thickness 10
+grep -q -e 349 log
+
+run 0 'Happy birthday' --thickness 10 --distance 349
+diff - report <<END
+Every cell is within 0.01% of its share. The worst is off by 0.0090%.
+Saved heights.png, wall.png and tile.stl in tile.
+The tile is 100 mm square, with a refractive index of 1.49.
+The map shows its shaped face, where white is 8.983 mm higher than black.
+Turn the flat face to the sun, and the shaped face to a wall 349 mm away.
+The solid is 10 mm thick at white, and 1.017 mm at black.
+END
+
+run 0 'Happy birthday' --thickness 11.45
+diff - report <<END
+Every cell is within 0.01% of its share. The worst is off by 0.0090%.
+Saved heights.png, wall.png and tile.stl in tile.
+The tile is 100 mm square, with a refractive index of 1.49.
+The map shows its shaped face, where white is 10.45 mm higher than black.
+Turn the flat face to the sun, and the shaped face to a wall 300 mm away.
+The solid is 11.45 mm thick at white, and 1 mm at black.
+END
+
+run 0 Love --distance 100
+grep -q -e steep log
+diff - report <<END
+Every cell is within 0.01% of its share. The worst is off by 0.0087%.
+Saved heights.png and wall.png in tile.
+The tile is 100 mm square, with a refractive index of 1.49.
+The map shows its shaped face, where white is 27.342 mm higher than black.
+Turn the flat face to the sun, and the shaped face to a wall 100 mm away.
+END
+
+run 4 Love --distance 50
+grep -q -e wall log
+
+run 2 Love --index 1.29
+grep -q -e --index log
