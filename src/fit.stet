@@ -19,14 +19,23 @@ fn touches_wall(power_range: F64, optics: Optics) -> Bool {
   relief.depth_for(power_range, optics) >= optics.distance_mm
 }
 
+fn fits(power_range: F64, optics: Optics, thickness_mm: F64) -> Bool {
+  thickness_mm >= least_thickness(power_range, optics) and not touches_wall(power_range, optics)
+}
+
+fn moved_to(optics: Optics, distance: WholeDistance) -> Optics {
+  Optics { ..optics, distance_mm: F64(distance) }
+}
+
 // This works each relief out afresh, since scaling one that's rounded could miss by a millimetre.
 fn least_distance(power_range: F64, optics: Optics, thickness_mm: Thickness) -> WholeDistance? {
+  claim if result is some(least) { fits(power_range, moved_to(optics, least), thickness_mm) }
+  claim every nearer in 50..(result else 5001) {
+    not fits(power_range, moved_to(optics, nearer), thickness_mm)
+  }
+
   for distance in 50..=5000 {
-    moved = Optics { ..optics, distance_mm: F64(distance) }
-    if thickness_mm >= least_thickness(power_range, moved)
-        and not touches_wall(power_range, moved) {
-      return distance
-    }
+    if fits(power_range, moved_to(optics, distance), thickness_mm) { return distance }
   }
 
   none
@@ -34,6 +43,27 @@ fn least_distance(power_range: F64, optics: Optics, thickness_mm: Thickness) -> 
 
 // `power_range` is a map's, and gives its relief for any optics.
 pub fn misfit(power_range: F64, optics: Optics, stock: Thickness?) -> Misfit? {
+  spec white_mm = relief.depth_for(power_range, optics)
+  claim (result is some(:touches_wall(_))) == (white_mm >= optics.distance_mm)
+  claim if stock is some(given) { (result is none) == fits(power_range, optics, given) }
+
+  // Each suggestion works, and nothing less would.
+  claim if result is some(:too_thin(thin)) {
+    every other: Thickness {
+      fits(power_range, optics, other) == (other >= thin.least_thickness_mm)
+    }
+  }
+
+  claim if result is some(:too_thin(thin)) {
+    stock is some(given) and thin.least_distance_mm == least_distance(power_range, optics, given)
+  }
+
+  // No tile cuts into its stock's last millimetre, and none is refused with more to spare.
+  claim if stock is some(given) and 0.0 <= relief.depth_um(power_range, optics) <= 1e12 {
+    (result is not none or given - white_mm > 0.999_999)
+      and (result is not some(:too_thin(_)) or given - white_mm < 1.000_001)
+  }
+
   relief_mm = relief.depth_for(power_range, optics)
   if touches_wall(power_range, optics) { return :touches_wall(relief_mm) }
 

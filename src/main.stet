@@ -186,6 +186,23 @@ fn run(options: Options) {
     }
   }
 
+  // It's also the one that's made into a solid, if there's a thickness.
+  claim before Solid.write(solid, _) {
+    options.thickness == solid.thickness_mm
+      and any HeightMap.carve(_, _, _, _) returned map { identical(solid.map, map) }
+  }
+
+  claim if succeeds {
+    if options.thickness is none { io.remove returned _ } else { Solid.write returned _ }
+  }
+
+  // The folder is untouched unless that map fits the wall and the stock.
+  claim never uses files except [save_tile]
+  claim before save_tile(map, _, _) {
+    identical(map.depth_mm, relief.depth_for(map.power_range, options.optics()))
+      and fit.misfit(map.power_range, options.optics(), options.thickness) is none
+  }
+
   lettering = Lettering(options.message)
   for warning in legibility.warnings(lettering, options.cells, options.optics()) { warn(warning) }
 
@@ -271,9 +288,13 @@ fn main() -> u8 {
 
   // It doesn't report success if a save has failed, or if none was tried.
   claim if io.save_with failed _ { result == 3 }
+  claim if io.remove failed _ { result == 3 }
   claim if result == 0 {
     after transport.solve(_, _, _) returned _ { io.save_with returned _ }
   }
+
+  // A tile that doesn't fit is reported.
+  claim if fit.misfit returned some(_) { result == 4 }
 
   // Chance has no part in the tile.
   claim never uses Random except [io.lock]

@@ -43,6 +43,9 @@ pub fn depth_for(power_range: F64, optics: Optics) -> F64 { depth_um(power_range
 // The diagram has to have been cut for these sites. The map's viewer faces the sun, so their left
 // is the right of someone who reads the wall.
 pub fn HeightMap.carve(diagram: Diagram, sites: Sites, side: Side, optics: Optics) -> HeightMap {
+  claim identical(result.optics, optics)
+  claim identical(result.depth_mm, depth_for(result.power_range, optics))
+
   survey = Survey { diagram, sites, side }
   (least, most) = survey.extremes()
   power_range = most - least

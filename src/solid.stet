@@ -17,6 +17,15 @@ pub fn Solid.black_mm(self) -> F64 { @thickness_mm - @map.depth_mm }
 
 // Every triangle at a corner gets its place from here, so they agree to the last bit.
 fn Solid.place(self, corner: Corner) -> Vec3<F32> {
+  // A pixel is within a micrometre of where the picture shows it.
+  spec last = @map.side - 1
+  claim if corner is :shaped(x, y) and 0 <= x <= last and 0 <= y <= last and @map.depth_mm >= 0.0 {
+    darkness = 1.0 - F64(@map.levels[(last - y) * @map.side + x]) / 65535.0
+    (F64(result.x) - @map.optics.size_mm * F64(x) / F64(last)).abs() <= 0.0005
+      and (F64(result.y) - @map.optics.size_mm * F64(y) / F64(last)).abs() <= 0.0005
+      and (F64(result.z) - (@thickness_mm - darkness * @map.depth_mm)).abs() <= 0.0005
+  }
+
   (size_mm, patches) = (@map.optics.size_mm, @map.side - 1)
   pitch = size_mm / F64(patches)
   exact = match corner {
@@ -47,6 +56,15 @@ fn Solid.record(self, triangle: Triangle) -> [u8; record_size] {
 
 // Passes `add` a piece at a time, since the largest file has 1.7 GB.
 pub fn Solid.write<E>(self, add: fn([u8]) fails E) {
+  // Each triangle gets a record, once.
+  claim before Solid.record(_, triangle) {
+    triangle.is_in(@map.side - 1) and triangle.number(@map.side - 1) == Solid.record.calls.size
+  }
+
+  claim if succeeds {
+    Solid.record.calls.size == mesh.triangle_count(@map.side - 1)
+  }
+
   patches = @map.side - 1
   count = mesh.triangle_count(patches)
   add(concat([title.pad_end(title_size), u32(count).le_bytes()]))
