@@ -6,29 +6,49 @@ looks blank, but it gathers the light that falls on it into bright letters insid
     stet build
     tmp/main "Will you marry me?"
     tmp/main "I ♥ you" --out gift --cells 200000 --tolerance 0.001 --pixels 2048 --threads 2
+    tmp/main "Happy birthday" --size 152.4 --distance 600 --index 1.52 --thickness 12.7
 
-It saves two files in the folder `tile`, or in the one that `--out` names, replacing any old ones.
+It saves its files in the folder `tile`, or in the one that `--out` names, replacing any old ones.
 
 - **heights.png** is the height map, in 16-bit gray. It shows the shaped face as you'd see it while
   carving, and its outer pixels are on the rim. Black is the lowest point. The height of white is
   printed, and is also in the file's comment. Add any thickness below it, and polish both faces.
 - **wall.png** is the wall, ray-traced from that map with Snell's law and the sun's real size.
+- **tile.stl** is the solid, in binary STL and in millimetres, if you give `--thickness`. A run
+  without it removes any old one. The flat face is at z = 0, and white is at the thickness. From
+  above it matches heights.png, with a corner for every pixel, and the bottom left one at x = y = 0.
+  The file has 105 MB, or 1.7 GB at 4096 pixels.
 
-The tile is 100 mm square, in acrylic (refractive index 1.49). Its flat face points at the sun, and
-its shaped face at a wall 300 mm away. For another size, scale every length alike.
+The tile's flat face points at the sun, and its shaped face at the wall. By default it's 100 mm
+square, in acrylic, and 300 mm from the wall.
+
+**It has to fit.** The relief is the height of white. It has to be less than the distance, and leave
+at least 1 mm of your stock under it, or nothing is saved. If the stock is too thin, the error gives
+the least thickness that would do, and the least whole distance at which yours would. A smaller tile
+or a higher index also lowers the relief.
+
+**A near wall bends the letters,** since the facets are aimed for small angles. If over 5% of the
+light can't leave the tile, or misses its aim by more than a tenth of the letters' height, the
+command warns that the tile is too steep.
 
 A message can have A to Z, digits, ♥ and `. , : ; ! ? ' " - + = / ( ) &`. Small letters are drawn
-as capitals, and lines wrap between words. The sun blurs everything by about 3 mm, so words of up
-to ten letters read best, and the command warns if the letters come out too small.
+as capitals, and lines wrap between words. The sun blurs everything by about a hundredth of the
+distance, so by default words of up to ten letters read best. The command warns if the letters come
+out too small.
 
 | Option | Default | |
 |-|-|-|
+| `--size MM` | 100 | The tile's side, from 20 to 1000. The lettering and the preview scale with it. |
+| `--distance MM` | 300 | From the shaped face's lowest point to the wall, from 50 to 5000. |
+| `--index N` | 1.49 | The refractive index, from 1.3 to 2. |
+| `--thickness MM` | none | The stock's thickness, from 2 to 200. |
 | `--cells N` | 50000 | The number of facets. A million need about 160 MB. |
 | `--tolerance PERCENT` | 0.01 | How far a cell's area may be from its equal share of the tile. |
 | `--pixels N` | 1024 | The side of both pictures, up to 4096. Facets need a few pixels each. |
 | `--threads N` | every core | The most threads to use. It never changes the result. |
 
-The exit code is 1 if it failed to converge, 2 for a bad message or option, and 3 if it couldn't save.
+The exit code is 1 if it failed to converge, 2 for a bad message or option, 3 if it couldn't save,
+and 4 if the tile doesn't fit the wall or the stock.
 
 ## How it works
 1. Points are scattered evenly over the lettering (`font`, `lettering`), and put in the order of a
@@ -45,10 +65,13 @@ The exit code is 1 if it failed to converge, 2 for a bad message or option, and 
 4. Plain code measures each cell again, and checks that it meets its neighbours (`audit`).
 5. Each cell becomes a shallow lens that's focused on its point, for small angles (`survey`,
    `relief`). Sixteen rays go through each patch of the map to the wall (`rays`, `preview`).
+6. The relief is checked against the wall and the stock (`fit`), and the slopes against Snell's law
+   (`steepness`). The solid is written a triangle at a time (`mesh`, `solid`).
 
 On four 2.2 GHz cores, the default tile takes 0.13 s in all, and 18 MB. A million cells are solved
 in about a second. With both pictures they take 1.2 s at 2048 pixels, and 1.6 s at 4096. Those times
-were taken before the audit, which adds about 0.06 s for a million cells.
+were taken before the audit, which adds about 0.06 s for a million cells. At 4096 pixels a solid adds
+about 1.5 s, and no memory.
 
 ## What's proved, checked and tested
 **Checked on every run,** by the audit. It's proved that no file is saved unless these checks have
@@ -65,9 +88,20 @@ and on damaged ones. Why its checks rule out gaps is argued in src/audit.stet, a
 - The report is given the tolerance that was checked and the largest error that the audit found. A
   failed solve exits with 1 and reports the tolerance that it missed. The wording and the rounding
   of those numbers are only tested.
-- If saving either picture fails, the exit code is 3. Which file gets which is only tested.
+- If saving a file or removing the old solid fails, the exit code is 3. Which file gets which
+  contents is only tested.
 - The solver is given the points that were scattered over the message. The map that's carved is the
-  one that's passed to the PNG writer, and the one that's traced for the preview.
+  one that's passed to the PNG writer, traced for the preview and made into the solid.
+- Every edge of the solid joins exactly two triangles, which run along it in opposite directions.
+  Each triangle is encoded once, and each pixel's corner is within 0.001 mm of where the map shows
+  it, unmirrored. That triangles have area and face outward, where the flat face's corners are, and
+  the bytes that reach the file are only tested.
+- If the relief reaches the wall or leaves under 1 mm of stock, no file is touched and the exit code
+  is 4. Stock with more to spare isn't called too thin. That millimetre is proved to within a
+  millionth, for reliefs of up to 1,000 km, and that exactly 1 mm will do is only tested.
+- The thickness and the whole distance that are found for thin stock pass that same check, and no
+  smaller ones do. If no distance is found, no whole one up to 5000 passes. Printing them, and that a
+  second run takes them, are only tested.
 - Each character of each word gets its own glyph, in the order typed. Each letter is clear to the
   right of the last or on a lower line, and its strokes' box is inside the lettering's square.
   Wrapping, centring, word gaps, the glyphs' shapes and scattering points on them are only tested.
@@ -90,14 +124,18 @@ on any number of threads rests on Stet's promise that a parallel loop gives a pl
 - The files are the same, byte for byte, on 1, 2, 3 and all threads, at up to a million cells. So
   are the weights and areas on the two slow paths, at 140,000 cells.
 - wall.png never shows another map than the one beside it, after a failing disk, a power cut or two
-  runs at once. It may be left empty.
+  runs at once. It may be left empty. The same goes for tile.stl, which may also be missing.
+- The heights, the preview and the warnings follow the size, the distance and the index. The share
+  of stray light is within a percentage point of what a plain tracer finds in every patch.
+- At 4096 pixels and the default cells, a run stays under 300 MB.
 - The solver converges, and is quick enough at 50,000 cells and at a million. That includes a
   million cells from a spoiled guess. It keeps every point, though it reorders them.
 - The cells, the points, the heights and the preview match plain versions. At a million cells and
   4096 pixels, samples of the cells, heights and rays do. The rays are traced in 32-bit floats, so
   one that lands on the line between two pixels may be counted in either.
 - Each facet slopes toward its point, and the preview follows Snell's law. A separate script reads
-  the saved files, and checks that the light lands on the letter, the right way round.
+  the saved files, and checks that the light lands on the letter, the right way round, and that
+  the solid is that same tile.
 
 The proofs are about calls that return, and don't rule out a panic. Run the scripts with
 `stet test --thorough --scripts`, since without `--thorough` they get a slow build.
