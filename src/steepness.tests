@@ -1,4 +1,4 @@
-import vectors { vec3 }
+import vectors { vec2, vec3 }
 import ./lettering { Lettering }
 import ./optics { default_optics }
 import ./plain_preview
