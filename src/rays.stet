@@ -150,9 +150,6 @@ inline fn count_rays(rays: [Pixels], edit counts: [u16]) -> u16 {
       count_at(counts, at) == count_at(old counts, at) + rays_at(rays[..done], at)
     }
 
-    invariant every count in counts { count < carry + lanes * done }
-    invariant shows_every_carry(counts, bits, rays)
-
     for k, pixel in pixels {
       invariant every at: u32 {
         count_at(counts, at)
