@@ -1,11 +1,10 @@
 # Notes
 
 ## Open questions
-- A tile can need stock over 200 mm, which `--thickness` refuses, and yet a suggestion has to work
-  when it's typed in. The error then gives the thickness that's needed, and says that none up to 200
-  would do, in place of suggesting it.
-- "Where small angles put it" is taken to be where the facet was aimed, over the whole distance.
-  The ray that follows Snell's law starts at its patch's own height, as the preview's do.
+- `--sheets` was asked to take the thinnest sheet that's "thicker than the relief", but rule 10 needs
+  1 mm under the relief. The rule is kept, so a sheet that's thicker by less than 1 mm is passed
+  over: "Happy birthday" has a relief of 10.45 mm, and `--sheets 11,12` takes the 12. With only the
+  11, it's refused as `--thickness 11` is. Is that what you want?
 
 ## Rules that must always hold
 1. The cells cover the tile, with no gaps and no overlaps, apart from rounding.
@@ -23,6 +22,7 @@
 10. A tile whose relief reaches the wall, or leaves under 1 mm of its stock, is refused, and the
     folder is untouched. A thickness or a distance that the error suggests works when it's typed in.
 11. At 4096 pixels and the default cells, a run stays under 300 MB of memory.
+12. The chosen sheet is one that I listed, and the order of the list never changes it.
 
 ## Other rules
 - A character that the lettering lacks, such as é, is refused by name. So is a blank message.
@@ -33,8 +33,16 @@
   get a warning. The tile is still made. Few pixels or a loose tolerance get none.
 - A tile that fits gets a warning if over 5% of its rays stray, even at the default distance. The
   percentage comes from an even sample of patches, and is rounded up to a tenth.
-- The size, distance, index and thickness may have any number of decimal places, or an exponent as
-  the tolerance may. The thickness at black is printed with all the places that it needs.
+- A stray ray is measured from where its facet was aimed, over the whole distance. It starts at its
+  patch's own height, as the preview's rays do.
+- A tile that needs stock over 200 mm gets no thickness to type in. The error gives the thickness
+  that's needed, and says that none up to 200 would do.
+- `--sheets` takes the thinnest sheet that leaves 1 mm under the relief. If none does, the error is
+  the one that the thickest gets from `--thickness`. A relief that touches the wall comes first.
+- `--thickness` wins over `--sheets`, though the list still has to be well formed.
+- If `--sheets` is given twice, the last list counts, as with any option. The lists aren't joined.
+- The size, distance, index, thickness and sheets may have any number of decimal places, or an
+  exponent as the tolerance may. The thickness at black is printed with all the places that it needs.
 - The tolerance is about the cells. The height map samples them, so a patch between samples that
   crosses a crease scatters a little light, which the preview shows.
 - The worst error is printed to two digits, or to more where two would put it on the wrong side of
@@ -46,5 +54,5 @@
 - heights.png is always a whole map, old or new, and wall.png never shows another map. After a failed
   save, a kill or a power cut, wall.png may be empty. Runs that share a folder take turns to save.
 - tile.stl may be missing or empty after a failed save, a kill or a power cut.
-- `--thickness` changes neither picture, nor the map's comment.
+- `--thickness` and `--sheets` change neither picture, nor the map's comment.
 - Between four pixels, the solid's shaped face is two flat triangles.
