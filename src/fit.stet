@@ -19,7 +19,7 @@ fn touches_wall(power_range: F64, optics: Optics) -> Bool {
   relief.depth_for(power_range, optics) >= optics.distance_mm
 }
 
-fn fits(power_range: F64, optics: Optics, thickness_mm: F64) -> Bool {
+pub fn fits(power_range: F64, optics: Optics, thickness_mm: F64) -> Bool {
   thickness_mm >= least_thickness(power_range, optics) and not touches_wall(power_range, optics)
 }
 
