@@ -7,6 +7,7 @@ looks blank, but it gathers the light that falls on it into bright letters insid
     tmp/main "Will you marry me?"
     tmp/main "I ♥ you" --out gift --cells 200000 --tolerance 0.001 --pixels 2048 --threads 2
     tmp/main "Happy birthday" --size 152.4 --distance 600 --index 1.52 --thickness 12.7
+    tmp/main "Happy birthday" --sheets 6,8,10,12
 
 It saves its files in the folder `tile`, or in the one that `--out` names, replacing any old ones.
 
@@ -14,10 +15,10 @@ It saves its files in the folder `tile`, or in the one that `--out` names, repla
   carving, and its outer pixels are on the rim. Black is the lowest point. The height of white is
   printed, and is also in the file's comment. Add any thickness below it, and polish both faces.
 - **wall.png** is the wall, ray-traced from that map with Snell's law and the sun's real size.
-- **tile.stl** is the solid, in binary STL and in millimetres, if you give `--thickness`. A run
-  without it removes any old one. The flat face is at z = 0, and white is at the thickness. From
-  above it matches heights.png, with a corner for every pixel, and the bottom left one at x = y = 0.
-  The file has 105 MB, or 1.7 GB at 4096 pixels.
+- **tile.stl** is the solid, in binary STL and in millimetres, if you give `--thickness` or
+  `--sheets`. A run with neither removes any old one. The flat face is at z = 0, and white is at the
+  thickness. From above it matches heights.png, with a corner for every pixel, and the bottom left
+  one at x = y = 0. The file has 105 MB, or 1.7 GB at 4096 pixels.
 
 The tile's flat face points at the sun, and its shaped face at the wall. By default it's 100 mm
 square, in acrylic, and 300 mm from the wall.
@@ -26,6 +27,11 @@ square, in acrylic, and 300 mm from the wall.
 at least 1 mm of your stock under it, or nothing is saved. If the stock is too thin, the error gives
 the least thickness that would do, and the least whole distance at which yours would. A smaller tile
 or a higher index also lowers the relief.
+
+**It can pick the sheet.** List the thicknesses on your shelf with `--sheets`, in any order. It takes
+the thinnest that leaves that 1 mm under the relief, and ends with a line such as "Use the 12 mm
+sheet." If none will do, you get the error for the thickest. If you give `--thickness` too, that
+wins.
 
 **A near wall bends the letters,** since the facets are aimed for small angles. If over 5% of the
 light can't leave the tile, or misses its aim by more than a tenth of the letters' height, the
@@ -42,6 +48,7 @@ out too small.
 | `--distance MM` | 300 | From the shaped face's lowest point to the wall, from 50 to 5000. |
 | `--index N` | 1.49 | The refractive index, from 1.3 to 2. |
 | `--thickness MM` | none | The stock's thickness, from 2 to 200. |
+| `--sheets LIST` | none | Thicknesses to choose from, each from 2 to 200, with commas and no spaces. |
 | `--cells N` | 50000 | The number of facets. A million need about 160 MB. |
 | `--tolerance PERCENT` | 0.01 | How far a cell's area may be from its equal share of the tile. |
 | `--pixels N` | 1024 | The side of both pictures, up to 4096. Facets need a few pixels each. |
@@ -65,8 +72,9 @@ and 4 if the tile doesn't fit the wall or the stock.
 4. Plain code measures each cell again, and checks that it meets its neighbours (`audit`).
 5. Each cell becomes a shallow lens that's focused on its point, for small angles (`survey`,
    `relief`). Sixteen rays go through each patch of the map to the wall (`rays`, `preview`).
-6. The relief is checked against the wall and the stock (`fit`), and the slopes against Snell's law
-   (`steepness`). The solid is written a triangle at a time (`mesh`, `solid`).
+6. A sheet is chosen, if there's a list (`shelf`). The relief is checked against the wall and the
+   stock (`fit`), and the slopes against Snell's law (`steepness`). The solid is written a triangle
+   at a time (`mesh`, `solid`).
 
 On four 2.2 GHz cores, the default tile takes 0.13 s in all, and 18 MB. A million cells are solved
 in about a second. With both pictures they take 1.2 s at 2048 pixels, and 1.6 s at 4096. Those times

@@ -13,6 +13,7 @@ import ./optics { Distance, Optics, RefractiveIndex, TileSize, default_optics }
 import ./png
 import ./preview
 import ./relief { HeightMap, Side }
+import ./shelf { Shelf }
 import ./solid { Solid, Thickness }
 import ./transport { Solution, SolveError }
 
@@ -29,6 +30,7 @@ data Options {
   distance: Distance = default_optics.distance_mm,  // how far away the wall is, from 50 to 5000
   index: RefractiveIndex = default_optics.index,  // the refractive index, from 1.3 to 2
   thickness: Thickness?,  // also save tile.stl, for stock this thick, from 2 to 200
+  sheets: Shelf?,  // without --thickness, use the thinnest of these that fits, such as 6,8,10,12
   cells: CellCount = 50_000,  // how many facets the tile has
   tolerance: Percent = 0.01,  // how far a cell's area may be from its share
   pixels: Side = 1024,  // the width and height of both pictures
@@ -42,12 +44,18 @@ Options is cli.Cli {
   distance as "--distance MM",
   index as "--index N",
   thickness as "--thickness MM",
+  sheets as "--sheets LIST",
   cells as "-c --cells",
   tolerance as "--tolerance PERCENT"
 }
 
 fn Options.optics(self) -> Optics {
   Optics { size_mm: @size, distance_mm: @distance, index: @index }
+}
+
+// The thickness that the tile is checked against, and its solid is made for.
+fn Options.stock(self, map: HeightMap) -> Thickness? {
+  @thickness else @sheets.map(shelf => shelf.choose(map.power_range, map.optics))
 }
 
 fn solve(lettering: Lettering, options: Options) -> Solution {
@@ -186,35 +194,40 @@ fn run(options: Options) {
     }
   }
 
-  // It's also the one that's made into a solid, if there's a thickness.
+  // It's also the one that's made into a solid, if there's a thickness or a shelf.
   claim before Solid.write(solid, _) {
-    options.thickness == solid.thickness_mm
+    options.stock(solid.map) == solid.thickness_mm
       and any HeightMap.carve(_, _, _, _) returned map { identical(solid.map, map) }
   }
 
   claim if succeeds {
-    if options.thickness is none { io.remove returned _ } else { Solid.write returned _ }
+    if options.thickness is none and options.sheets is none {
+      io.remove returned _
+    } else {
+      Solid.write returned _
+    }
   }
 
   // The folder is untouched unless that map fits the wall and the stock.
   claim never uses files except [save_tile]
   claim before save_tile(map, _, _) {
     identical(map.depth_mm, relief.depth_for(map.power_range, options.optics()))
-      and fit.misfit(map.power_range, options.optics(), options.thickness) is none
+      and fit.misfit(map.power_range, options.optics(), options.stock(map)) is none
   }
 
   lettering = Lettering(options.message)
   for warning in legibility.warnings(lettering, options.cells, options.optics()) { warn(warning) }
 
   (map, worst_error) = shape_tile(lettering, options)
-  if fit.misfit(map.power_range, map.optics, options.thickness) is some(misfit) { fail misfit }
+  stock = options.stock(map)
+  if fit.misfit(map.power_range, map.optics, stock) is some(misfit) { fail misfit }
   if legibility.steepness_warning(lettering, map) is some(warning) { warn(warning) }
 
   folder: Path = if options.out is some(named) { named.path() } else { "tile" }
-  save_tile(map, options.thickness, folder)
+  save_tile(map, stock, folder)
 
   Console.print(verdict(options.tolerance, worst_error))
-  files = if options.thickness is none {
+  files = if stock is none {
     "heights.png and wall.png"
   } else {
     "heights.png, wall.png and tile.stl"
@@ -222,8 +235,9 @@ fn run(options: Options) {
 
   Console.print("Saved {files} in {options.out?.text() else "tile"}.")
   Console.print(description(map))
-  if options.thickness is some(thickness_mm) {
+  if stock is some(thickness_mm) {
     Console.print(solid_description(Solid { map, thickness_mm }))
+    if options.thickness is none { Console.print("Use the {thickness_mm} mm sheet.") }
   }
 }
 

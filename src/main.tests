@@ -78,6 +78,7 @@ test "thin stock is refused, and each suggestion is the least that works" with s
   with_tool(() => {
     options = each(
       "--thickness 2.5",
+      "--sheets 2.5,3,2",
       "--thickness 2.5 --size 33.3 --index 1.3",
       "--thickness 3 --size 250 --index 2",
     )
@@ -275,6 +276,86 @@ test "wherever a save is cut short, any solid is whole and is the map's own" wit
 test "two runs that save in one folder leave the solid of the one whose map it is" with scenarios {
   other = each("No {tiny}", "No {tiny} --thickness 40")
   with_tool(() => scenarios.check_concurrent("Yes {tiny} --thickness 30", other))
+}
+
+test "a shelf gives what its chosen sheet does as a thickness, and names that sheet"
+    with scenarios {
+  with_tool(() => {
+    // The relief is 8.704 mm.
+    (sheets, chosen) = each(
+      ("6,8,10,12", "10"),
+      ("200,12.70,2,15,12.7", "12.7"),
+      ("+1.e2", "100"),
+      ("10,9.704", "9.704"),
+      ("9,9.703,10", "10"),
+      ("10 --sheets 12", "12"),
+    )
+    result = run_command("Love {small} --sheets {sheets}")
+    files = saved_files()
+    given = run_command("Love {small} --thickness {chosen}")
+    expect result.exit_code == 0 and result.stdout == "{given.stdout}Use the {chosen} mm sheet.\n"
+    expect files == saved_files()
+  })
+}
+
+test "a shelf with no sheet that fits gets its thickest's error, and leaves the folder alone"
+    with scenarios {
+  with_tool(() => {
+    earlier = files_for("Yes --sheets 30")
+    (options, sheets, thickest, reason) = each(
+      ("", "6,8,7", "8", "under 1 mm"),
+      ("", "9.703,9", "9.703", "under 1 mm"),
+      ("--size 1000 --distance 1000", "200,10", "200", "no thickness up to 200"),
+      ("--distance 50", "2,200", "200", "touch the wall"),
+      ("--distance 50", "2", "2", "touch the wall"),
+    )
+    result = run_command("Love {small} {options} --sheets {sheets}")
+    expect result.exit_code == 4 and result.stdout == "" and result.stderr.contains(reason)
+    expect saved_files() == earlier
+    expect result == run_command("Love {small} {options} --thickness {thickest}")
+  })
+}
+
+test "a thickness wins over a shelf, even if it's too thin" with scenarios {
+  with_tool(() => {
+    _ = files_for("Yes")
+    command = "Love {small} --thickness {each(2, 10, 15)}"
+    result = run_command("{command} --sheets {each("2", "10,12")}")
+    files = saved_files()
+    expect result == run_command(command) and files == saved_files()
+  })
+}
+
+test "a bad list of sheets is refused by name, even beside a thickness" with scenarios {
+  with_tool(() => {
+    thickness = each("", "--thickness 12")
+    for list in [
+      "", "''", ",", "6,", ",6", "6,,12", "'6, 12'", "'6 12'", "'6;12'", "12,1.999", "12,200.001",
+      "-6", "12,nan", "inf", "12mm",
+    ] {
+      result = run_command("Love {tiny} {thickness} --sheets {list}")
+      expect result.exit_code == 2 and result.stdout == "" and result.stderr.contains("--sheets")
+    }
+  })
+}
+
+test "a sheet is written just as a thickness is" with scenarios {
+  with_tool(() => {
+    command = "Love {tiny} --size 20 --distance 5000"
+    for value in [
+      "2", "200", "012", "12.", "+12", ".5e1", "1E2", "1200e-2", "1.99999999999999999999", "1e",
+      "1_0", "0x10", "1e999", "' 12'", "'12 '", "１２",
+    ] {
+      expect run_command("{command} --sheets {value}").exit_code
+        == run_command("{command} --thickness {value}").exit_code
+    }
+  })
+}
+
+test "the help has the sheets" with scenarios {
+  with_tool(() => {
+    expect run_command("--help").stdout.contains("--sheets LIST")
+  })
 }
 
 test "the thickness at black has the places that it needs, and no more" {

@@ -6,6 +6,20 @@ import ./solid { Thickness }
 // The sheets may be in any order, and may repeat.
 pub data Shelf { sheets: List<Thickness> } where sheets.size > 0
 
+pub Shelf is Shown {
+  fn text(self) -> Text { @sheets.map(sheet => "{sheet}").join(",") }
+}
+
+pub Shelf is FromText {
+  misfit = "must be thicknesses from 2 to 200, with commas between them and no spaces"
+
+  fn read(text: Str) -> Shelf? {
+    var sheets = List<Thickness>()
+    for item in text.split(',') { sheets.push(try Thickness.of(try item.to_float())) }
+    Shelf { sheets }
+  }
+}
+
 // Returns the thinnest sheet that the tile fits. If there's none, it returns the thickest, whose
 // misfit is the one to report.
 pub fn Shelf.choose(self, power_range: F64, optics: Optics) -> Thickness {

@@ -33,3 +33,5 @@ test "the choice matches a walk up the sorted shelf, in whole micrometres" (
   expect chosen(sheets, relief_um) == F64(expected) / 1000.0
   expect chosen(sheets.reversed(), relief_um) == F64(expected) / 1000.0
 }
+
+test "a shelf is read back from its text" (shelf: Shelf) { expect Shelf.read("{shelf}") == shelf }

@@ -1,5 +1,5 @@
 #!/bin/sh
-# The owner's examples of stock and walls, at the default cells and pixels.
+# The owner's examples of stock, shelves and walls, at the default cells and pixels.
 set -eu
 
 # Takes the exit code to expect, and the program's arguments.
@@ -72,3 +72,58 @@ grep -q -e wall log
 
 run 2 Love --index 1.29
 grep -q -e --index log
+
+run 0 'Happy birthday' --sheets 6,8,10,12,15
+diff - report <<END
+Every cell is within 0.01% of its share. The worst is off by 0.0090%.
+Saved heights.png, wall.png and tile.stl in tile.
+The tile is 100 mm square, with a refractive index of 1.49.
+The map shows its shaped face, where white is 10.45 mm higher than black.
+Turn the flat face to the sun, and the shaped face to a wall 300 mm away.
+The solid is 12 mm thick at white, and 1.55 mm at black.
+Use the 12 mm sheet.
+END
+
+run 0 'Will you marry me?' --sheets 200,10.0,2,15,6,10
+diff - report <<END
+Every cell is within 0.01% of its share. The worst is off by 0.0090%.
+Saved heights.png, wall.png and tile.stl in tile.
+The tile is 100 mm square, with a refractive index of 1.49.
+The map shows its shaped face, where white is 7.929 mm higher than black.
+Turn the flat face to the sun, and the shaped face to a wall 300 mm away.
+The solid is 10 mm thick at white, and 2.071 mm at black.
+Use the 10 mm sheet.
+END
+
+run 0 'Happy birthday' --size 152.4 --distance 600 --index 1.52 --sheets 6.35,9.525,12.70,19.05
+diff - report <<END
+Every cell is within 0.01% of its share. The worst is off by 0.0090%.
+Saved heights.png, wall.png and tile.stl in tile.
+The tile is 152.4 mm square, with a refractive index of 1.52.
+The map shows its shaped face, where white is 11.436 mm higher than black.
+Turn the flat face to the sun, and the shaped face to a wall 600 mm away.
+The solid is 12.7 mm thick at white, and 1.264 mm at black.
+Use the 12.7 mm sheet.
+END
+
+run 0 'Will you marry me?' --sheets 10,12 --thickness 15
+diff - report <<END
+Every cell is within 0.01% of its share. The worst is off by 0.0090%.
+Saved heights.png, wall.png and tile.stl in tile.
+The tile is 100 mm square, with a refractive index of 1.49.
+The map shows its shaped face, where white is 7.929 mm higher than black.
+Turn the flat face to the sun, and the shaped face to a wall 300 mm away.
+The solid is 15 mm thick at white, and 7.071 mm at black.
+END
+
+run 4 'Happy birthday' --sheets 6,10,8
+grep -q -e 349 log
+
+run 4 Love --distance 50 --sheets 200
+grep -q -e wall log
+
+run 2 Love --sheets 6,,12
+grep -q -e --sheets log
+
+run 2 Love --sheets 12,200.5 --thickness 12
+grep -q -e --sheets log
