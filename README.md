@@ -110,6 +110,10 @@ and on damaged ones. Why its checks rule out gaps is argued in src/audit.stet, a
 - The thickness and the whole distance that are found for thin stock pass that same check, and no
   smaller ones do. If no distance is found, no whole one up to 5000 passes. Printing them, and that a
   second run takes them, are only tested.
+- The chosen sheet is in the list, and no order or repeat changes it. It's the thinnest that passes
+  that check, or the thickest if none does. It's the one that's checked and made into the solid,
+  unless there's a `--thickness`. Reading the list, and the line that names the sheet, are only
+  tested.
 - Each character of each word gets its own glyph, in the order typed. Each letter is clear to the
   right of the last or on a lower line, and its strokes' box is inside the lettering's square.
   Wrapping, centring, word gaps, the glyphs' shapes and scattering points on them are only tested.

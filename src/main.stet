@@ -55,6 +55,12 @@ fn Options.optics(self) -> Optics {
 
 // The thickness that the tile is checked against, and its solid is made for.
 fn Options.stock(self, map: HeightMap) -> Thickness? {
+  claim if @thickness is none and @sheets is some(shelf) {
+    result == shelf.choose(map.power_range, map.optics)
+  } else {
+    result == @thickness
+  }
+
   @thickness else @sheets.map(shelf => shelf.choose(map.power_range, map.optics))
 }
 

@@ -23,6 +23,24 @@ pub Shelf is FromText {
 // Returns the thinnest sheet that the tile fits. If there's none, it returns the thickest, whose
 // misfit is the one to report.
 pub fn Shelf.choose(self, power_range: F64, optics: Optics) -> Thickness {
+  claim @sheets.has(result)
+
+  // A tile is never refused while a sheet would do, or cut from a thicker one than it needs.
+  claim every sheet in @sheets {
+    if fit.fits(power_range, optics, sheet) {
+      fit.fits(power_range, optics, result) and result <= sheet
+    }
+  }
+
+  claim fit.fits(power_range, optics, result) or every sheet in @sheets { sheet <= result }
+
   usable = @sheets.filter(sheet => fit.fits(power_range, optics, sheet))
   usable.min() else @sheets.max() else panic("a shelf has a sheet")
+}
+
+pub proof fn order_and_repeats_are_ignored(a: Shelf, b: Shelf, power_range: F64, optics: Optics) {
+  require every sheet in a.sheets { b.sheets.has(sheet) }
+  require every sheet in b.sheets { a.sheets.has(sheet) }
+
+  claim a.choose(power_range, optics) == b.choose(power_range, optics)
 }
