@@ -92,41 +92,44 @@ The audit doesn't use the solver's areas or its vector code, though they share t
 border, a corner and a cut. Its own measuring and matching of edges are only tested, on true cells
 and on damaged ones. Why its checks rule out gaps is argued in src/audit.stet, and not proved.
 
-**Proved**
-- The report is given the tolerance that was checked and the largest error that the audit found. A
-  failed solve exits with 1 and reports the tolerance that it missed. The wording and the rounding
-  of those numbers are only tested.
-- If saving a file or removing the old solid fails, the exit code is 3. Which file gets which
-  contents is only tested.
-- The solver is given the points that were scattered over the message. The map that's carved is the
-  one that's passed to the PNG writer, traced for the preview and made into the solid.
-- Every edge of the solid joins exactly two triangles, which run along it in opposite directions.
-  Each triangle is encoded once, and each pixel's corner is within 0.001 mm of where the map shows
-  it, unmirrored. That triangles have area and face outward, where the flat face's corners are, and
-  the bytes that reach the file are only tested.
-- If the relief reaches the wall or leaves under 1 mm of stock, no file is touched and the exit code
-  is 4. Stock with more to spare isn't called too thin. That millimetre is proved to within a
-  millionth, for reliefs of up to 1,000 km, and that exactly 1 mm will do is only tested.
-- The thickness and the whole distance that are found for thin stock pass that same check, and no
-  smaller ones do. If no distance is found, no whole one up to 5000 passes. Printing them, and that a
-  second run takes them, are only tested.
-- The chosen sheet is in the list, and no order or repeat changes it. It's the thinnest that passes
-  that check, or the thickest if none does. It's the one that's checked and made into the solid,
-  unless there's a `--thickness`. Reading the list, and the line that names the sheet, are only
-  tested.
-- Each character of each word gets its own glyph, in the order typed. Each letter is clear to the
-  right of the last or on a lower line, and its strokes' box is inside the lettering's square.
-  Wrapping, centring, word gaps, the glyphs' shapes and scattering points on them are only tested.
-- Clipping a cell by a line leaves the near part of each edge, in order, and loses no corner on the
-  near side. It skips a neighbour that already has an edge. For places near the tile and weights of
-  up to 4, new corners are on the line, and the line is where the two cells' powers are equal, both
-  to within 1e-13. The vector code that stands in for clipping is only tested, and audited.
-- In carving, a walk stops only in a cell that none of its neighbours beats at that place, as long
-  as no power there is over a million. Each height that's found goes to the nearest level, and that
-  it's between black and white is checked on every call. Skipping down a column between walks, and
-  finding the lowest and highest points, are only tested.
-- In tracing, each ray adds one to its own pixel's tally, and no count overflows. Where a ray lands,
-  and adding the tallies into a picture, are only tested.
+**Proved.** These rules share some gaps, which are only tested: that your options are read and
+passed on correctly, that a tile which fits does get saved, and that the right words, numbers and
+bytes reach the screen and each file.
+- **A tile that doesn't fit is never saved.** If the relief reaches the wall or leaves under 1 mm of
+  stock, no file is touched and the exit code is 4. The check never calls stock with more to spare
+  too thin. That millimetre is proved to within a millionth, and exactly 1 mm is only tested.
+- **The suggestions for thin stock are the least that work.** The thickness and the whole distance
+  pass that same check, and no smaller ones do. If no distance is found, no whole one up to 5000
+  passes. That a second run takes them is only tested.
+- **The chosen sheet is the thinnest in your list that fits,** whatever the order or repeats. The
+  solid is made for it, unless there's a `--thickness`. If none fits, the thickest is chosen. That
+  the error is then the thickest's is only tested.
+- **The solid is closed, and matches the map.** Every edge joins exactly two triangles, and each
+  triangle is encoded once. Each pixel's corner is within 0.001 mm of where the map shows it,
+  unmirrored. That triangles have area and face outward, and where the flat face's corners are, are
+  only tested.
+- **All the files come from one tile.** The solver is given the points that were scattered over your
+  message. One map is carved, and it's used for the picture, the preview and the solid.
+- **Each character gets its own glyph, in the order typed.** Each letter is clear to the right of
+  the last or on a lower line, and inside the lettering's square. An earlier step removes the
+  invisible mark that phones put after a heart, and that it removes nothing else is only tested. So
+  are wrapping, centring, word gaps, the glyphs' shapes and scattering points on them.
+- **Failures are reported.** A failed solve exits with 1, and its error is given the tolerance that
+  it missed. A good one's report is given that tolerance and the largest error that the audit found.
+  Failing to save a new file or remove the old solid exits with 3. Other disk faults are only tested.
+
+Three inner steps are proved too. They don't show that the light lands on the letters, which is only
+tested.
+- **Clipping** a cell by a line leaves the near part of each edge, in order, and loses no corner on
+  the near side. It skips a neighbour that already has an edge. For places near the tile and weights
+  of up to 4, new corners are on the line, and the line is where the two cells' powers are equal,
+  both to within 1e-13. Most cells take quicker routes, which are only tested, and audited.
+- **Carving** walks from cell to cell to find a pixel's facet. It stops only where no neighbour has
+  less power, as long as no power there is over a million. Each height goes to the nearest gray, and
+  that it's between black and white is checked on every call. Scaling the heights to millimetres,
+  skipping down a column between walks, and finding the lowest and highest points are only tested.
+- **Tracing** counts each ray once, on its own pixel, and no count overflows. Where a ray lands, and
+  adding the counts into a picture, are only tested.
 
 **Checked by the compiler.** No code can ask how many threads there are, only the wait for the
 folder's lock can draw on chance, and only `main` can read the clock. That the tile is then the same
