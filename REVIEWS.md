@@ -1,5 +1,65 @@
 # Reviews
 
+## 2027-01-07, second review, at 51b3cbe
+Two small bugs, both about the folder. No panic, failure to converge or badly shaped tile was found.
+The code hasn't changed since the first review, below, so its bug and its points still stand.
+
+### Bugs
+1. **If the folder is replaced during a save, one tile's solid ends up beside another's map.** It
+   takes bad luck: the change has to come before the solid is begun, which here left about 40 ms at
+   4096 pixels and 6 ms at 1024.
+   - Input, in a folder with no `tile`, `gift` or `kept`:
+
+         tmp/main Bob --thickness 30 --out gift
+         tmp/main Alice --pixels 4096 --thickness 30 &
+         until [ -d tile ]; do :; done; sleep 0.01; mv tile kept; mv gift tile; wait $!
+
+   - Right answer: Alice's three files together in one folder, or exit code 3. By rule 9 of NOTES.md
+     a solid is always the tile that the map beside it shows, and wall.png never shows another map.
+   - What it did, five times out of five: exited with 0, and said "Saved heights.png, wall.png and
+     tile.stl in tile." That folder had Bob's map with Alice's preview and solid. Bob's preview and
+     solid were gone, and Alice's map was alone in `kept`.
+   - It also happens with `mv tile kept; mkdir tile; tmp/main Bob --thickness 30` at that moment. Both
+     runs exit with 0, and Bob's map and preview are beside Alice's solid, so nothing looks wrong
+     until it's carved. Pointing a link named `tile` at another folder did the same, with Alice's
+     run paused. If the folder is only moved or removed, her run exits with 3.
+2. **A folder whose name ends in `/.` is refused.** Nothing is lost.
+   - Input: `mkdir gift; tmp/main Hi --out gift/.`
+   - Right answer: the tile is saved in `gift`, since README.md says that it goes in the folder that
+     `--out` names. `gift/./`, `gift/..` and `.` all work.
+   - What it did: solved the tile, and then exited with 3, calling it "an invalid path".
+
+### For the owner to decide
+Each was seen, and none is counted as a bug.
+- **A suggested distance can make the message unreadable.** `Happy --thickness 3` says that this stock
+  would do at `--distance 1559`. There the tile fits, but the preview is a smear. The second run does
+  warn of the blur, though it advises fewer or shorter words, and not a nearer wall.
+- **A warning's advice can't always be followed.** `I --size 20 --distance 5000` is told to try fewer
+  or shorter words. `Congratulations --size 1000 --distance 5000 --index 1.3` is told to try a farther
+  wall, though 5000 is the most.
+- **A decimal comma makes other sheets.** Someone with 6.35 and 12.7 mm who types
+  `Hi --sheets 6,35,12,7` is told to use the 7 mm sheet. That's the list as the ticket defines it.
+- **A no-break space is refused,** and so is a zero-width one. Pasted text can have them, and the
+  error shows only a blank and its code, as in "the lettering has no   (U+00A0)".
+
+### What was tried
+- The folder moved, removed, swapped and relinked while each of the three files was being written,
+  with a second run meanwhile. Also a lock held by another program, a pipe in place of a file, paths
+  with `.` and `..`, and full or closed output streams.
+- A separate ray tracer, run on the triangles of seven saved solids, across the range of sizes,
+  distances and indexes. On a coarse grid it agreed with wall.png on all but 0.3% to 2.8% of the
+  light, the most where the blur was wider than the tile.
+- 300 random runs without `--sheets`, against the program from before that ticket (ea7b750). Every
+  file, report, warning and exit code was the same.
+- About 2,900 random messages that are hard on the solver: words of up to 33,000 letters, tall columns,
+  crosses and bars, with up to 300,000 cells and with counts beside powers of two. All converged, the
+  slowest in 8 s, and each gave the same files on one thread as on several.
+- One tile under valgrind, which hides the processor's widest vectors. Its files were the same.
+- The wrapping of 400 random messages, against a search of all line breaks. None could be larger.
+- Memory at 4096 pixels, for eight short messages with nine sets of optics. The most was 198 MB.
+- About 75 odd arguments: leading dashes, invisible and invalid characters, ways of writing a number,
+  and extreme values.
+
 ## 2027-01-07, at 8f7a162
 One small bug, which takes a message far longer than any gift would have. No wrong tile, lost data or
 panic was found.
