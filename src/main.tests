@@ -1,4 +1,6 @@
 // These tests run the real main on a simulated machine.
+import file_details
+import sim
 import server/scenarios { CommandResult, main_host, read_file_bytes, run_command }
 import ./samples
 
@@ -276,6 +278,69 @@ test "wherever a save is cut short, any solid is whole and is the map's own" wit
 test "two runs that save in one folder leave the solid of the one whose map it is" with scenarios {
   other = each("No {tiny}", "No {tiny} --thickness 40")
   with_tool(() => scenarios.check_concurrent("Yes {tiny} --thickness 30", other))
+}
+
+// What a folder has under each of a tile's three names.
+fn contents(folder: Str) -> List<List<u8>?> {
+  ["heights.png", "wall.png", "tile.stl"].map(name => read_file_bytes("{folder}/{name}"))
+}
+
+// Any of them may be missing or empty.
+fn has_only_files_of(folder: Str, tile: [List<u8>?]) -> Bool {
+  found = contents(folder)
+  every i in 0..found.size { found[i] == tile[i] or (found[i]?.size else 0) == 0 }
+}
+
+fn make_link(target: Path, at: Path) {
+  main_host().run_function(() => file_details.make_symlink(target, at))
+}
+
+fn move(from: Path, to: Path) { main_host().run_function(() => io.rename(from, to)) }
+
+// What happens once `tile`, which is a folder or a link to one, has been moved to `kept`.
+type Successor = nothing | another_folder | link_to_another | another_run
+
+// A run makes fewer file operations than this.
+const most_operations = 90
+
+test "wherever the folder is moved, replaced or relinked, no folder gets a mixed set"
+    with scenarios {
+  with_tool(() => {
+    (arguments, is_linked) = (each("No", "No --thickness 30"), each(false, true))
+    (successor, operation) = (each(Successor.all), each(1..=most_operations))
+    for options in ["{arguments} -o own", "Bob --thickness 30 -o gift", "Yes --thickness 30"] {
+      expect run_command("{options} {tiny}").exit_code == 0
+    }
+
+    (own, gift, earlier) = (contents("own"), contents("gift"), contents("tile"))
+    if is_linked {
+      move("tile", "real")
+      make_link("real", "tile")
+    }
+
+    (result, moved) = sim.pause_at_file_operation(
+      operation,
+      1m,
+      () => run_command("{arguments} {tiny}"),
+      _ => {
+        move("tile", "kept")
+        match successor {
+          :nothing => {}
+          :another_folder => move("gift", "tile")
+          :link_to_another => make_link("gift", "tile")
+          :another_run => expect run_command("Bob --thickness 30 {tiny}").exit_code == 0
+        }
+      },
+    )
+
+    for folder in ["tile", "kept", "gift"] {
+      expect [own, gift, earlier].any(tile => has_only_files_of(folder, tile))
+    }
+
+    expect result.exit_code is 0 | 3
+    if result.exit_code == 0 { expect contents("tile") == own or contents("kept") == own }
+    if operation == most_operations { expect moved is none and result.exit_code == 0 }
+  })
 }
 
 test "a shelf gives what its chosen sheet does as a thickness, and names that sheet"
