@@ -1,7 +1,7 @@
 // These tests run the real main on a simulated machine.
 import file_details
 import sim
-import server/scenarios { CommandResult, main_host, read_file_bytes, run_command }
+import server/scenarios { CommandResult, main_host, read_file_bytes, run_command, write_file }
 import ./samples
 
 const small = "--cells 100 --pixels 16"
@@ -173,6 +173,19 @@ test "a folder that can't be made is reported" with scenarios {
     result = run_command("Hi {small} -o taken")
     expect result.exit_code == 3 and result.stdout == ""
     expect result.stderr.contains("sunlight-tile: couldn't save the tile: ")
+  })
+}
+
+test "a folder's name may end in a dot, and is reported as it was typed" with scenarios {
+  with_tool(() => {
+    expect run_command("Hi {tiny}").exit_code == 0
+    write_file("gift/note.txt", "For Sunday")
+    (typed, folder) = each(("gift/.", "gift/"), ("./.", ""), ("new/.", "new/"))
+    result = run_command("Hi {tiny} --out {typed}")
+    expect result.exit_code == 0 and result.stdout.contains(" and wall.png in {typed}.\n")
+    expect saved("{folder}heights.png") == saved("tile/heights.png")
+    expect saved("{folder}wall.png") == saved("tile/wall.png")
+    expect saved("gift/note.txt") == "For Sunday".bytes
   })
 }
 
