@@ -189,6 +189,19 @@ test "a folder's name may end in a dot, and is reported as it was typed" with sc
   })
 }
 
+test "however a folder is spelled, the tile is saved in it" with scenarios {
+  with_tool(() => {
+    expect run_command("Yes {tiny} --thickness 30").exit_code == 0
+    write_file("gift/old/note.txt", "For Sunday")
+    (start, name) = (each("", "./", "/here/"), each("old", "new", "new/inner"))
+    (middle, end) = (each("/", "/./", "/old/../"), each("", "/", "/.", "/./", "/./.", "//."))
+    typed = "{start}gift{middle}{name}{end}"
+    result = run_command("Yes {tiny} --thickness 30 --out {typed}")
+    expect result.exit_code == 0 and result.stdout.contains(" and tile.stl in {typed}.\n")
+    expect contents("gift/{name}") == contents("tile")
+  })
+}
+
 test "a preview that can't be replaced isn't left beside another message's map" with scenarios {
   with_tool(() => {
     expect run_command("Yes {small}").exit_code == 0
