@@ -126,6 +126,14 @@ fn shape_tile(lettering: Lettering, options: Options) -> (HeightMap, F64) {
 
 // Nobody can read a map by eye, so it must never be left beside another map's preview or solid.
 fn save_tile(map: HeightMap, stock: Thickness?, folder: Path) {
+  // A path may lead to another folder at any moment. So one folder is opened, and no file is
+  // changed except through it.
+  claim io.Folder.open_or_create.calls.size <= 1
+  claim never uses files except [
+    files.read, io.Folder.open_or_create, io.Folder.lock, io.Folder.save_with, io.Folder.save,
+    io.Folder.remove,
+  ]
+
   shades = preview.shades(map)
   wall: Path = "{folder}/wall.png"
   stl: Path = "{folder}/tile.stl"
