@@ -124,34 +124,50 @@ fn shape_tile(lettering: Lettering, options: Options) -> (HeightMap, F64) {
   (map, solution.worst_error)
 }
 
+// Fails if the folder has been moved or replaced since it was opened by this path.
+fn check_unmoved(folder: io.Folder, path: Path) {
+  is_there =
+    io.stat(path) is some(named) and folder.stat() is some(opened) and named.is_same_file(opened)
+  if not is_there { fail io.error(path, :changed) }
+}
+
 // Nobody can read a map by eye, so it must never be left beside another map's preview or solid.
-fn save_tile(map: HeightMap, stock: Thickness?, folder: Path) {
+fn save_tile(map: HeightMap, stock: Thickness?, path: Path) {
   // A path may lead to another folder at any moment. So one folder is opened, and no file is
   // changed except through it.
   claim io.Folder.open_or_create.calls.size <= 1
   claim never uses files except [
-    files.read, io.Folder.open_or_create, io.Folder.lock, io.Folder.save_with, io.Folder.save,
+    files.read,
+    io.Folder.open_or_create,
+    io.Folder.lock,
+    io.Folder.save_with,
+    io.Folder.save,
     io.Folder.remove,
   ]
 
   shades = preview.shades(map)
-  wall: Path = "{folder}/wall.png"
-  stl: Path = "{folder}/tile.stl"
-  io.make_folders(folder)
-  _lock = io.lock("{folder}/")
-  io.save_with("{folder}/heights.png", add => {
+  folder = io.Folder.open_or_create(path)
+  _lock = folder.lock()
+  (wall, stl) = ("wall.png", "tile.stl")
+
+  // A folder that was put aside while this run waited for its turn keeps its tile.
+  check_unmoved(folder, path)
+  folder.save_with("heights.png", fill: add => {
     png.write_gray(map.side, map.levels, description(map), add)
 
     // The old preview and solid go just before their map does. One that's about to be replaced is
     // emptied, since removing it would lose its permissions.
-    io.save(wall, "")
-    if stock is none { io.remove(stl) } else { io.save(stl, "") }
+    folder.save(wall, "")
+    if stock is none { folder.remove(stl) } else { folder.save(stl, "") }
   })
 
-  io.save_with(wall, add => png.write_indexed(map.side, shades, preview.palette(), add))
+  folder.save_with(wall, fill: add => png.write_indexed(map.side, shades, preview.palette(), add))
   if stock is some(thickness_mm) {
-    io.save_with(stl, add => Solid { map, thickness_mm }.write(add))
+    folder.save_with(stl, fill: add => Solid { map, thickness_mm }.write(add))
   }
+
+  // The report mustn't send anyone to a folder that has another tile.
+  check_unmoved(folder, path)
 }
 
 fn warn(warning: Str) { io.print_error("sunlight-tile: warning: {warning}") }
@@ -216,7 +232,7 @@ fn run(options: Options) {
 
   claim if succeeds {
     if options.thickness is none and options.sheets is none {
-      io.remove returned _
+      io.Folder.remove returned _
     } else {
       Solid.write returned _
     }
@@ -309,23 +325,30 @@ fn fit_problem(misfit: Misfit, distance: Distance) -> Text {
 
 fn main() -> u8 {
   // Nothing is saved unless the cells have passed their checks.
-  claim before io.save_with(_, _, _) { transport.solve returned _ }
-  claim before io.save(_, _, _) { transport.solve returned _ }
-  claim before io.remove(_, _) { transport.solve returned _ }
-  claim never uses files except [io.save_with, io.save, io.remove, io.make_folders, io.lock]
+  claim before io.Folder.save_with(_, _, _, _, _) { transport.solve returned _ }
+  claim before io.Folder.save(_, _, _, _, _) { transport.solve returned _ }
+  claim before io.Folder.remove(_, _, _) { transport.solve returned _ }
+  claim never uses files except [
+    files.read,
+    io.Folder.open_or_create,
+    io.Folder.lock,
+    io.Folder.save_with,
+    io.Folder.save,
+    io.Folder.remove,
+  ]
 
   // It doesn't report success if a save has failed, or if none was tried.
-  claim if io.save_with failed _ { result == 3 }
-  claim if io.remove failed _ { result == 3 }
+  claim if io.Folder.save_with failed _ { result == 3 }
+  claim if io.Folder.remove failed _ { result == 3 }
   claim if result == 0 {
-    after transport.solve(_, _, _) returned _ { io.save_with returned _ }
+    after transport.solve(_, _, _) returned _ { io.Folder.save_with returned _ }
   }
 
   // A tile that doesn't fit is reported.
   claim if fit.misfit returned some(_) { result == 4 }
 
   // Chance has no part in the tile.
-  claim never uses Random except [io.lock]
+  claim never uses Random except [io.Folder.lock]
 
   // A failed solve is reported, with the tolerance that it missed.
   claim if transport.solve failed _ { result == 1 }

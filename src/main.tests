@@ -306,9 +306,16 @@ test "two runs that save in one folder leave the solid of the one whose map it i
   with_tool(() => scenarios.check_concurrent("Yes {tiny} --thickness 30", other))
 }
 
+// Unlike `read_file_bytes`, this follows links.
+fn read_if_there(path: Path) -> List<u8>? {
+  main_host().run_function(() => if io.exists(path) { some(io.read(path)) } else { none })
+}
+
 // What a folder has under each of a tile's three names.
 fn contents(folder: Str) -> List<List<u8>?> {
-  ["heights.png", "wall.png", "tile.stl"].map(name => read_file_bytes("{folder}/{name}"))
+  ["heights.png", "wall.png", "tile.stl"].map(
+    name => read_if_there(system.any_path("{folder}/{name}"))
+  )
 }
 
 // Any of them may be missing or empty.
@@ -344,11 +351,12 @@ test "wherever the folder is moved, replaced or relinked, no folder gets a mixed
       make_link("real", "tile")
     }
 
-    (result, moved) = sim.pause_at_file_operation(
+    (result, was_saved_by_then) = sim.pause_at_file_operation(
       operation,
       1m,
       () => run_command("{arguments} {tiny}"),
       _ => {
+        is_saved = contents("tile") == own
         move("tile", "kept")
         match successor {
           :nothing => {}
@@ -356,6 +364,8 @@ test "wherever the folder is moved, replaced or relinked, no folder gets a mixed
           :link_to_another => make_link("gift", "tile")
           :another_run => expect run_command("Bob --thickness 30 {tiny}").exit_code == 0
         }
+
+        is_saved
       },
     )
 
@@ -363,9 +373,31 @@ test "wherever the folder is moved, replaced or relinked, no folder gets a mixed
       expect [own, gift, earlier].any(tile => has_only_files_of(folder, tile))
     }
 
+    // A run only reports success if its whole tile reached the folder that it names.
     expect result.exit_code is 0 | 3
-    if result.exit_code == 0 { expect contents("tile") == own or contents("kept") == own }
-    if operation == most_operations { expect moved is none and result.exit_code == 0 }
+    if result.exit_code == 0 {
+      expect contents("tile") == own or (was_saved_by_then == true and contents("kept") == own)
+    }
+
+    if operation == most_operations { expect was_saved_by_then is none and result.exit_code == 0 }
+  })
+}
+
+test "a run whose folder is replaced while it waits its turn changes neither one" with scenarios {
+  with_tool(() => {
+    for options in ["Bob -o gift", "Yes"] { expect run_command("{options} {tiny}").exit_code == 0 }
+    (gift, earlier) = (contents("gift"), contents("tile"))
+    waiting = main_host().run_function(() => {
+      _lock = io.lock("tile/")
+      process = scenarios.start_command("No {tiny}")
+      expect process.wait_for_exit(1s) is none
+      io.rename("tile", "kept")
+      io.rename("gift", "tile")
+      process
+    })
+
+    expect waiting.wait_for_exit(1s) == 3
+    expect contents("tile") == gift and contents("kept") == earlier
   })
 }
 
