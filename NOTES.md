@@ -23,6 +23,8 @@
     folder is untouched. A thickness or a distance that the error suggests works when it's typed in.
 11. At 4096 pixels and the default cells, a run stays under 300 MB of memory.
 12. The chosen sheet is one that I listed, and the order of the list never changes it.
+13. A preview or a solid is never left beside another tile's map, even if the folder is moved or
+    replaced during a save.
 
 ## Other rules
 - A character that the lettering lacks, such as é, is refused by name. So is a blank message.
@@ -54,5 +56,6 @@
 - heights.png is always a whole map, old or new, and wall.png never shows another map. After a failed
   save, a kill or a power cut, wall.png may be empty. Runs that share a folder take turns to save.
 - tile.stl may be missing or empty after a failed save, a kill or a power cut.
+- If tile.stl is a link, a run with no stock removes the link, and not the file that it leads to.
 - `--thickness` and `--sheets` change neither picture, nor the map's comment.
 - Between four pixels, the solid's shaped face is two flat triangles.

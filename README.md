@@ -20,6 +20,14 @@ It saves its files in the folder `tile`, or in the one that `--out` names, repla
   thickness. From above it matches heights.png, with a corner for every pixel, and the bottom left
   one at x = y = 0. The file has 105 MB, or 1.7 GB at 4096 pixels.
 
+**The files stay together.** If the folder is moved, replaced or relinked during a save, they all go
+to the folder that the save began in, or none do, and the exit code is 3. The folder may be a link.
+So may one of the three files, if it leads to a file of some other name inside the folder. These
+links are refused, with exit code 3:
+- One that leaves the folder, even to come back by `..`.
+- One to a file named heights.png, wall.png or tile.stl, which could be part of another tile.
+- One to a missing file, unless it's written as a plain path such as `new.png` or `big/new.stl`.
+
 The tile's flat face points at the sun, and its shaped face at the wall. By default it's 100 mm
 square, in acrylic, and 300 mm from the wall.
 
@@ -134,12 +142,15 @@ tested.
 **Checked by the compiler.** No code can ask how many threads there are, only the wait for the
 folder's lock can draw on chance, and only `main` can read the clock. That the tile is then the same
 on any number of threads rests on Stet's promise that a parallel loop gives a plain loop's result.
+Files are changed only through an open folder, and never by a path. It's proved that a save opens
+just one.
 
 **Only tested**
 - The files are the same, byte for byte, on 1, 2, 3 and all threads, at up to a million cells. So
   are the weights and areas on the two slow paths, at 140,000 cells.
-- wall.png never shows another map than the one beside it, after a failing disk, a power cut or two
-  runs at once. It may be left empty. The same goes for tile.stl, which may also be missing.
+- wall.png never shows another map than the one beside it, after a failing disk, a power cut, two
+  runs at once or a move of the folder. It may be left empty. The same goes for tile.stl, which may
+  also be missing. Following links, and noticing that the folder has moved, are only tested too.
 - The heights, the preview and the warnings follow the size, the distance and the index. The share
   of stray light is within a percentage point of what a plain tracer finds in every patch.
 - At 4096 pixels and the default cells, a run stays under 300 MB.

@@ -4,6 +4,7 @@
 // the wall and, given the stock's thickness, a solid. Only this module uses ports.
 import cli
 import cores
+import file_details
 import io
 import system
 import ./fit { Misfit, ThinStock }
@@ -131,6 +132,24 @@ fn check_unmoved(folder: io.Folder, path: Path) {
   if not is_there { fail io.error(path, :changed) }
 }
 
+fn is_link(folder: io.Folder, name: Str) -> Bool { folder.stat(name)?.kind is some(:link) }
+
+// Returns the file in the folder that `name` stands for, since a Folder follows no link itself.
+fn follow_link(folder: io.Folder, path: Path, name: Str) -> Text {
+  if not is_link(folder, name) { return name }
+  target = file_details.resolve_inside_text(path, name, :follow) catch problem {
+    if problem.reason is not :missing { fail folder.error(name, problem.reason) }
+
+    // The save will create the file that the link names.
+    system.decode_file_name(file_details.link_target_in(folder, name))
+  }
+
+  // A file with one of these names may be part of another tile, in a folder below this one.
+  is_taken = target.split('/').last() is some("heights.png" | "wall.png" | "tile.stl")
+  if is_taken or is_link(folder, target) { fail folder.error(name, :link) }
+  target
+}
+
 // Nobody can read a map by eye, so it must never be left beside another map's preview or solid.
 fn save_tile(map: HeightMap, stock: Thickness?, path: Path) {
   // A path may lead to another folder at any moment. So one folder is opened, and no file is
@@ -148,11 +167,13 @@ fn save_tile(map: HeightMap, stock: Thickness?, path: Path) {
   shades = preview.shades(map)
   folder = io.Folder.open_or_create(path)
   _lock = folder.lock()
-  (wall, stl) = ("wall.png", "tile.stl")
+  heights = follow_link(folder, path, "heights.png")
+  wall = follow_link(folder, path, "wall.png")
+  stl: Text = if stock is none { "tile.stl" } else { follow_link(folder, path, "tile.stl") }
 
   // A folder that was put aside while this run waited for its turn keeps its tile.
   check_unmoved(folder, path)
-  folder.save_with("heights.png", fill: add => {
+  folder.save_with(heights, fill: add => {
     png.write_gray(map.side, map.levels, description(map), add)
 
     // The old preview and solid go just before their map does. One that's about to be replaced is

@@ -308,7 +308,7 @@ test "two runs that save in one folder leave the solid of the one whose map it i
 
 // Unlike `read_file_bytes`, this follows links.
 fn read_if_there(path: Path) -> List<u8>? {
-  main_host().run_function(() => if io.exists(path) { some(io.read(path)) } else { none })
+  main_host().run_function(() => if io.stat(path) is none { none } else { some(io.read(path)) })
 }
 
 // What a folder has under each of a tile's three names.
@@ -398,6 +398,73 @@ test "a run whose folder is replaced while it waits its turn changes neither one
 
     expect waiting.wait_for_exit(1s) == 3
     expect contents("tile") == gift and contents("kept") == earlier
+  })
+}
+
+// Returns the link's path.
+fn link_file(name: Str, target: Str) -> Path {
+  at = system.any_path("tile/{name}")
+  main_host().run_function(() => io.remove(at))
+  make_link(system.any_path(target), at)
+  at
+}
+
+test "a link to a file in the folder is followed, and stays a link" with scenarios {
+  with_tool(() => {
+    for options in ["No -o own", "Yes"] {
+      expect run_command("{options} --thickness 30 {tiny}").exit_code == 0
+    }
+
+    for file in ["tile/old", "tile/below/old"] { write_file(file, "an old file") }
+    make_link("old", "tile/onward")
+    target = each("old", "./old", "below/old", "/here/tile/old", "onward", "new", "below/new")
+    link = link_file(each("heights.png", "wall.png", "tile.stl"), target)
+    expect run_command("No --thickness 30 {tiny}").exit_code == 0
+    expect contents("tile") == contents("own")
+    expect main_host().run_function(() => file_details.link_target(link)) == target.bytes
+  })
+}
+
+test "a link that leads out, or to a tile's file, is refused with nothing changed" with scenarios {
+  with_tool(() => {
+    for options in ["Yes", "Bob -o gift", "Bob -o tile/below"] {
+      expect run_command("{options} --thickness 30 {tiny}").exit_code == 0
+    }
+
+    name = each("heights.png", "wall.png", "tile.stl")
+    make_link(system.any_path("below/{name}"), "tile/onward")
+    other = each("heights.png", "wall.png", "tile.stl")
+    _ = link_file(name, each("../taken", "../gift/{other}", "below/{other}", "onward"))
+    folders = ["tile", "gift", "tile/below"]
+    earlier = folders.map(folder => contents(folder))
+    result = run_command("No --thickness 30 {tiny}")
+    expect result.exit_code == 3 and result.stderr.contains("tile/{name}")
+    expect folders.map(folder => contents(folder)) == earlier
+  })
+}
+
+test "a link to a missing file that can't be followed is refused with nothing changed"
+    with scenarios {
+  with_tool(() => {
+    expect run_command("Yes --thickness 30 {tiny}").exit_code == 0
+    make_link("new", "tile/onward")
+    _ = link_file(each("heights.png", "wall.png", "tile.stl"), each("/here/tile/new", "onward"))
+    earlier = contents("tile")
+    expect run_command("No --thickness 30 {tiny}").exit_code == 3
+    expect contents("tile") == earlier
+  })
+}
+
+test "a run with no stock removes a link to a solid, and not the solid" with scenarios {
+  with_tool(() => {
+    for options in ["Yes", "Bob -o gift"] {
+      expect run_command("{options} --thickness 30 {tiny}").exit_code == 0
+    }
+
+    gift = contents("gift")
+    _ = link_file("tile.stl", "../gift/tile.stl")
+    expect run_command("No {tiny}").exit_code == 0
+    expect contents("tile")[2] is none and contents("gift") == gift
   })
 }
 
