@@ -125,11 +125,13 @@ fn shape_tile(lettering: Lettering, options: Options) -> (HeightMap, F64) {
   (map, solution.worst_error)
 }
 
+type FolderMoved {}
+
 // Fails if the folder has been moved or replaced since it was opened by this path.
 fn check_unmoved(folder: io.Folder, path: Path) {
   is_there =
     io.stat(path) is some(named) and folder.stat() is some(opened) and named.is_same_file(opened)
-  if not is_there { fail io.error(path, :changed) }
+  if not is_there { fail FolderMoved {} }
 }
 
 fn is_link(folder: io.Folder, name: Str) -> Bool { folder.stat(name)?.kind is some(:link) }
@@ -386,6 +388,7 @@ fn main() -> u8 {
       MessageError(problem) => report_error(2, message_problem(problem))
       Misfit(problem) => report_error(4, fit_problem(problem, options.distance))
       io.Error(problem) => report_error(3, "couldn't save the tile: {problem}")
+      FolderMoved(_) => report_error(3, "couldn't save the tile: its folder was moved or replaced")
     }
   }
 

@@ -397,6 +397,7 @@ test "a run whose folder is replaced while it waits its turn changes neither one
     })
 
     expect waiting.wait_for_exit(1s) == 3
+    expect waiting.stderr().ends_with("couldn't save the tile: its folder was moved or replaced\n")
     expect contents("tile") == gift and contents("kept") == earlier
   })
 }
