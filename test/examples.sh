@@ -127,3 +127,13 @@ grep -q -e --sheets log
 
 run 2 Love --sheets 12,200.5 --thickness 12
 grep -q -e --sheets log
+
+blurs=' or more\. At that distance the sun would blur the letters\. Nothing was saved\.$'
+run 4 Happy --thickness 3
+grep -q -e "--distance 1559$blurs" log
+
+run 4 'Happy birthday' --sheets 3,6
+grep -q -e "$blurs" log
+
+run 4 Happy --thickness 6
+grep -q -e '--distance 624 or more\. Nothing was saved\.$' log
