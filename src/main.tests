@@ -97,6 +97,25 @@ test "thin stock is refused, and each suggestion is the least that works" with s
   })
 }
 
+test "an error tells of blur just when its suggested distance gets the warning" with scenarios {
+  with_tool(() => {
+    message = each("I", "Happy", "'Happy birthday'", "Congratulations")
+    optics = each("", "--size 30 --index 2", "--distance 700 --size 200 --index 1.3")
+    stock = each("--thickness 2", "--thickness 4", "--thickness 5.5", "--sheets 3,2", "--sheets 7")
+    command = "{message} {small} {optics} {stock}"
+    error = run_command(command).stderr
+    would_blur = error.contains(" would do at --distance ")
+      and run_command("{command} --distance {suggested(error, "would do at --distance")}").stderr
+        .contains("warning: the letters are only")
+
+    sentence = "At that distance the sun would blur the letters."
+    expect error.contains(sentence) == would_blur
+    if would_blur {
+      expect error.ends_with(" or more. {sentence} Nothing was saved.\n")
+    }
+  })
+}
+
 test "nothing is suggested that the options would refuse" with scenarios {
   with_tool(() => {
     result = run_command("Love {small} --size 1000 --distance 1000 --thickness 10")
