@@ -33,8 +33,9 @@ square, in acrylic, and 300 mm from the wall.
 
 **It has to fit.** The relief is the height of white. It has to be less than the distance, and leave
 at least 1 mm of your stock under it, or nothing is saved. If the stock is too thin, the error gives
-the least thickness that would do, and the least whole distance at which yours would. A smaller tile
-or a higher index also lowers the relief.
+the least thickness that would do, and the least whole distance at which yours would. It also says
+if the sun would blur the letters at that distance. A smaller tile or a higher index lowers the
+relief too.
 
 **It can pick the sheet.** List the thicknesses on your shelf with `--sheets`, in any order. It takes
 the thinnest that leaves that 1 mm under the relief, and ends with a line such as "Use the 12 mm
@@ -108,7 +109,7 @@ bytes reach the screen and each file.
   too thin. That millimetre is proved to within a millionth, and exactly 1 mm is only tested.
 - **The suggestions for thin stock are the least that work.** The thickness and the whole distance
   pass that same check, and no smaller ones do. If no distance is found, no whole one up to 5000
-  passes. That a second run takes them is only tested.
+  passes. That a second run takes them is only tested, and so is the sentence about blur.
 - **The chosen sheet is the thinnest in your list that fits,** whatever the order or repeats. The
   solid is made for it, unless there's a `--thickness`. If none fits, the thickest is chosen. That
   the error is then the thickest's is only tested.

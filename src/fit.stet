@@ -23,7 +23,7 @@ pub fn fits(power_range: F64, optics: Optics, thickness_mm: F64) -> Bool {
   thickness_mm >= least_thickness(power_range, optics) and not touches_wall(power_range, optics)
 }
 
-fn moved_to(optics: Optics, distance: WholeDistance) -> Optics {
+pub fn moved_to(optics: Optics, distance: WholeDistance) -> Optics {
   Optics { ..optics, distance_mm: F64(distance) }
 }
 

@@ -15,10 +15,18 @@ const least_cells_per_letter = 200
 const most_miss_in_heights = 0.1
 const most_stray_percent = 5.0
 
+fn letter_height_mm(lettering: Lettering, optics: Optics) -> F64 {
+  lettering.letter_height() * optics.size_mm
+}
+
+pub fn is_blurred(lettering: Lettering, optics: Optics) -> Bool {
+  letter_height_mm(lettering, optics) < least_height_in_blurs * rays.blur_mm(optics)
+}
+
 pub fn warnings(lettering: Lettering, cells: Int, optics: Optics) -> List<Text> {
   var found = List<Text>()
-  (height_mm, blur_mm) = (lettering.letter_height() * optics.size_mm, rays.blur_mm(optics))
-  if height_mm < least_height_in_blurs * blur_mm {
+  if is_blurred(lettering, optics) {
+    (height_mm, blur_mm) = (letter_height_mm(lettering, optics), rays.blur_mm(optics))
     sizes = "{height_mm.to_fixed(1)} mm tall, and the sun blurs them by {blur_mm.to_fixed(1)} mm"
     found.push("the letters are only {sizes}. Try fewer or shorter words.")
   }
@@ -32,7 +40,7 @@ pub fn warnings(lettering: Lettering, cells: Int, optics: Optics) -> List<Text> 
 }
 
 pub fn steepness_warning(lettering: Lettering, map: HeightMap) -> Text? {
-  height_mm = lettering.letter_height() * map.optics.size_mm
+  height_mm = letter_height_mm(lettering, map.optics)
   percent = steepness.stray_percent(map, most_miss_in_heights * height_mm)
   if percent <= most_stray_percent { return none }
 

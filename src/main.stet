@@ -195,6 +195,9 @@ fn save_tile(map: HeightMap, stock: Thickness?, path: Path) {
 
 fn warn(warning: Str) { io.print_error("sunlight-tile: warning: {warning}") }
 
+// A tile that doesn't fit. Its error needs the lettering, which only `run` has.
+type Refusal { message: Text }
+
 fn run(options: Options) {
   // The first line that's printed has the tolerance that the cells were held to, and the worst
   // error that the audit found.
@@ -273,7 +276,10 @@ fn run(options: Options) {
 
   (map, worst_error) = shape_tile(lettering, options)
   stock = options.stock(map)
-  if fit.misfit(map.power_range, map.optics, stock) is some(misfit) { fail misfit }
+  if fit.misfit(map.power_range, map.optics, stock) is some(misfit) {
+    fail Refusal { message: fit_problem(misfit, lettering, map.optics) }
+  }
+
   if legibility.steepness_warning(lettering, map) is some(warning) { warn(warning) }
 
   folder: Path = if options.out is some(named) { named.path() } else { "tile" }
@@ -319,7 +325,7 @@ fn solve_problem(problem: SolveError, tolerance: Percent) -> Text {
   "failed to converge: {reason}. Nothing was saved."
 }
 
-fn stock_problem(stock: ThinStock) -> Text {
+fn stock_problem(stock: ThinStock, lettering: Lettering, optics: Optics) -> Text {
   least = stock.least_thickness_mm
   thicker = if Thickness.of(least) is none {
     "It needs {least} mm, so no thickness up to 200 would do."
@@ -328,7 +334,13 @@ fn stock_problem(stock: ThinStock) -> Text {
   }
 
   farther = if stock.least_distance_mm is some(distance) {
-    "This stock would do at --distance {distance} or more."
+    blur = if legibility.is_blurred(lettering, fit.moved_to(optics, distance)) {
+      " At that distance the sun would blur the letters."
+    } else {
+      ""
+    }
+
+    "This stock would do at --distance {distance} or more.{blur}"
   } else {
     "No distance up to 5000 would do for this stock."
   }
@@ -336,11 +348,11 @@ fn stock_problem(stock: ThinStock) -> Text {
   "a relief of {stock.relief_mm} mm would leave under 1 mm of stock. {thicker} {farther}"
 }
 
-fn fit_problem(misfit: Misfit, distance: Distance) -> Text {
+fn fit_problem(misfit: Misfit, lettering: Lettering, optics: Optics) -> Text {
   reason = match misfit {
     :touches_wall(relief_mm) =>
-      "a relief of {relief_mm} mm would touch the wall, which is {distance} mm away."
-    :too_thin(stock) => stock_problem(stock)
+      "a relief of {relief_mm} mm would touch the wall, which is {optics.distance_mm} mm away."
+    :too_thin(stock) => stock_problem(stock, lettering, optics)
   }
 
   "{reason} Nothing was saved."
@@ -386,7 +398,7 @@ fn main() -> u8 {
     return match failure {
       SolveError(problem) => report_error(1, solve_problem(problem, options.tolerance))
       MessageError(problem) => report_error(2, message_problem(problem))
-      Misfit(problem) => report_error(4, fit_problem(problem, options.distance))
+      Refusal(refusal) => report_error(4, refusal.message)
       io.Error(problem) => report_error(3, "couldn't save the tile: {problem}")
       FolderMoved(_) => report_error(3, "couldn't save the tile: its folder was moved or replaced")
     }
