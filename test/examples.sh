@@ -137,3 +137,47 @@ grep -q -e "$blurs" log
 
 run 4 Happy --thickness 6
 grep -q -e '--distance 624 or more\. Nothing was saved\.$' log
+
+run 0 Happy --thickness 3 --distance 1559
+grep -q -e 'mm\. Try fewer or shorter words, or a nearer wall\.$' log
+diff - report <<END
+Every cell is within 0.01% of its share. The worst is off by 0.0090%.
+Saved heights.png, wall.png and tile.stl in tile.
+The tile is 100 mm square, with a refractive index of 1.49.
+The map shows its shaped face, where white is 2 mm higher than black.
+Turn the flat face to the sun, and the shaped face to a wall 1559 mm away.
+The solid is 3 mm thick at white, and 1 mm at black.
+END
+
+run 0 I --size 20 --distance 5000
+grep -q -e 'mm\. Try a nearer wall\.$' log
+diff - report <<END
+Every cell is within 0.01% of its share. The worst is off by 0.0087%.
+Saved heights.png and wall.png in tile.
+The tile is 20 mm square, with a refractive index of 1.49.
+The map shows its shaped face, where white is 0.026 mm higher than black.
+Turn the flat face to the sun, and the shaped face to a wall 5000 mm away.
+END
+
+run 0 Congratulations
+grep -q -e 'strays\. Try fewer or shorter words\.$' log
+diff - report <<END
+Every cell is within 0.01% of its share. The worst is off by 0.0089%.
+Saved heights.png and wall.png in tile.
+The tile is 100 mm square, with a refractive index of 1.49.
+The map shows its shaped face, where white is 9.008 mm higher than black.
+Turn the flat face to the sun, and the shaped face to a wall 300 mm away.
+END
+
+run 0 Congratulations --size 1000 --distance 5000 --index 1.3
+grep -q -e 'strays\. Try fewer or shorter words\.$' log
+
+run 0 'Thank you' --size 1000 --distance 5000 --index 1.3 --cells 1
+grep -q -e 'strays\. Try a smaller tile, with --size\.$' log
+diff - report <<END
+Every cell is within 0.01% of its share. The worst is off by 0%.
+Saved heights.png and wall.png in tile.
+The tile is 1000 mm square, with a refractive index of 1.3.
+The map shows its shaped face, where white is 326.881 mm higher than black.
+Turn the flat face to the sun, and the shaped face to a wall 5000 mm away.
+END
