@@ -1,5 +1,6 @@
 import ./optics { default_optics }
 import ./samples
+import ./transport
 
 expect warnings(Lettering("Happy birthday"), 50_000, default_optics).is_empty()
 expect warnings(Lettering("Hi"), 400, default_optics).is_empty()
@@ -53,4 +54,23 @@ test "a ray may miss by a tenth of the letters' height" {
   optics = Optics { size_mm: 200.0, distance_mm: farthest + beyond, index: 1.49 }
   prism = samples.map_of(2, [65535, 0, 65535, 0], 60.0, optics)
   expect (steepness_warning(Lettering("L"), prism) is none) == (beyond < 0.0)
+}
+
+test "advice can be followed, and never adds to a blur that was warned of" {
+  message = each("I", "❤\u{fe0f}", "Hi", "Thank you", "Congratulations", "W".repeat(40))
+  optics = Optics {
+    size_mm: each(20.0, 100.0, 1000.0),
+    distance_mm: each(50.0, 50.5, 300.0, 4999.5, 5000.0),
+    index: each(1.3, 2.0),
+  }
+
+  lettering = Lettering(message)
+  solution = transport.solve(lettering.scatter(16), 1e-3, (_, _) => {})
+  map = HeightMap.carve(solution.diagram, solution.sites(), 8, optics)
+  said = warnings(lettering, 50_000, optics).join("") + (steepness_warning(lettering, map) else "")
+  has_blur = said.contains("the sun blurs")
+  if said.contains("fewer or shorter words") { expect lettering.letter_count() > 1 }
+  if said.contains("nearer wall") { expect optics.distance_mm > 50.0 }
+  if said.contains("farther wall") { expect optics.distance_mm < 5000.0 and not has_blur }
+  if said.contains("smaller tile") { expect optics.size_mm > 20.0 and not has_blur }
 }
