@@ -35,6 +35,10 @@
   get a warning. The tile is still made. Few pixels or a loose tolerance get none.
 - A tile that fits gets a warning if over 5% of its rays stray, even at the default distance. The
   percentage comes from an even sample of patches, and is rounded up to a tenth.
+- The blur warning advises fewer or shorter words, or a nearer wall. It leaves out the words if one
+  character is drawn, and otherwise leaves out the wall at a distance of 50.
+- The steepness warning advises fewer or shorter words if the letters are blurred too. If they
+  aren't, it advises a farther wall, or at a distance of 5000 a smaller tile.
 - A stray ray is measured from where its facet was aimed, over the whole distance. It starts at its
   patch's own height, as the preview's rays do.
 - A tile that needs stock over 200 mm gets no thickness to type in. The error gives the thickness

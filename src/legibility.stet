@@ -1,6 +1,6 @@
 // Says when a tile will be made correctly and still be hard to read.
 import ./lettering { Lettering }
-import ./optics { Optics }
+import ./optics { Optics, farthest_wall_mm, nearest_wall_mm }
 import ./rays
 import ./relief { HeightMap }
 import ./steepness
@@ -23,12 +23,25 @@ pub fn is_blurred(lettering: Lettering, optics: Optics) -> Bool {
   letter_height_mm(lettering, optics) < least_height_in_blurs * rays.blur_mm(optics)
 }
 
+fn blur_advice(lettering: Lettering, optics: Optics) -> Str {
+  if lettering.letter_count() == 1 { return "Try a nearer wall." }
+  if optics.distance_mm == nearest_wall_mm { return "Try fewer or shorter words." }
+  "Try fewer or shorter words, or a nearer wall."
+}
+
+// A farther wall or a smaller tile would blur the letters more.
+fn steepness_advice(lettering: Lettering, optics: Optics) -> Str {
+  if is_blurred(lettering, optics) { return "Try fewer or shorter words." }
+  if optics.distance_mm == farthest_wall_mm { return "Try a smaller tile, with --size." }
+  "Try a farther wall, with --distance."
+}
+
 pub fn warnings(lettering: Lettering, cells: Int, optics: Optics) -> List<Text> {
   var found = List<Text>()
   if is_blurred(lettering, optics) {
     (height_mm, blur_mm) = (letter_height_mm(lettering, optics), rays.blur_mm(optics))
     sizes = "{height_mm.to_fixed(1)} mm tall, and the sun blurs them by {blur_mm.to_fixed(1)} mm"
-    found.push("the letters are only {sizes}. Try fewer or shorter words.")
+    found.push("the letters are only {sizes}. {blur_advice(lettering, optics)}")
   }
 
   enough = least_cells_per_letter * lettering.letter_count()
@@ -46,5 +59,6 @@ pub fn steepness_warning(lettering: Lettering, map: HeightMap) -> Text? {
 
   // Rounding down could show a percentage that isn't over the limit.
   shown = (10.0 * percent).ceil() / 10.0
-  "the tile is too steep, so {shown}% of its light strays. Try a farther wall, with --distance."
+  advice = steepness_advice(lettering, map.optics)
+  "the tile is too steep, so {shown}% of its light strays. {advice}"
 }

@@ -9,8 +9,32 @@ expect warnings(Lettering("Hi"), 399, default_optics)
   == ["with so few cells, letters may be patchy or missing. Try --cells 400."]
 
 expect warnings(Lettering("Congratulations"), 50_000, default_optics) == [
-  "the letters are only 4.9 mm tall, and the sun blurs them by 2.8 mm. Try fewer or shorter words.",
+  "the letters are only 4.9 mm tall, and the sun blurs them by 2.8 mm. "
+    + "Try fewer or shorter words, or a nearer wall.",
 ]
+
+test "each warning ends with the first advice that applies" {
+  (words, nearer) = ("Try fewer or shorter words.", "Try a nearer wall.")
+  either = "Try fewer or shorter words, or a nearer wall."
+  (smaller, farther) = ("Try a smaller tile, with --size.", "Try a farther wall, with --distance.")
+  (message, size_mm, distance_mm, for_blur, for_steepness) = each<(Str, F64, F64, Str?, Str)>(
+    ("I", 20.0, 5000.0, nearer, words),
+    (" ❤\u{fe0f}\n", 20.0, 5000.0, nearer, words),
+    ("II", 20.0, 5000.0, either, words),
+    ("Congratulations", 20.0, 50.0, words, words),
+    ("Congratulations", 20.0, 50.001, either, words),
+    ("Hi", 1000.0, 5000.0, none, smaller),
+    ("Hi", 1000.0, 4999.999, none, farther),
+    ("Hi", 100.0, 50.0, none, farther),
+  )
+  (lettering, optics) = (Lettering(message), Optics { size_mm, distance_mm, index: 1.49 })
+  expect warnings(lettering, 50_000, optics).first()?.cut_text(" mm. ").1 == for_blur
+
+  // No light gets out of so steep a prism.
+  prism = samples.map_of(2, [65535, 0, 65535, 0], 2.0 * size_mm, optics)
+  expect steepness_warning(lettering, prism)
+    == "the tile is too steep, so 100% of its light strays. {for_steepness}"
+}
 
 test "letters are too small under 2.5 times the blur, at any size and distance" {
   // An L is 0.6198 of the tile's side, and the blur is 0.0093 of the distance.
@@ -65,7 +89,7 @@ test "advice can be followed, and never adds to a blur that was warned of" {
   }
 
   lettering = Lettering(message)
-  solution = transport.solve(lettering.scatter(16), 1e-3, (_, _) => {})
+  solution = transport.solve(lettering.scatter(each(1, 16)), 1e-3, (_, _) => {})
   map = HeightMap.carve(solution.diagram, solution.sites(), 8, optics)
   said = warnings(lettering, 50_000, optics).join("") + (steepness_warning(lettering, map) else "")
   has_blur = said.contains("the sun blurs")
