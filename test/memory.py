@@ -10,10 +10,12 @@ def expect_small(*arguments):
     subprocess.run([os.environ["PROGRAM"], "--pixels", "4096", *arguments], check=True)
     peak = resource.getrusage(resource.RUSAGE_CHILDREN).ru_maxrss
     peak_bytes = peak if sys.platform == "darwin" else 1024 * peak
-    assert peak_bytes < 300e6, (arguments, peak_bytes)
+    assert peak_bytes < 300e6, ([argument[:40] for argument in arguments], peak_bytes)
 
 
 expect_small("Will you marry me?")
+expect_small("8" * 120_000)
+expect_small("8" * 131_000, "--thickness", "200")
 
 # Steep facets throw their light far, and a distant wall blurs it over the whole picture.
 expect_small("Will you marry me?", "--distance", "50")
