@@ -42,6 +42,12 @@ expect Lettering(" \n ") fails MessageError.blank
 expect Lettering("50%") fails MessageError.no_glyph('%')
 expect Lettering("I ❤\u{fe0f} U").letter_count() == 3
 
+// A call of this only compiles if the items own no memory.
+fn are_plain<T: Plain>(_items: [T]) -> Bool { true }
+
+// So a message takes a few bytes for each character, however intricate its glyph.
+expect are_plain(Lettering("8").letters)
+
 test "letters read from left to right, and lines from the top" {
   letters = Lettering("IL\nM").letters
   expect letters.map(letter => letter.glyph.width) == [0, 5, 8]
