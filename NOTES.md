@@ -21,7 +21,8 @@
    never mirrored.
 10. A tile whose relief reaches the wall, or leaves under 1 mm of its stock, is refused, and the
     folder is untouched. A thickness or a distance that the error suggests works when it's typed in.
-11. At 4096 pixels and the default cells, a run stays under 300 MB of memory.
+11. At 4096 pixels and the default cells, a run stays under 300 MB of memory, for any message of up
+    to 131,000 characters, with or without a solid.
 12. The chosen sheet is one that I listed, and the order of the list never changes it.
 13. A preview or a solid is never left beside another tile's map, even if the folder is moved or
     replaced during a save.

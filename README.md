@@ -154,7 +154,7 @@ just one.
   also be missing. Following links, and noticing that the folder has moved, are only tested too.
 - The heights, the preview and the warnings follow the size, the distance and the index. The share
   of stray light is within a percentage point of what a plain tracer finds in every patch.
-- At 4096 pixels and the default cells, a run stays under 300 MB.
+- At 4096 pixels and the default cells, a run stays under 300 MB, with up to 131,000 characters.
 - The solver converges, and is quick enough at 50,000 cells and at a million. That includes a
   million cells from a spoiled guess. It keeps every point, though it reorders them.
 - The cells, the points, the heights and the preview match plain versions. At a million cells and

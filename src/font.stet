@@ -71,18 +71,37 @@ data Segment { from: Point, to: Point }
 
 pub type Width = Int where 0 <= it <= 9
 
-// The strokes run from x = 0 to x = width.
-pub type Glyph { pub readonly width: Width, segments: List<Segment> }
+// Each symbol's segments are worked out once, as the program is built.
+const symbols: List<Char> = symbols_with_strokes()
+const shapes: List<List<Segment>> = symbols.map(symbol => segments_for(symbol))
 
-// A small letter is drawn as its capital.
-pub fn Glyph.of(symbol: Char) -> Glyph? {
-  var segments = List<Segment>(), width = 0.0
-  for stroke in (try strokes(symbol.upper_ascii())).words() {
+fn symbols_with_strokes() -> List<Char> {
+  var found = List<Char>()
+  for code in 0..=0x10ffff {
+    if Char.of(u32(code)) is some(symbol) and strokes(symbol) is not none { found.push(symbol) }
+  }
+
+  found
+}
+
+fn segments_for(symbol: Char) -> List<Segment> {
+  var segments = List<Segment>()
+  for stroke in (strokes(symbol) else panic("it has strokes")).words() {
     add_stroke(edit segments, stroke.bytes)
   }
 
-  for segment in segments { width = max(width, max(segment.from.x, segment.to.x)) }
-  Glyph { width: width.ceil().to_int(0, 9) else panic("a coordinate is one digit"), segments }
+  segments
+}
+
+// The strokes run from x = 0 to x = width. `shape` is their position in `shapes`.
+pub type Glyph { pub readonly width: Width, shape: Int }
+
+// A small letter is drawn as its capital.
+pub fn Glyph.of(symbol: Char) -> Glyph? {
+  shape = try symbols.find(symbol.upper_ascii())
+  var width = 0.0
+  for segment in shapes[shape] { width = max(width, max(segment.from.x, segment.to.x)) }
+  Glyph { width: width.ceil().to_int(0, 9) else panic("a coordinate is one digit"), shape }
 }
 
 fn point_at(stroke: [u8], at: Int) -> Point {
@@ -116,7 +135,7 @@ pub const box_low: Point = vec2(-pen_radius, -pen_radius)
 pub const box_high: Point = vec2(9.0 + pen_radius, 9.0 + pen_radius)
 
 pub fn Glyph.has_ink(self, at: Point) -> Bool {
-  @segments.any(segment => {
+  shapes[@shape].any(segment => {
     (along, offset) = (segment.to - segment.from, at - segment.from)
     fraction = if segment.from == segment.to {
       0.0
@@ -133,7 +152,7 @@ pub const lanes = 16
 // This is `has_ink` for several places at once, with a bit for each.
 pub inline fn Glyph.ink_at(self, x: [F64; lanes], y: [F64; lanes]) -> u64 {
   var nearest = [F64.infinity(); lanes]
-  for segment in @segments {
+  for segment in shapes[@shape] {
     along = segment.to - segment.from
     per_length = if segment.from == segment.to { along } else { along / along.length_squared() }
     for k in 0..lanes {

@@ -35,7 +35,7 @@ test "every symbol has ink, and no two look the same" {
 
 test "every stroke stays inside the box" {
   for symbol in alphabet.chars {
-    for segment in glyph(symbol).segments {
+    for segment in shapes[glyph(symbol).shape] {
       for end in [segment.from, segment.to] { expect 0.0 <= end.x <= 9.0 and 0.0 <= end.y <= 9.0 }
     }
   }

@@ -17,8 +17,8 @@ expect_small("Will you marry me?")
 expect_small("8" * 120_000)
 expect_small("8" * 131_000, "--thickness", "200")
 
-# The longest messages, as a row, a column, a block and a page of words. These optics have the widest
-# blur that's still traced in eight batches, which takes the most memory.
+# The longest messages, as a row, a column, a block and a page of words. The wide blur adds to what
+# the preview needs.
 for piece in ["&", "S\n", "8" * 360 + "\n", "B ", "Happy birthday "]:
     expect_small((piece * 131_000)[:131_000], "--size", "20", "--distance", "690")
 
