@@ -1,5 +1,5 @@
 #!/bin/sh
-# The owner's examples of stock, shelves and walls, at the default cells and pixels.
+# The owner's examples of stock, shelves, walls and folders, at the default cells and pixels.
 set -eu
 
 # Takes the exit code to expect, and the program's arguments.
@@ -180,4 +180,25 @@ Saved heights.png and wall.png in tile.
 The tile is 1000 mm square, with a refractive index of 1.3.
 The map shows its shaped face, where white is 326.881 mm higher than black.
 Turn the flat face to the sun, and the shaped face to a wall 5000 mm away.
+END
+
+mkdir gift
+run 0 Hi --out gift/.
+test -s gift/heights.png
+diff - report <<END
+Every cell is within 0.01% of its share. The worst is off by 0.0089%.
+Saved heights.png and wall.png in gift/..
+The tile is 100 mm square, with a refractive index of 1.49.
+The map shows its shaped face, where white is 5.298 mm higher than black.
+Turn the flat face to the sun, and the shaped face to a wall 300 mm away.
+END
+
+run 0 'ABCDEF GHIJKL MNOPQR STUVWX YZ' --out new/.
+test -s new/heights.png
+diff - report <<END
+Every cell is within 0.01% of its share. The worst is off by 0.0093%.
+Saved heights.png and wall.png in new/..
+The tile is 100 mm square, with a refractive index of 1.49.
+The map shows its shaped face, where white is 7.032 mm higher than black.
+Turn the flat face to the sun, and the shaped face to a wall 300 mm away.
 END
