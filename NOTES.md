@@ -1,10 +1,7 @@
 # Notes
 
 ## Open questions
-- `--sheets` was asked to take the thinnest sheet that's "thicker than the relief", but rule 10 needs
-  1 mm under the relief. The rule is kept, so a sheet that's thicker by less than 1 mm is passed
-  over: "Happy birthday" has a relief of 10.45 mm, and `--sheets 11,12` takes the 12. With only the
-  11, it's refused as `--thickness 11` is. Is that what you want?
+None.
 
 ## Rules that must always hold
 1. The cells cover the tile, with no gaps and no overlaps, apart from rounding.
