@@ -357,6 +357,7 @@ const most_operations = 90
 
 test "wherever the folder is moved, replaced or relinked, no folder gets a mixed set"
     with scenarios {
+  set_time_limit(120s)
   with_tool(() => {
     (arguments, is_linked) = (each("No", "No --thickness 30"), each(false, true))
     (successor, operation) = (each(Successor.all), each(1..=most_operations))
