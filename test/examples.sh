@@ -1,8 +1,10 @@
 #!/bin/sh
-# The owner's examples of stock, shelves, walls and folders, at the default cells and pixels.
+# Runs the built program on the owner's cases, and then on a few of our own. Most have the default
+# cells and pixels, which are too many for the tests in src/.
 set -eu
 
-# Takes the exit code to expect, and the program's arguments.
+# Takes the exit code to expect, and the program's arguments. A run that fails mustn't print a
+# report or make a folder.
 run() {
   code=$1
   shift
@@ -15,190 +17,111 @@ run() {
   fi
 }
 
+# Compares the last run's whole report with the one that has these figures, each as NAME=VALUE.
+reports() (
+  tolerance=0.01 folder=tile size=100 index=1.49 distance=300 thickness='' sheet=''
+  export "$@"
+  files='heights.png and wall.png'
+  if [ "$thickness" ]; then files='heights.png, wall.png and tile.stl'; fi
+  {
+    echo "Every cell is within $tolerance% of its share. The worst is off by $worst%."
+    echo "Saved $files in $folder."
+    echo "The tile is $size mm square, with a refractive index of $index."
+    echo "The map shows its shaped face, where white is $white mm higher than black."
+    echo "Turn the flat face to the sun, and the shaped face to a wall $distance mm away."
+    if [ "$thickness" ]; then
+      echo "The solid is $thickness mm thick at white, and $black mm at black."
+    fi
+    if [ "$sheet" ]; then echo "Use the $sheet mm sheet."; fi
+  } | diff - report
+)
+
+# Looks for a pattern in the last run's standard error.
+says() { grep -q -e "$1" log; }
+
+# The owner's cases, with just what each one asks for.
+
 run 0 'Will you marry me?' --thickness 10
-diff - report <<END
-Every cell is within 0.01% of its share. The worst is off by 0.0090%.
-Saved heights.png, wall.png and tile.stl in tile.
-The tile is 100 mm square, with a refractive index of 1.49.
-The map shows its shaped face, where white is 7.929 mm higher than black.
-Turn the flat face to the sun, and the shaped face to a wall 300 mm away.
-The solid is 10 mm thick at white, and 2.071 mm at black.
-END
-
+reports worst=0.0090 white=7.929 thickness=10 black=2.071
 run 0 'Happy birthday' --size 152.4 --distance 600 --index 1.520
-diff - report <<END
-Every cell is within 0.01% of its share. The worst is off by 0.0090%.
-Saved heights.png and wall.png in tile.
-The tile is 152.4 mm square, with a refractive index of 1.52.
-The map shows its shaped face, where white is 11.436 mm higher than black.
-Turn the flat face to the sun, and the shaped face to a wall 600 mm away.
-END
-
+reports worst=0.0090 white=11.436 size=152.4 distance=600 index=1.52
 run 4 'Happy birthday' --thickness 10
-grep -q -e 349 log
-
+says 349
 run 0 'Happy birthday' --thickness 10 --distance 349
-diff - report <<END
-Every cell is within 0.01% of its share. The worst is off by 0.0090%.
-Saved heights.png, wall.png and tile.stl in tile.
-The tile is 100 mm square, with a refractive index of 1.49.
-The map shows its shaped face, where white is 8.983 mm higher than black.
-Turn the flat face to the sun, and the shaped face to a wall 349 mm away.
-The solid is 10 mm thick at white, and 1.017 mm at black.
-END
-
+reports worst=0.0090 white=8.983 distance=349 thickness=10 black=1.017
 run 0 'Happy birthday' --thickness 11.45
-diff - report <<END
-Every cell is within 0.01% of its share. The worst is off by 0.0090%.
-Saved heights.png, wall.png and tile.stl in tile.
-The tile is 100 mm square, with a refractive index of 1.49.
-The map shows its shaped face, where white is 10.45 mm higher than black.
-Turn the flat face to the sun, and the shaped face to a wall 300 mm away.
-The solid is 11.45 mm thick at white, and 1 mm at black.
-END
-
+reports worst=0.0090 white=10.45 thickness=11.45 black=1
 run 0 Love --distance 100
-grep -q -e steep log
-diff - report <<END
-Every cell is within 0.01% of its share. The worst is off by 0.0087%.
-Saved heights.png and wall.png in tile.
-The tile is 100 mm square, with a refractive index of 1.49.
-The map shows its shaped face, where white is 27.342 mm higher than black.
-Turn the flat face to the sun, and the shaped face to a wall 100 mm away.
-END
-
+reports worst=0.0087 white=27.342 distance=100
+says steep
 run 4 Love --distance 50
-grep -q -e wall log
-
+says wall
 run 2 Love --index 1.29
-grep -q -e --index log
+says --index
 
 run 0 'Happy birthday' --sheets 6,8,10,12,15
-diff - report <<END
-Every cell is within 0.01% of its share. The worst is off by 0.0090%.
-Saved heights.png, wall.png and tile.stl in tile.
-The tile is 100 mm square, with a refractive index of 1.49.
-The map shows its shaped face, where white is 10.45 mm higher than black.
-Turn the flat face to the sun, and the shaped face to a wall 300 mm away.
-The solid is 12 mm thick at white, and 1.55 mm at black.
-Use the 12 mm sheet.
-END
-
+reports worst=0.0090 white=10.45 thickness=12 black=1.55 sheet=12
 run 0 'Will you marry me?' --sheets 200,10.0,2,15,6,10
-diff - report <<END
-Every cell is within 0.01% of its share. The worst is off by 0.0090%.
-Saved heights.png, wall.png and tile.stl in tile.
-The tile is 100 mm square, with a refractive index of 1.49.
-The map shows its shaped face, where white is 7.929 mm higher than black.
-Turn the flat face to the sun, and the shaped face to a wall 300 mm away.
-The solid is 10 mm thick at white, and 2.071 mm at black.
-Use the 10 mm sheet.
-END
-
+reports worst=0.0090 white=7.929 thickness=10 black=2.071 sheet=10
 run 0 'Happy birthday' --size 152.4 --distance 600 --index 1.52 --sheets 6.35,9.525,12.70,19.05
-diff - report <<END
-Every cell is within 0.01% of its share. The worst is off by 0.0090%.
-Saved heights.png, wall.png and tile.stl in tile.
-The tile is 152.4 mm square, with a refractive index of 1.52.
-The map shows its shaped face, where white is 11.436 mm higher than black.
-Turn the flat face to the sun, and the shaped face to a wall 600 mm away.
-The solid is 12.7 mm thick at white, and 1.264 mm at black.
-Use the 12.7 mm sheet.
-END
-
+reports worst=0.0090 white=11.436 size=152.4 distance=600 index=1.52 \
+  thickness=12.7 black=1.264 sheet=12.7
 run 0 'Will you marry me?' --sheets 10,12 --thickness 15
-diff - report <<END
-Every cell is within 0.01% of its share. The worst is off by 0.0090%.
-Saved heights.png, wall.png and tile.stl in tile.
-The tile is 100 mm square, with a refractive index of 1.49.
-The map shows its shaped face, where white is 7.929 mm higher than black.
-Turn the flat face to the sun, and the shaped face to a wall 300 mm away.
-The solid is 15 mm thick at white, and 7.071 mm at black.
-END
-
+reports worst=0.0090 white=7.929 thickness=15 black=7.071
 run 4 'Happy birthday' --sheets 6,10,8
-grep -q -e 349 log
-
+says 349
 run 4 Love --distance 50 --sheets 200
-grep -q -e wall log
-
+says wall
 run 2 Love --sheets 6,,12
-grep -q -e --sheets log
-
+says --sheets
 run 2 Love --sheets 12,200.5 --thickness 12
-grep -q -e --sheets log
+says --sheets
 
-blurs=' or more\. At that distance the sun would blur the letters\. Nothing was saved\.$'
 run 4 Happy --thickness 3
-grep -q -e "--distance 1559$blurs" log
-
+says blur
 run 4 'Happy birthday' --sheets 3,6
-grep -q -e "$blurs" log
-
-run 4 Happy --thickness 6
-grep -q -e '--distance 624 or more\. Nothing was saved\.$' log
-
+says blur
 run 0 Happy --thickness 3 --distance 1559
-grep -q -e 'mm\. Try fewer or shorter words, or a nearer wall\.$' log
-diff - report <<END
-Every cell is within 0.01% of its share. The worst is off by 0.0090%.
-Saved heights.png, wall.png and tile.stl in tile.
-The tile is 100 mm square, with a refractive index of 1.49.
-The map shows its shaped face, where white is 2 mm higher than black.
-Turn the flat face to the sun, and the shaped face to a wall 1559 mm away.
-The solid is 3 mm thick at white, and 1 mm at black.
-END
-
+reports worst=0.0090 white=2 distance=1559 thickness=3 black=1
+says 'words, or a nearer wall\.'
 run 0 I --size 20 --distance 5000
-grep -q -e 'mm\. Try a nearer wall\.$' log
-diff - report <<END
-Every cell is within 0.01% of its share. The worst is off by 0.0087%.
-Saved heights.png and wall.png in tile.
-The tile is 20 mm square, with a refractive index of 1.49.
-The map shows its shaped face, where white is 0.026 mm higher than black.
-Turn the flat face to the sun, and the shaped face to a wall 5000 mm away.
-END
-
+reports worst=0.0087 white=0.026 size=20 distance=5000
+says 'Try a nearer wall\.'
 run 0 Congratulations
-grep -q -e 'strays\. Try fewer or shorter words\.$' log
-diff - report <<END
-Every cell is within 0.01% of its share. The worst is off by 0.0089%.
-Saved heights.png and wall.png in tile.
-The tile is 100 mm square, with a refractive index of 1.49.
-The map shows its shaped face, where white is 9.008 mm higher than black.
-Turn the flat face to the sun, and the shaped face to a wall 300 mm away.
-END
-
-run 0 Congratulations --size 1000 --distance 5000 --index 1.3
-grep -q -e 'strays\. Try fewer or shorter words\.$' log
-
+reports worst=0.0089 white=9.008
+says 'strays\. Try fewer or shorter words\.'
 run 0 'Thank you' --size 1000 --distance 5000 --index 1.3 --cells 1
-grep -q -e 'strays\. Try a smaller tile, with --size\.$' log
-diff - report <<END
-Every cell is within 0.01% of its share. The worst is off by 0%.
-Saved heights.png and wall.png in tile.
-The tile is 1000 mm square, with a refractive index of 1.3.
-The map shows its shaped face, where white is 326.881 mm higher than black.
-Turn the flat face to the sun, and the shaped face to a wall 5000 mm away.
-END
+reports worst=0 white=326.881 size=1000 distance=5000 index=1.3
+says --size
 
 mkdir gift
+echo 'For Sunday' > gift/note.txt
 run 0 Hi --out gift/.
-test -s gift/heights.png
-diff - report <<END
-Every cell is within 0.01% of its share. The worst is off by 0.0089%.
-Saved heights.png and wall.png in gift/..
-The tile is 100 mm square, with a refractive index of 1.49.
-The map shows its shaped face, where white is 5.298 mm higher than black.
-Turn the flat face to the sun, and the shaped face to a wall 300 mm away.
-END
-
+reports worst=0.0089 white=5.298 folder=gift/.
 run 0 'ABCDEF GHIJKL MNOPQR STUVWX YZ' --out new/.
+reports worst=0.0093 white=7.032 folder=new/.
+
+# Our own checks. First, those two tiles are really in their folders.
+test -s gift/heights.png
 test -s new/heights.png
-diff - report <<END
-Every cell is within 0.01% of its share. The worst is off by 0.0093%.
-Saved heights.png and wall.png in new/..
-The tile is 100 mm square, with a refractive index of 1.49.
-The map shows its shaped face, where white is 7.032 mm higher than black.
-Turn the flat face to the sun, and the shaped face to a wall 300 mm away.
-END
+
+# The error for thin stock ends by telling of blur, only if its distance would have any.
+blurs=' or more\. At that distance the sun would blur the letters\. Nothing was saved\.$'
+run 4 Happy --thickness 3
+says "--distance 1559$blurs"
+run 4 'Happy birthday' --sheets 3,6
+says "$blurs"
+run 4 Happy --thickness 6
+says '--distance 624 or more\. Nothing was saved\.$'
+
+# Each warning ends with advice that can be followed, and has no other.
+run 0 Happy --thickness 3 --distance 1559
+says 'mm\. Try fewer or shorter words, or a nearer wall\.$'
+run 0 I --size 20 --distance 5000
+says 'mm\. Try a nearer wall\.$'
+run 0 Congratulations
+says 'strays\. Try fewer or shorter words\.$'
+run 0 Congratulations --size 1000 --distance 5000 --index 1.3
+says 'strays\. Try fewer or shorter words\.$'
+run 0 'Thank you' --size 1000 --distance 5000 --index 1.3 --cells 1
+says 'strays\. Try a smaller tile, with --size\.$'
