@@ -101,7 +101,34 @@ reports worst=0.0089 white=5.298 folder=gift/.
 run 0 'ABCDEF GHIJKL MNOPQR STUVWX YZ' --out new/.
 reports worst=0.0093 white=7.032 folder=new/.
 
-# Our own checks. First, those two tiles are really in their folders.
+run 2 "$(printf ' \n\t ')"
+says blank
+run 2 Zoë
+says U+00EB
+run 1 Hello --tolerance 1e-14
+says converge
+echo 'a file' > taken
+run 3 Hi --out taken
+says taken
+run 0 --cells 799 -- '- hi -'
+reports worst=0.0037 white=23.634
+says patchy
+run 4 Hi --sheets 20 --sheets 6
+says 318
+run 4 Love --size 1000 --distance 1000 --thickness 10
+says '274\.416'
+
+# A phone's heart, curly quotes, small letters and spare gaps give the files of the plain message.
+options='--cells 20000 --tolerance 0.001 --pixels 512 --threads 2'
+run 0 "$(printf 'i  ❤\357\270\217\n\n“u”')" $options
+reports tolerance=0.001 worst=0.00090 white=8.819
+mv tile from_phone
+run 0 "$(printf 'I ♥\n"U"')" $options
+diff -r from_phone tile
+
+# The rest are our own checks.
+
+# The tiles for gift/. and new/. are really in those folders.
 test -s gift/heights.png
 test -s new/heights.png
 
