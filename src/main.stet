@@ -7,63 +7,16 @@ import cores
 import file_details
 import io
 import system
-import ./fit { Misfit, ThinStock }
+import ./fit
 import ./legibility
 import ./lettering { Lettering, MessageError }
-import ./optics { Distance, Optics, RefractiveIndex, TileSize, default_optics }
+import ./options { Options }
 import ./png
 import ./preview
-import ./relief { HeightMap, Side }
-import ./shelf { Shelf }
+import ./relief { HeightMap }
 import ./solid { Solid, Thickness }
 import ./transport { Solution, SolveError }
-
-// Cells are numbered in 32 bits, and the index multiplies two such numbers.
-type CellCount = Int where 1 <= it <= 1_000_000_000
-type ThreadCount = Int where it >= 1
-type Percent = F64 where 0.0 < it < 100.0, "has to be above 0 and below 100"
-
-// Shapes a clear tile that writes a message on the wall in sunlight.
-data Options {
-  message: Text,
-  out: cli.File?,  // the folder to save the files in (default: tile)
-  size: TileSize = default_optics.size_mm,  // the tile's side, from 20 to 1000
-  distance: Distance = default_optics.distance_mm,  // how far away the wall is, from 50 to 5000
-  index: RefractiveIndex = default_optics.index,  // the refractive index, from 1.3 to 2
-  thickness: Thickness?,  // also save tile.stl, for stock this thick, from 2 to 200
-  sheets: Shelf?,  // without --thickness, use the thinnest of these that fits, such as 6,8,10,12
-  cells: CellCount = 50_000,  // how many facets the tile has
-  tolerance: Percent = 0.01,  // how far a cell's area may be from its share
-  pixels: Side = 1024,  // the width and height of both pictures
-  threads: ThreadCount?,  // use at most N threads (default: one for each core)
-}
-
-Options is cli.Cli {
-  message as "MESSAGE",
-  out as "-o --out FOLDER",
-  size as "--size MM",
-  distance as "--distance MM",
-  index as "--index N",
-  thickness as "--thickness MM",
-  sheets as "--sheets LIST",
-  cells as "-c --cells",
-  tolerance as "--tolerance PERCENT"
-}
-
-fn Options.optics(self) -> Optics {
-  Optics { size_mm: @size, distance_mm: @distance, index: @index }
-}
-
-// The thickness that the tile is checked against, and its solid is made for.
-fn Options.stock(self, map: HeightMap) -> Thickness? {
-  claim if @thickness is none and @sheets is some(shelf) {
-    result == shelf.choose(map.power_range, map.optics)
-  } else {
-    result == @thickness
-  }
-
-  @thickness else @sheets.map(shelf => shelf.choose(map.power_range, map.optics))
-}
+import ./wording
 
 fn solve(lettering: Lettering, options: Options) -> Solution {
   var start = Clock.monotonic()
@@ -74,48 +27,6 @@ fn solve(lettering: Lettering, options: Options) -> Solution {
     io.print_error("{cells.with_commas().pad_start(10)} cells: {work}, {seconds} s")
     start = now
   })
-}
-
-// Writes a fraction as a percentage with two significant digits.
-fn percent_text(fraction: F64) -> Text {
-  percent = 100.0 * fraction
-  if percent == 0.0 { return "0%" }
-  "{percent.to_fixed((1.0 - percent.log10().floor()).to_int_clamped(0, 100))}%"
-}
-
-// Two digits could put an error that's close to the tolerance on the wrong side of it.
-fn error_text(error: F64, tolerance: Percent) -> Text {
-  rounded = percent_text(error)
-  shown = rounded.trim_suffix("%").to_float() else return rounded
-  if error <= tolerance / 100.0 {
-    if shown <= tolerance { rounded } else { "{tolerance.without_exponent()}%" }
-  } else {
-    if shown > tolerance { rounded } else { "{(100.0 * error).without_exponent()}%" }
-  }
-}
-
-fn verdict(tolerance: Percent, worst_error: F64) -> Text {
-  (stated, worst) = (tolerance.without_exponent(), error_text(worst_error, tolerance))
-  "Every cell is within {stated}% of its share. The worst is off by {worst}."
-}
-
-// All that a workshop needs to know besides the picture.
-fn description(map: HeightMap) -> Text {
-  Optics { size_mm, distance_mm, index } = map.optics
-  lines = [
-    "The tile is {size_mm} mm square, with a refractive index of {index}.",
-    "The map shows its shaped face, where white is {map.depth_mm} mm higher than black.",
-    "Turn the flat face to the sun, and the shaped face to a wall {distance_mm} mm away.",
-  ]
-
-  lines.join("\n")
-}
-
-fn solid_description(solid: Solid) -> Text {
-  // The relief has three places, so any beyond those and the thickness's are only rounding.
-  places = max(3, "{solid.thickness_mm}".cut('.').1?.size else 0)
-  black = solid.black_mm().to_fixed(places).to_float() else panic("it's a number")
-  "The solid is {solid.thickness_mm} mm thick at white, and {black} mm at black."
 }
 
 // Returns the tile's shape and its worst cell's error. The cells aren't kept, since they're large.
@@ -176,7 +87,7 @@ fn save_tile(map: HeightMap, stock: Thickness?, path: Path) {
   // A folder that was put aside while this run waited for its turn keeps its tile.
   check_unmoved(folder, path)
   folder.save_with(heights, fill: add => {
-    png.write_gray(map.side, map.levels, description(map), add)
+    png.write_gray(map.side, map.levels, wording.description(map), add)
 
     // The old preview and solid go just before their map does. One that's about to be replaced is
     // emptied, since removing it would lose its permissions.
@@ -204,7 +115,7 @@ fn run(options: Options) {
   claim before Console.print(line) {
     Console.print called or any transport.solve(_, _, _) returned solution {
       solution.tolerance == options.tolerance / 100.0
-        and line == verdict(options.tolerance, solution.worst_error)
+        and line == wording.verdict(options.tolerance, solution.worst_error)
     }
   }
 
@@ -238,7 +149,7 @@ fn run(options: Options) {
   // That map is the one that's written, and the one that's traced for the preview.
   claim before png.write_gray(side, levels, comment, _) {
     any HeightMap.carve(_, _, _, _) returned map {
-      side == map.side and levels == map.levels and comment == description(map)
+      side == map.side and levels == map.levels and comment == wording.description(map)
     }
   }
 
@@ -277,7 +188,7 @@ fn run(options: Options) {
   (map, worst_error) = shape_tile(lettering, options)
   stock = options.stock(map)
   if fit.misfit(map.power_range, map.optics, stock) is some(misfit) {
-    fail Refusal { message: fit_problem(misfit, lettering, map.optics) }
+    fail Refusal { message: wording.fit_problem(misfit, lettering, map.optics) }
   }
 
   if legibility.steepness_warning(lettering, map) is some(warning) { warn(warning) }
@@ -285,7 +196,7 @@ fn run(options: Options) {
   folder: Path = if options.out is some(named) { named.path() } else { "tile" }
   save_tile(map, stock, folder)
 
-  Console.print(verdict(options.tolerance, worst_error))
+  Console.print(wording.verdict(options.tolerance, worst_error))
   files = if stock is none {
     "heights.png and wall.png"
   } else {
@@ -293,9 +204,9 @@ fn run(options: Options) {
   }
 
   Console.print("Saved {files} in {options.out?.text() else "tile"}.")
-  Console.print(description(map))
+  Console.print(wording.description(map))
   if stock is some(thickness_mm) {
-    Console.print(solid_description(Solid { map, thickness_mm }))
+    Console.print(wording.solid_description(Solid { map, thickness_mm }))
     if options.thickness is none { Console.print("Use the {thickness_mm} mm sheet.") }
   }
 }
@@ -303,59 +214,6 @@ fn run(options: Options) {
 // Prints the message on standard error, with any control characters escaped, and returns the code.
 fn report_error(exit_code: u8, message: Str) -> u8 {
   io.report(exit_code, "sunlight-tile: {system.unquoted_line(message)}")
-}
-
-fn message_problem(problem: MessageError) -> Text {
-  match problem {
-    :blank => "the message is blank"
-    :no_glyph(symbol) => "the lettering has no {symbol} (U+{Int(symbol).hex(4).upper_ascii()})"
-  }
-}
-
-fn solve_problem(problem: SolveError, tolerance: Percent) -> Text {
-  reason = match problem {
-    :not_converged(worst) => {
-      stated = tolerance.without_exponent()
-      "a cell is {error_text(worst, tolerance)} off its share, and the tolerance is {stated}%"
-    }
-    :not_covered(total) => "the cells add up to {total} times the tile"
-    :not_joined => "some cells don't meet edge to edge"
-  }
-
-  "failed to converge: {reason}. Nothing was saved."
-}
-
-fn stock_problem(stock: ThinStock, lettering: Lettering, optics: Optics) -> Text {
-  least = stock.least_thickness_mm
-  thicker = if Thickness.of(least) is none {
-    "It needs {least} mm, so no thickness up to 200 would do."
-  } else {
-    "The least that would do is --thickness {least}."
-  }
-
-  farther = if stock.least_distance_mm is some(distance) {
-    blur = if legibility.is_blurred(lettering, fit.moved_to(optics, distance)) {
-      " At that distance the sun would blur the letters."
-    } else {
-      ""
-    }
-
-    "This stock would do at --distance {distance} or more.{blur}"
-  } else {
-    "No distance up to 5000 would do for this stock."
-  }
-
-  "a relief of {stock.relief_mm} mm would leave under 1 mm of stock. {thicker} {farther}"
-}
-
-fn fit_problem(misfit: Misfit, lettering: Lettering, optics: Optics) -> Text {
-  reason = match misfit {
-    :touches_wall(relief_mm) =>
-      "a relief of {relief_mm} mm would touch the wall, which is {optics.distance_mm} mm away."
-    :too_thin(stock) => stock_problem(stock, lettering, optics)
-  }
-
-  "{reason} Nothing was saved."
 }
 
 fn main() -> u8 {
@@ -387,8 +245,11 @@ fn main() -> u8 {
 
   // A failed solve is reported, with the tolerance that it missed.
   claim if transport.solve failed _ { result == 1 }
-  claim after transport.solve(_, _, _) failed _ { solve_problem called and io.report called }
-  claim before solve_problem(_, stated) {
+  claim after transport.solve(_, _, _) failed _ {
+    wording.solve_problem called and io.report called
+  }
+
+  claim before wording.solve_problem(_, stated) {
     any transport.solve(_, checked, _) failed _ { checked == stated / 100.0 }
   }
 
@@ -396,8 +257,8 @@ fn main() -> u8 {
   if options.threads is some(threads) { cores.at_most(threads) }
   run(options) catch failure {
     return match failure {
-      SolveError(problem) => report_error(1, solve_problem(problem, options.tolerance))
-      MessageError(problem) => report_error(2, message_problem(problem))
+      SolveError(problem) => report_error(1, wording.solve_problem(problem, options.tolerance))
+      MessageError(problem) => report_error(2, wording.message_problem(problem))
       Refusal(refusal) => report_error(4, refusal.message)
       io.Error(problem) => report_error(3, "couldn't save the tile: {problem}")
       FolderMoved(_) => report_error(3, "couldn't save the tile: its folder was moved or replaced")
