@@ -2,19 +2,19 @@
 //
 // Shapes a clear tile that writes the message in sunlight, and saves its height map, a preview of
 // the wall and, given the stock's thickness, a solid. Only this module uses ports.
+part saving
+
 import cli
 import cores
-import file_details
 import io
 import system
 import ./fit
 import ./legibility
 import ./lettering { Lettering, MessageError }
 import ./options { Options }
-import ./png
-import ./preview
 import ./relief { HeightMap }
 import ./solid { Solid, Thickness }
+import ./tile_file { TileFile }
 import ./transport { Solution, SolveError }
 import ./wording
 
@@ -34,74 +34,6 @@ fn shape_tile(lettering: Lettering, options: Options) -> (HeightMap, F64) {
   solution = solve(lettering, options)
   map = HeightMap.carve(solution.diagram, solution.sites(), options.pixels, options.optics())
   (map, solution.worst_error)
-}
-
-type FolderMoved {}
-
-// Fails if the folder has been moved or replaced since it was opened by this path.
-fn check_unmoved(folder: io.Folder, path: Path) {
-  is_there =
-    io.stat(path) is some(named) and folder.stat() is some(opened) and named.is_same_file(opened)
-  if not is_there { fail FolderMoved {} }
-}
-
-fn is_link(folder: io.Folder, name: Str) -> Bool { folder.stat(name)?.kind is some(:link) }
-
-// Returns the file in the folder that `name` stands for, since a Folder follows no link itself.
-fn follow_link(folder: io.Folder, path: Path, name: Str) -> Text {
-  if not is_link(folder, name) { return name }
-  target = file_details.resolve_inside_text(path, name, :follow) catch problem {
-    if problem.reason is not :missing { fail folder.error(name, problem.reason) }
-
-    // The save will create the file that the link names.
-    system.decode_file_name(file_details.link_target_in(folder, name))
-  }
-
-  // A file with one of these names may be part of another tile, in a folder below this one.
-  is_taken = target.split('/').last() is some("heights.png" | "wall.png" | "tile.stl")
-  if is_taken or is_link(folder, target) { fail folder.error(name, :link) }
-  target
-}
-
-// Nobody can read a map by eye, so it must never be left beside another map's preview or solid.
-fn save_tile(map: HeightMap, stock: Thickness?, path: Path) {
-  // A path may lead to another folder at any moment. So one folder is opened, and no file is
-  // changed except through it.
-  claim io.Folder.open_or_create.calls.size <= 1
-  claim never uses files except [
-    files.read,
-    io.Folder.open_or_create,
-    io.Folder.lock,
-    io.Folder.save_with,
-    io.Folder.save,
-    io.Folder.remove,
-  ]
-
-  shades = preview.shades(map)
-  folder = io.Folder.open_or_create(path)
-  _lock = folder.lock()
-  heights = follow_link(folder, path, "heights.png")
-  wall = follow_link(folder, path, "wall.png")
-  stl: Text = if stock is none { "tile.stl" } else { follow_link(folder, path, "tile.stl") }
-
-  // A folder that was put aside while this run waited for its turn keeps its tile.
-  check_unmoved(folder, path)
-  folder.save_with(heights, fill: add => {
-    png.write_gray(map.side, map.levels, wording.description(map), add)
-
-    // The old preview and solid go just before their map does. One that's about to be replaced is
-    // emptied, since removing it would lose its permissions.
-    folder.save(wall, "")
-    if stock is none { folder.remove(stl) } else { folder.save(stl, "") }
-  })
-
-  folder.save_with(wall, fill: add => png.write_indexed(map.side, shades, preview.palette(), add))
-  if stock is some(thickness_mm) {
-    folder.save_with(stl, fill: add => Solid { map, thickness_mm }.write(add))
-  }
-
-  // The report mustn't send anyone to a folder that has another tile.
-  check_unmoved(folder, path)
 }
 
 fn warn(warning: Str) { io.print_error("sunlight-tile: warning: {warning}") }
@@ -197,13 +129,7 @@ fn run(options: Options) {
   save_tile(map, stock, folder)
 
   Console.print(wording.verdict(options.tolerance, worst_error))
-  files = if stock is none {
-    "heights.png and wall.png"
-  } else {
-    "heights.png, wall.png and tile.stl"
-  }
-
-  Console.print("Saved {files} in {options.out?.text() else "tile"}.")
+  Console.print(wording.saved_files(tile_file.saved_for(stock), options.out?.text() else "tile"))
   Console.print(wording.description(map))
   if stock is some(thickness_mm) {
     Console.print(wording.solid_description(Solid { map, thickness_mm }))

@@ -6,6 +6,7 @@ import ./optics { Optics }
 import ./options { Percent }
 import ./relief { HeightMap }
 import ./solid { Solid, Thickness }
+import ./tile_file { TileFile }
 import ./transport { SolveError }
 
 // Writes a fraction as a percentage with two significant digits.
@@ -29,6 +30,13 @@ fn error_text(error: F64, tolerance: Percent) -> Text {
 pub fn verdict(tolerance: Percent, worst_error: F64) -> Text {
   (stated, worst) = (tolerance.without_exponent(), error_text(worst_error, tolerance))
   "Every cell is within {stated}% of its share. The worst is off by {worst}."
+}
+
+pub fn saved_files(files: [TileFile], folder: Str) -> Text {
+  require files.size >= 2
+
+  (names, last) = (files.map(file => file.file_name), files.size - 1)
+  "Saved {names[..last].join(", ")} and {names[last]} in {folder}."
 }
 
 // All that a workshop needs to know besides the picture.
