@@ -8,7 +8,7 @@ import cli
 import cores
 import io
 import system
-import ./fit
+import ./fit { Misfit }
 import ./legibility
 import ./lettering { Lettering, MessageError }
 import ./options { Options }
@@ -22,9 +22,7 @@ fn solve(lettering: Lettering, options: Options) -> Solution {
   var start = Clock.monotonic()
   transport.solve(lettering.scatter(options.cells), options.tolerance / 100.0, (cells, effort) => {
     now = Clock.monotonic()
-    work = "{effort.steps.with_noun("step", "steps")}, {effort.passes.with_noun("pass", "passes")}"
-    seconds = (now - start).float_seconds().to_fixed(2)
-    io.print_error("{cells.with_commas().pad_start(10)} cells: {work}, {seconds} s")
+    io.print_error(wording.progress(cells, effort, now - start))
     start = now
   })
 }
@@ -38,8 +36,18 @@ fn shape_tile(lettering: Lettering, options: Options) -> (HeightMap, F64) {
 
 fn warn(warning: Str) { io.print_error("sunlight-tile: warning: {warning}") }
 
-// A tile that doesn't fit. Its error needs the lettering, which only `run` has.
-type Refusal { message: Text }
+fn print_report(options: Options, map: HeightMap, stock: Thickness?, worst_error: F64) {
+  Console.print(wording.verdict(options.tolerance, worst_error))
+  Console.print(wording.saved_files(tile_file.saved_for(stock), options.folder_as_typed()))
+  Console.print(wording.description(map))
+  if stock is some(thickness_mm) {
+    Console.print(wording.solid_description(Solid { map, thickness_mm }))
+    if options.thickness is none { Console.print(wording.chosen_sheet(thickness_mm)) }
+  }
+}
+
+// The lettering decides whether a farther wall would blur the message.
+type UnfitTile { misfit: Misfit, lettering: Lettering }
 
 fn run(options: Options) {
   // The first line that's printed has the tolerance that the cells were held to, and the worst
@@ -120,21 +128,13 @@ fn run(options: Options) {
   (map, worst_error) = shape_tile(lettering, options)
   stock = options.stock(map)
   if fit.misfit(map.power_range, map.optics, stock) is some(misfit) {
-    fail Refusal { message: wording.fit_problem(misfit, lettering, map.optics) }
+    fail UnfitTile { misfit, lettering }
   }
 
   if legibility.steepness_warning(lettering, map) is some(warning) { warn(warning) }
 
-  folder: Path = if options.out is some(named) { named.path() } else { "tile" }
-  save_tile(map, stock, folder)
-
-  Console.print(wording.verdict(options.tolerance, worst_error))
-  Console.print(wording.saved_files(tile_file.saved_for(stock), options.out?.text() else "tile"))
-  Console.print(wording.description(map))
-  if stock is some(thickness_mm) {
-    Console.print(wording.solid_description(Solid { map, thickness_mm }))
-    if options.thickness is none { Console.print("Use the {thickness_mm} mm sheet.") }
-  }
+  save_tile(map, stock, options.folder())
+  print_report(options, map, stock, worst_error)
 }
 
 // Prints the message on standard error, with any control characters escaped, and returns the code.
@@ -185,9 +185,10 @@ fn main() -> u8 {
     return match failure {
       SolveError(problem) => report_error(1, wording.solve_problem(problem, options.tolerance))
       MessageError(problem) => report_error(2, wording.message_problem(problem))
-      Refusal(refusal) => report_error(4, refusal.message)
-      io.Error(problem) => report_error(3, "couldn't save the tile: {problem}")
-      FolderMoved(_) => report_error(3, "couldn't save the tile: its folder was moved or replaced")
+      io.Error(problem) => report_error(3, wording.save_problem("{problem}"))
+      FolderMoved(_) => report_error(3, wording.moved_folder_problem())
+      UnfitTile(tile) =>
+        report_error(4, wording.fit_problem(tile.misfit, tile.lettering, options.optics()))
     }
   }
 

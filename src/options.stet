@@ -37,6 +37,14 @@ Options is cli.Cli {
   tolerance as "--tolerance PERCENT"
 }
 
+const default_folder = "tile"
+
+pub fn Options.folder(self) -> Path {
+  if @out is some(named) { named.path() } else { default_folder }
+}
+
+pub fn Options.folder_as_typed(self) -> Text { @out?.text() else default_folder }
+
 pub fn Options.optics(self) -> Optics {
   Optics { size_mm: @size, distance_mm: @distance, index: @index }
 }

@@ -1,13 +1,20 @@
-// The words of the command's report and errors. The warnings' are in src/legibility.stet.
+// The words of the command's progress, report and errors. src/legibility.stet words the warnings.
 import ./fit { Misfit, ThinStock }
 import ./legibility
 import ./lettering { Lettering, MessageError }
+import ./newton { Effort }
 import ./optics { Optics }
 import ./options { Percent }
 import ./relief { HeightMap }
 import ./solid { Solid, Thickness }
 import ./tile_file { TileFile }
 import ./transport { SolveError }
+
+// One level of the solve.
+pub fn progress(cells: Int, effort: Effort, time: Duration) -> Text {
+  work = "{effort.steps.with_noun("step", "steps")}, {effort.passes.with_noun("pass", "passes")}"
+  "{cells.with_commas().pad_start(10)} cells: {work}, {time.float_seconds().to_fixed(2)} s"
+}
 
 // Writes a fraction as a percentage with two significant digits.
 fn percent_text(fraction: F64) -> Text {
@@ -57,6 +64,8 @@ pub fn solid_description(solid: Solid) -> Text {
   black = solid.black_mm().to_fixed(places).to_float() else panic("it's a number")
   "The solid is {solid.thickness_mm} mm thick at white, and {black} mm at black."
 }
+
+pub fn chosen_sheet(thickness_mm: Thickness) -> Text { "Use the {thickness_mm} mm sheet." }
 
 pub fn message_problem(problem: MessageError) -> Text {
   match problem {
@@ -110,3 +119,7 @@ pub fn fit_problem(misfit: Misfit, lettering: Lettering, optics: Optics) -> Text
 
   "{reason} Nothing was saved."
 }
+
+pub fn save_problem(reason: Str) -> Text { "couldn't save the tile: {reason}" }
+
+pub fn moved_folder_problem() -> Text { save_problem("its folder was moved or replaced") }
