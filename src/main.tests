@@ -1,20 +1,48 @@
 // These tests run the real main on a simulated machine.
 import file_details
 import sim
-import server/scenarios { CommandResult, main_host, read_file_bytes, run_command, write_file }
+import server/scenarios { CommandResult, main_host, read_file, run_command, write_file }
 
 const small = "--cells 100 --pixels 16"
 const tiny = "--cells 4 --pixels 4"
-
-// A run makes fewer changes to the disk than this.
-const most_changes = 30
-const most_changes_with_solid = 45
 
 fn with_tool(scene: fn()) {
   scenarios.run(main, autostart: false, files: [("taken", "a file")], scene)
 }
 
-fn saved(name: Str) -> List<u8> { read_file_bytes(name) else panic("{name} wasn't saved") }
+// What a folder has under each of a tile's three names, after following any links.
+data Files { map: List<u8>?, wall: List<u8>?, stl: List<u8>? }
+
+fn read_if_there(folder: Str, name: Str) -> List<u8>? {
+  path = system.any_path("{folder}/{name}")
+  main_host().run_function(() => if io.stat(path) is none { none } else { some(io.read(path)) })
+}
+
+fn files_in(folder: Str) -> Files {
+  Files {
+    map: read_if_there(folder, "heights.png"),
+    wall: read_if_there(folder, "wall.png"),
+    stl: read_if_there(folder, "tile.stl"),
+  }
+}
+
+fn is_missing_or_empty(file: List<u8>?) -> Bool { (file?.size else 0) == 0 }
+
+// Any of them may be missing or empty.
+fn Files.are_all_from(self, tile: Files) -> Bool {
+  [(@map, tile.map), (@wall, tile.wall), (@stl, tile.stl)].all(
+    ((found, own)) => found == own or is_missing_or_empty(found)
+  )
+}
+
+// Runs a command that has to save a tile in this folder, and returns that tile.
+fn make_tile(arguments: Str, folder: Str = "tile") -> ignorable Files {
+  out = if folder == "tile" { "" } else { "-o {folder}" }
+  expect run_command("{arguments} {out}").exit_code == 0
+  files = files_in(folder)
+  expect not is_missing_or_empty(files.map) and not is_missing_or_empty(files.wall)
+  files
+}
 
 test "it saves both pictures, and says how to use the tile" with scenarios {
   with_tool(() => {
@@ -26,46 +54,43 @@ test "it saves both pictures, and says how to use the tile" with scenarios {
     )
     expect result.stderr.starts_with("sunlight-tile: warning: with so few cells")
     expect result.stderr.contains("100 cells: ")
-    expect saved("tile/heights.png").contains("mm higher than black")
-    expect saved("tile/wall.png")[1..4] == "PNG".bytes
+    Files { map: some(map), wall: some(wall), .. } = files_in("tile") else panic("one is missing")
+    expect map.contains("mm higher than black")
+    expect wall[1..4] == "PNG".bytes
 
     // The files don't give the secret away in words.
-    expect not saved("tile/heights.png").contains("there")
+    expect not map.contains("there")
   })
 }
 
 test "the same message gives the same tile, and another gives another" with scenarios {
   with_tool(() => {
-    for arguments in ["Yes -o a", "Yes -o b --threads 1", "No -o c"] {
-      expect run_command("{arguments} {small}").exit_code == 0
-    }
-
-    expect saved("a/heights.png") == saved("b/heights.png")
-    expect saved("a/heights.png") != saved("c/heights.png")
+    first = make_tile("Yes {small}", "a")
+    expect make_tile("Yes {small} --threads 1", "b") == first
+    expect make_tile("No {small}", "c").map != first.map
   })
 }
 
 test "a solve that doesn't converge says so, and leaves an earlier tile alone" with scenarios {
   with_tool(() => {
-    expect run_command("Yes {small}").exit_code == 0
-    earlier = saved("tile/heights.png")
+    earlier = make_tile("Yes {small}")
     result = run_command("No {small} --tolerance 1e-16")
     expect result.exit_code == 1 and result.stdout == ""
     expect result.stderr.contains("sunlight-tile: failed to converge: a cell is 0.0000000")
-    expect saved("tile/heights.png") == earlier
+    expect files_in("tile") == earlier
   })
 }
 
 test "a tile that would touch the wall is refused, and leaves an earlier one alone" with scenarios {
   with_tool(() => {
-    earlier = pictures_for("Yes")
+    earlier = make_tile("Yes {tiny}")
     result =
       run_command("Love {small} --distance 50 {each("", "--thickness 2", "--thickness 200")}")
     expect result.exit_code == 4 and result.stdout == ""
     expect result.stderr.ends_with(
       " mm would touch the wall, which is 50 mm away. Nothing was saved.\n"
     )
-    expect (saved("tile/heights.png"), saved("tile/wall.png")) == earlier
+    expect files_in("tile") == earlier
   })
 }
 
@@ -86,7 +111,7 @@ test "thin stock is refused, and each suggestion is the least that works" with s
     command = "Love {small} {options}"
     result = run_command(command)
     expect result.exit_code == 4 and result.stdout == ""
-    expect read_file_bytes("tile/heights.png") is none
+    expect files_in("tile").map is none
 
     for (option, step) in [("--thickness", 0.001), ("--distance", 1.0)] {
       least = suggested(result.stderr, option)
@@ -128,7 +153,7 @@ test "a tile that's too steep gets a warning, and is still made" with scenarios 
   with_tool(() => {
     distance = each(100, 300)
     result = run_command("Love {small} --distance {distance}")
-    expect result.exit_code == 0 and not saved("tile/wall.png").is_empty()
+    expect result.exit_code == 0 and not is_missing_or_empty(files_in("tile").wall)
     expect result.stderr.contains("warning: the tile is too steep") == (distance == 100)
   })
 }
@@ -182,7 +207,7 @@ test "the description and the map's comment follow the options, and the cells do
     expect lines[..2] == usual.lines()[..2]
     expect lines[2] == "The tile is 152.4 mm square, with a refractive index of 1.52."
     expect lines[4].ends_with("to a wall 600 mm away.")
-    expect saved("tile/heights.png").contains(lines[2..5].join("\n"))
+    expect files_in("tile").map is some(map) and map.contains(lines[2..5].join("\n"))
   })
 }
 
@@ -196,150 +221,96 @@ test "a folder that can't be made is reported" with scenarios {
 
 test "a folder's name may end in a dot, and is reported as it was typed" with scenarios {
   with_tool(() => {
-    expect run_command("Hi {tiny}").exit_code == 0
+    usual = make_tile("Hi {tiny}")
     write_file("gift/note.txt", "For Sunday")
-    (typed, folder) = each(("gift/.", "gift/"), ("./.", ""), ("new/.", "new/"))
+    (typed, folder) = each(("gift/.", "gift"), ("./.", "."), ("new/.", "new"))
     result = run_command("Hi {tiny} --out {typed}")
     expect result.exit_code == 0 and result.stdout.contains(" and wall.png in {typed}.\n")
-    expect saved("{folder}heights.png") == saved("tile/heights.png")
-    expect saved("{folder}wall.png") == saved("tile/wall.png")
-    expect saved("gift/note.txt") == "For Sunday".bytes
+    expect files_in(folder) == usual
+    expect read_file("gift/note.txt") == "For Sunday"
   })
 }
 
 test "however a folder is spelled, the tile is saved in it" with scenarios {
   with_tool(() => {
-    expect run_command("Yes {tiny} --thickness 30").exit_code == 0
+    usual = make_tile("Yes {tiny} --thickness 30")
     write_file("gift/old/note.txt", "For Sunday")
     (start, name) = (each("", "./", "/here/"), each("old", "new", "new/inner"))
     (middle, end) = (each("/", "/./", "/old/../"), each("", "/", "/.", "/./", "/./.", "//."))
     typed = "{start}gift{middle}{name}{end}"
     result = run_command("Yes {tiny} --thickness 30 --out {typed}")
     expect result.exit_code == 0 and result.stdout.contains(" and tile.stl in {typed}.\n")
-    expect contents("gift/{name}") == contents("tile")
+    expect files_in("gift/{name}") == usual
   })
 }
 
-test "a preview that can't be replaced isn't left beside another message's map" with scenarios {
+test "a thickness adds a solid to the same pictures, and a run without one removes it"
+    with scenarios {
   with_tool(() => {
-    expect run_command("Yes {small}").exit_code == 0
-    earlier = (saved("tile/heights.png"), saved("tile/wall.png"))
-    main_host().edit_disk(disk => { disk.denied = ["tile/wall.png"] })
-    expect run_command("No {small}").exit_code == 3
+    files = make_tile("Secret {tiny} --thickness 30")
+    stl = files.stl else panic("there's no solid")
+    expect stl.size == 84 + 50 * 54 and not stl.lower_ascii().contains("secret")
+    expect make_tile("Secret {tiny}") == Files { ..files, stl: none }
+  })
+}
+
+test "a run that's refused leaves an earlier solid alone" with scenarios {
+  with_tool(() => {
+    earlier = make_tile("Yes {tiny} --thickness 30")
+    (option, exit_code) = each(("--thickness 2", 4), ("--distance 50", 4), ("--tolerance 1e-16", 1))
+    expect run_command("Love {small} {option}").exit_code == exit_code
+    expect files_in("tile") == earlier
+  })
+}
+
+test "a file that can't be replaced or removed isn't left beside another map" with scenarios {
+  with_tool(() => {
+    (denied, old_stock, new_stock) = each(
+      ("wall.png", "", ""),
+      ("wall.png", "--thickness 30", "--thickness 30"),
+      ("tile.stl", "--thickness 30", ""),
+      ("tile.stl", "--thickness 30", "--thickness 30"),
+    )
+    earlier = make_tile("Yes {tiny} {old_stock}")
+    main_host().edit_disk(disk => { disk.denied = ["tile/{denied}"] })
+    expect run_command("No {tiny} {new_stock}").exit_code == 3
     main_host().edit_disk(disk => { disk.denied = [] })
-    expect (saved("tile/heights.png"), saved("tile/wall.png")) == earlier
+
+    // The preview is emptied before the solid is touched.
+    left = files_in("tile")
+    expect left == earlier or (denied == "tile.stl" and left == Files { ..earlier, wall: [] })
   })
 }
 
-fn pictures_for(message: Str) -> (List<u8>, List<u8>) {
-  expect run_command("{message} {tiny}").exit_code == 0
-  (saved("tile/heights.png"), saved("tile/wall.png"))
-}
-
-test "wherever a save is cut short, the map is whole and any preview is its own" with scenarios {
+test "wherever a save is cut short, the map is whole and any preview or solid is its own"
+    with scenarios {
   with_tool(() => {
-    (later, earlier) = (pictures_for("No"), pictures_for("Yes"))
+    // Each of these saves makes fewer changes to the disk than `most_changes`.
+    (old_stock, new_stock, most_changes) =
+      each(("", "", 30), ("--thickness 30", "", 45), ("--thickness 30", "--thickness 30", 45))
+    command = "No {tiny} {new_stock}"
+    (later, earlier) = (make_tile(command), make_tile("Yes {tiny} {old_stock}"))
     (is_power_cut, changes) = (each(false, true), each(0..=most_changes))
     main_host().edit_disk(disk => {
       if is_power_cut { disk.power_loss_after = changes } else { disk.failing_changes = [changes] }
     })
 
-    exit_code = run_command("No {tiny}").exit_code
+    exit_code = run_command(command).exit_code
     if is_power_cut { scenarios.power_loss() }
-    (map, wall) = (saved("tile/heights.png"), saved("tile/wall.png"))
-    expect [earlier, later].any(pair => map == pair.0 and (wall == pair.1 or wall.is_empty()))
-    if exit_code == 0 { expect (map, wall) == later }
+    left = files_in("tile")
+    expect [earlier, later].any(tile => left.map == tile.map and left.are_all_from(tile))
+    expect left.wall is not none
+    if exit_code == 0 { expect left == later }
 
     // The last fault comes too late to matter, so every change has had its turn.
     if changes == most_changes { expect exit_code == 0 }
   })
 }
 
-test "two runs that save in one folder leave the pictures of one of them" with scenarios {
-  with_tool(() => scenarios.check_concurrent("Yes {tiny}", "No {tiny}"))
-}
-
-type Files = (List<u8>, List<u8>, List<u8>?)
-
-fn saved_files() -> Files {
-  (saved("tile/heights.png"), saved("tile/wall.png"), read_file_bytes("tile/tile.stl"))
-}
-
-fn files_for(arguments: Str) -> Files {
-  expect run_command("{arguments} {tiny}").exit_code == 0
-  saved_files()
-}
-
-test "a thickness adds a solid to the same pictures, and a run without one removes it"
-    with scenarios {
-  with_tool(() => {
-    (map, wall, some(stl)) = files_for("Secret --thickness 30") else panic("there's no solid")
-    expect stl.size == 84 + 50 * 54 and not stl.lower_ascii().contains("secret")
-    expect files_for("Secret") == (map, wall, none)
-  })
-}
-
-test "a run that's refused leaves an earlier solid alone" with scenarios {
-  with_tool(() => {
-    earlier = files_for("Yes --thickness 30")
-    (option, exit_code) = each(("--thickness 2", 4), ("--distance 50", 4), ("--tolerance 1e-16", 1))
-    expect run_command("Love {small} {option}").exit_code == exit_code
-    expect saved_files() == earlier
-  })
-}
-
-test "a solid that can't be replaced or removed isn't left beside another map" with scenarios {
-  with_tool(() => {
-    earlier = files_for("Yes --thickness 30")
-    main_host().edit_disk(disk => { disk.denied = ["tile/tile.stl"] })
-    expect run_command("No {tiny} {each("", "--thickness 30")}").exit_code == 3
-    main_host().edit_disk(disk => { disk.denied = [] })
-    expect saved_files().0 == earlier.0 and saved_files().2 == earlier.2
-  })
-}
-
-test "wherever a save is cut short, any solid is whole and is the map's own" with scenarios {
-  with_tool(() => {
-    arguments = each("No", "No --thickness 30")
-    (later, earlier) = (files_for(arguments), files_for("Yes --thickness 30"))
-    (is_power_cut, changes) = (each(false, true), each(0..=most_changes_with_solid))
-    main_host().edit_disk(disk => {
-      if is_power_cut { disk.power_loss_after = changes } else { disk.failing_changes = [changes] }
-    })
-
-    exit_code = run_command("{arguments} {tiny}").exit_code
-    if is_power_cut { scenarios.power_loss() }
-    (map, _, stl) = saved_files()
-    if stl is some(bytes) and not bytes.is_empty() {
-      expect [earlier, later].any(files => map == files.0 and stl == files.2)
-    }
-
-    if exit_code == 0 { expect saved_files() == later }
-    if changes == most_changes_with_solid { expect exit_code == 0 }
-  })
-}
-
-test "two runs that save in one folder leave the solid of the one whose map it is" with scenarios {
-  other = each("No {tiny}", "No {tiny} --thickness 40")
-  with_tool(() => scenarios.check_concurrent("Yes {tiny} --thickness 30", other))
-}
-
-// Unlike `read_file_bytes`, this follows links.
-fn read_if_there(path: Path) -> List<u8>? {
-  main_host().run_function(() => if io.stat(path) is none { none } else { some(io.read(path)) })
-}
-
-// What a folder has under each of a tile's three names.
-fn contents(folder: Str) -> List<List<u8>?> {
-  ["heights.png", "wall.png", "tile.stl"].map(
-    name => read_if_there(system.any_path("{folder}/{name}"))
-  )
-}
-
-// Any of them may be missing or empty.
-fn has_only_files_of(folder: Str, tile: [List<u8>?]) -> Bool {
-  found = contents(folder)
-  every i in 0..found.size { found[i] == tile[i] or (found[i]?.size else 0) == 0 }
+test "two runs that save in one folder leave the files of one of them" with scenarios {
+  (first, second) =
+    each(("Yes", "No"), ("Yes --thickness 30", "No"), ("Yes --thickness 30", "No --thickness 40"))
+  with_tool(() => scenarios.check_concurrent("{first} {tiny}", "{second} {tiny}"))
 }
 
 fn make_link(target: Path, at: Path) {
@@ -360,11 +331,9 @@ test "wherever the folder is moved, replaced or relinked, no folder gets a mixed
   with_tool(() => {
     (arguments, is_linked) = (each("No", "No --thickness 30"), each(false, true))
     (successor, operation) = (each(Successor.all), each(1..=most_operations))
-    for options in ["{arguments} -o own", "Bob --thickness 30 -o gift", "Yes --thickness 30"] {
-      expect run_command("{options} {tiny}").exit_code == 0
-    }
-
-    (own, gift, earlier) = (contents("own"), contents("gift"), contents("tile"))
+    own = make_tile("{arguments} {tiny}", "own")
+    gift = make_tile("Bob {tiny} --thickness 30", "gift")
+    earlier = make_tile("Yes {tiny} --thickness 30")
     if is_linked {
       move("tile", "real")
       make_link("real", "tile")
@@ -375,7 +344,7 @@ test "wherever the folder is moved, replaced or relinked, no folder gets a mixed
       1m,
       () => run_command("{arguments} {tiny}"),
       _ => {
-        is_saved = contents("tile") == own
+        is_saved = files_in("tile") == own
         move("tile", "kept")
         match successor {
           :nothing => {}
@@ -389,13 +358,14 @@ test "wherever the folder is moved, replaced or relinked, no folder gets a mixed
     )
 
     for folder in ["tile", "kept", "gift"] {
-      expect [own, gift, earlier].any(tile => has_only_files_of(folder, tile))
+      left = files_in(folder)
+      expect [own, gift, earlier].any(tile => left.are_all_from(tile))
     }
 
     // A run only reports success if its whole tile reached the folder that it names.
     expect result.exit_code is 0 | 3
     if result.exit_code == 0 {
-      expect contents("tile") == own or (was_saved_by_then == true and contents("kept") == own)
+      expect files_in("tile") == own or (was_saved_by_then == true and files_in("kept") == own)
     }
 
     if operation == most_operations { expect was_saved_by_then is none and result.exit_code == 0 }
@@ -404,8 +374,7 @@ test "wherever the folder is moved, replaced or relinked, no folder gets a mixed
 
 test "a run whose folder is replaced while it waits its turn changes neither one" with scenarios {
   with_tool(() => {
-    for options in ["Bob -o gift", "Yes"] { expect run_command("{options} {tiny}").exit_code == 0 }
-    (gift, earlier) = (contents("gift"), contents("tile"))
+    (gift, earlier) = (make_tile("Bob {tiny}", "gift"), make_tile("Yes {tiny}"))
     waiting = main_host().run_function(() => {
       _lock = io.lock("tile/")
       process = scenarios.start_command("No {tiny}")
@@ -417,7 +386,7 @@ test "a run whose folder is replaced while it waits its turn changes neither one
 
     expect waiting.wait_for_exit(1s) == 3
     expect waiting.stderr().ends_with("couldn't save the tile: its folder was moved or replaced\n")
-    expect contents("tile") == gift and contents("kept") == earlier
+    expect files_in("tile") == gift and files_in("kept") == earlier
   })
 }
 
@@ -431,60 +400,52 @@ fn link_file(name: Str, target: Str) -> Path {
 
 test "a link to a file in the folder is followed, and stays a link" with scenarios {
   with_tool(() => {
-    for options in ["No -o own", "Yes"] {
-      expect run_command("{options} --thickness 30 {tiny}").exit_code == 0
-    }
-
+    own = make_tile("No {tiny} --thickness 30", "own")
+    make_tile("Yes {tiny} --thickness 30")
     for file in ["tile/old", "tile/below/old"] { write_file(file, "an old file") }
     make_link("old", "tile/onward")
     target = each("old", "./old", "below/old", "/here/tile/old", "onward", "new", "below/new")
     link = link_file(each("heights.png", "wall.png", "tile.stl"), target)
-    expect run_command("No --thickness 30 {tiny}").exit_code == 0
-    expect contents("tile") == contents("own")
+    expect make_tile("No {tiny} --thickness 30") == own
     expect main_host().run_function(() => file_details.link_target(link)) == target.bytes
   })
 }
 
 test "a link that leads out, or to a tile's file, is refused with nothing changed" with scenarios {
   with_tool(() => {
-    for options in ["Yes", "Bob -o gift", "Bob -o tile/below"] {
-      expect run_command("{options} --thickness 30 {tiny}").exit_code == 0
-    }
+    make_tile("Yes {tiny} --thickness 30")
+    for folder in ["gift", "tile/below"] { make_tile("Bob {tiny} --thickness 30", folder) }
 
     name = each("heights.png", "wall.png", "tile.stl")
     make_link(system.any_path("below/{name}"), "tile/onward")
     other = each("heights.png", "wall.png", "tile.stl")
     _ = link_file(name, each("../taken", "../gift/{other}", "below/{other}", "onward"))
     folders = ["tile", "gift", "tile/below"]
-    earlier = folders.map(folder => contents(folder))
+    earlier = folders.map(folder => files_in(folder))
     result = run_command("No --thickness 30 {tiny}")
     expect result.exit_code == 3 and result.stderr.contains("tile/{name}")
-    expect folders.map(folder => contents(folder)) == earlier
+    expect folders.map(folder => files_in(folder)) == earlier
   })
 }
 
 test "a link to a missing file that can't be followed is refused with nothing changed"
     with scenarios {
   with_tool(() => {
-    expect run_command("Yes --thickness 30 {tiny}").exit_code == 0
+    make_tile("Yes {tiny} --thickness 30")
     make_link("new", "tile/onward")
     _ = link_file(each("heights.png", "wall.png", "tile.stl"), each("/here/tile/new", "onward"))
-    earlier = contents("tile")
+    earlier = files_in("tile")
     expect run_command("No --thickness 30 {tiny}").exit_code == 3
-    expect contents("tile") == earlier
+    expect files_in("tile") == earlier
   })
 }
 
 test "a run with no stock removes a link to a solid, and not the solid" with scenarios {
   with_tool(() => {
-    for options in ["Yes", "Bob -o gift"] {
-      expect run_command("{options} --thickness 30 {tiny}").exit_code == 0
-    }
-
-    gift = contents("gift")
+    make_tile("Yes {tiny} --thickness 30")
+    gift = make_tile("Bob {tiny} --thickness 30", "gift")
     _ = link_file("tile.stl", "../gift/tile.stl")
-    expect run_command("No {tiny}").exit_code == 0
-    expect contents("tile")[2] is none and contents("gift") == gift
+    expect make_tile("No {tiny}").stl is none and files_in("gift") == gift
   })
 }
 
@@ -501,17 +462,17 @@ test "a shelf gives what its chosen sheet does as a thickness, and names that sh
       ("10 --sheets 12", "12"),
     )
     result = run_command("Love {small} --sheets {sheets}")
-    files = saved_files()
+    files = files_in("tile")
     given = run_command("Love {small} --thickness {chosen}")
     expect result.exit_code == 0 and result.stdout == "{given.stdout}Use the {chosen} mm sheet.\n"
-    expect files == saved_files()
+    expect files.stl is not none and files == files_in("tile")
   })
 }
 
 test "a shelf with no sheet that fits gets its thickest's error, and leaves the folder alone"
     with scenarios {
   with_tool(() => {
-    earlier = files_for("Yes --sheets 30")
+    earlier = make_tile("Yes {tiny} --sheets 30")
     (options, sheets, thickest, reason) = each(
       ("", "6,8,7", "8", "under 1 mm"),
       ("", "9.703,9", "9.703", "under 1 mm"),
@@ -521,18 +482,18 @@ test "a shelf with no sheet that fits gets its thickest's error, and leaves the 
     )
     result = run_command("Love {small} {options} --sheets {sheets}")
     expect result.exit_code == 4 and result.stdout == "" and result.stderr.contains(reason)
-    expect saved_files() == earlier
+    expect files_in("tile") == earlier
     expect result == run_command("Love {small} {options} --thickness {thickest}")
   })
 }
 
 test "a thickness wins over a shelf, even if it's too thin" with scenarios {
   with_tool(() => {
-    _ = files_for("Yes")
+    make_tile("Yes {tiny}")
     command = "Love {small} --thickness {each(2, 10, 15)}"
     result = run_command("{command} --sheets {each("2", "10,12")}")
-    files = saved_files()
-    expect result == run_command(command) and files == saved_files()
+    files = files_in("tile")
+    expect result == run_command(command) and files == files_in("tile")
   })
 }
 
