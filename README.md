@@ -72,7 +72,7 @@ and 4 if the tile doesn't fit the wall or the stock.
    as the next (`levels`, `transport`).
 2. Each point's cell of a power diagram is clipped by itself, on any thread (`geometry`, `outlines`).
    A level's first pass finds its neighbours among the nearby nodes of the tree (`nearby`,
-   `wrapping`). Later passes start from the last neighbours, and a cell whose edges change tips off
+   `neighbors`). Later passes start from the last neighbours, and a cell whose edges change tips off
    those around it (`rings`, `patch`). A missed neighbour would show as an overlap, and then the pass
    searches the whole tree for every cell (`diagram`, `index`).
 3. Damped Newton steps adjust the weights until the areas are equal (`newton`, `rates`, `linear`).

@@ -36,7 +36,8 @@ fn steepness_advice(lettering: Lettering, optics: Optics) -> Str {
   "Try a farther wall, with --distance."
 }
 
-pub fn warnings(lettering: Lettering, cells: Int, optics: Optics) -> List<Text> {
+// These are known before the solve, unlike the steepness.
+pub fn lettering_warnings(lettering: Lettering, cells: Int, optics: Optics) -> List<Text> {
   var found = List<Text>()
   if is_blurred(lettering, optics) {
     (height_mm, blur_mm) = (letter_height_mm(lettering, optics), rays.blur_mm(optics))

@@ -2,13 +2,13 @@ import ./optics { default_optics }
 import ./samples
 import ./transport
 
-expect warnings(Lettering("Happy birthday"), 50_000, default_optics).is_empty()
-expect warnings(Lettering("Hi"), 400, default_optics).is_empty()
+expect lettering_warnings(Lettering("Happy birthday"), 50_000, default_optics).is_empty()
+expect lettering_warnings(Lettering("Hi"), 400, default_optics).is_empty()
 
-expect warnings(Lettering("Hi"), 399, default_optics)
+expect lettering_warnings(Lettering("Hi"), 399, default_optics)
   == ["with so few cells, letters may be patchy or missing. Try --cells 400."]
 
-expect warnings(Lettering("Congratulations"), 50_000, default_optics) == [
+expect lettering_warnings(Lettering("Congratulations"), 50_000, default_optics) == [
   "the letters are only 4.9 mm tall, and the sun blurs them by 2.8 mm. "
     + "Try fewer or shorter words, or a nearer wall.",
 ]
@@ -28,7 +28,7 @@ test "each warning ends with the first advice that applies" {
     ("Hi", 100.0, 50.0, none, farther),
   )
   (lettering, optics) = (Lettering(message), Optics { size_mm, distance_mm, index: 1.49 })
-  expect warnings(lettering, 50_000, optics).first()?.cut_text(" mm. ").1 == for_blur
+  expect lettering_warnings(lettering, 50_000, optics).first()?.cut_text(" mm. ").1 == for_blur
 
   // No light gets out of so steep a prism.
   prism = samples.map_of(2, [65535, 0, 65535, 0], 2.0 * size_mm, optics)
@@ -40,8 +40,11 @@ test "letters are too small under 2.5 times the blur, at any size and distance" 
   // An L is 0.6198 of the tile's side, and the blur is 0.0093 of the distance.
   (size_mm, farthest) = each((20.0, 533.0), (150.0, 3998.0))
   optics = Optics { size_mm, distance_mm: farthest, index: 1.49 }
-  expect warnings(Lettering("L"), 200, optics).is_empty()
-  expect warnings(Lettering("L"), 200, Optics { ..optics, distance_mm: farthest + 1.0 }).size == 1
+  expect lettering_warnings(Lettering("L"), 200, optics).is_empty()
+  expect lettering_warnings(Lettering("L"), 200, Optics {
+    ..optics,
+    distance_mm: farthest + 1.0,
+  }).size == 1
 }
 
 type Length = Int where 0 <= it <= 30
@@ -91,7 +94,8 @@ test "advice can be followed, and never adds to a blur that was warned of" {
   lettering = Lettering(message)
   solution = transport.solve(lettering.scatter(each(1, 16)), 1e-3, (_, _) => {})
   map = HeightMap.carve(solution.diagram, solution.sites(), 8, optics)
-  said = warnings(lettering, 50_000, optics).join("") + (steepness_warning(lettering, map) else "")
+  said = lettering_warnings(lettering, 50_000, optics).join("")
+    + (steepness_warning(lettering, map) else "")
   has_blur = said.contains("the sun blurs")
   if said.contains("fewer or shorter words") { expect lettering.letter_count() > 1 }
   if said.contains("nearer wall") { expect optics.distance_mm > 50.0 }

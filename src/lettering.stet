@@ -260,7 +260,7 @@ pub fn Lettering.letter_count(self) -> Int { @letters.size }
 pub fn Lettering.letter_height(self) -> F64 { F64(capital_height) * @scale }
 
 // Returns where a letter tries to put a point in a round, in its glyph's box. The places are those
-// of the R2 sequence, whose every stretch covers a square evenly. Its steps are the powers of the
+// of the R2 sequence, any run of which covers a square evenly. Its steps are the powers of the
 // plastic number's inverse, as 64-bit fractions.
 inline fn place_to_try(letter: Int, round: Int) -> Point {
   // Each letter starts at its own place in the sequence, so that their points don't line up.
@@ -270,18 +270,17 @@ inline fn place_to_try(letter: Int, round: Int) -> Point {
   font.box_low + fraction.times(font.box_high - font.box_low)
 }
 
-// A sheet is a letter's tries in this many rounds, as a bit for each that hit the ink. With n
-// letters, sheet s belongs to the letter `s % n`, and the sheets `s / n` of all letters are a
-// layer.
-const rounds_in_sheet = 64
+// A card scores a letter's tries in this many rounds, with a bit for each that hit the ink. With n
+// letters, card c belongs to the letter `c % n`, and the cards `c / n` of all letters are a layer.
+const rounds_on_card = 64
 
-simd fn Lettering.try_sheet(self, sheet: Int) -> u64 {
-  (layer, letter) = (sheet / @letters.size, sheet % @letters.size)
+simd fn Lettering.fill_card(self, card: Int) -> u64 {
+  (layer, letter) = (card / @letters.size, card % @letters.size)
   var hits: u64 = 0
-  for first in 0..rounds_in_sheet by font.lanes {
+  for first in 0..rounds_on_card by font.lanes {
     var x = [0.0; font.lanes], y = [0.0; font.lanes]
     for k in 0..font.lanes {
-      at = place_to_try(letter, layer * rounds_in_sheet + first + k)
+      at = place_to_try(letter, layer * rounds_on_card + first + k)
       (x[k], y[k]) = (at.x, at.y)
     }
 
@@ -291,30 +290,30 @@ simd fn Lettering.try_sheet(self, sheet: Int) -> u64 {
   hits
 }
 
-// Returns whole layers of sheets, which have the first `count` hits.
+// Returns whole layers of cards, which have the first `count` hits.
 fn Lettering.first_hits(self, count: Int) -> List<u64> {
   letters = @letters.size
-  var sheets = List<u64>(), hits = 0
+  var cards = List<u64>(), hits = 0
   while hits < count {
     // No letter covers half of its box, so this seldom tries more than it needs.
-    layers = (2 * (count - hits)).ceil_div(rounds_in_sheet * letters)
-    more = parallel.filled_by(layers * letters, i => @try_sheet(sheets.size + i))
-    hits += more.sum(sheet => sheet.count_ones())
-    sheets.append(more)
+    layers = (2 * (count - hits)).ceil_div(rounds_on_card * letters)
+    more = parallel.filled_by(layers * letters, i => @fill_card(cards.size + i))
+    hits += more.sum(card => card.count_ones())
+    cards.append(more)
   }
 
   // Take back the latest tries.
-  var number = sheets.size * rounds_in_sheet
+  var number = cards.size * rounds_on_card
   while hits > count {
     number -= 1
     (round, letter) = (number / letters, number % letters)
-    edit sheet = sheets[round / rounds_in_sheet * letters + letter]
-    bit = u64(1) << (round % rounds_in_sheet)
-    hits -= Int(sheet & bit != 0)
-    sheet &= ~bit
+    edit card = cards[round / rounds_on_card * letters + letter]
+    bit = u64(1) << (round % rounds_on_card)
+    hits -= Int(card & bit != 0)
+    card &= ~bit
   }
 
-  sheets
+  cards
 }
 
 // Returns `count` points that are spread evenly over the ink. In each round, every letter tries one
@@ -322,30 +321,30 @@ fn Lettering.first_hits(self, count: Int) -> List<u64> {
 pub fn Lettering.scatter(self, count: Size) -> List<Point> {
   claim result.size == count
 
-  sheets = @first_hits(count)
+  cards = @first_hits(count)
   var starts: List<Int> = [0]
-  for batch in sheets.chunks(sheets_in_batch) {
-    starts.push(starts[starts.size - 1] + batch.sum(sheet => sheet.count_ones()))
+  for batch in cards.chunks(cards_in_batch) {
+    starts.push(starts[starts.size - 1] + batch.sum(card => card.count_ones()))
   }
 
   var points = List.filled(count, vec2(0.0, 0.0))
   parallel.parts(edit points, starts, (batch, edit found) => {
-    @place_hits(batch * sheets_in_batch, sheets.chunk_up_to(batch, sheets_in_batch), edit found)
+    @place_hits(batch * cards_in_batch, cards.chunk_up_to(batch, cards_in_batch), edit found)
   })
 
   points
 }
 
-const sheets_in_batch = 256
+const cards_in_batch = 256
 
-// Sets `points` to the hits of the sheets from `first` on.
-fn Lettering.place_hits(self, first: Int, sheets: [u64], edit points: [Point]) {
+// Sets `points` to the hits of the cards from `first` on.
+fn Lettering.place_hits(self, first: Int, cards: [u64], edit points: [Point]) {
   var next = 0
-  for i, sheet in sheets {
+  for i, card in cards {
     (layer, letter) = ((first + i) / @letters.size, (first + i) % @letters.size)
-    var hits = sheet
+    var hits = card
     while hits != 0 {
-      at = place_to_try(letter, layer * rounds_in_sheet + hits.trailing_zeros())
+      at = place_to_try(letter, layer * rounds_on_card + hits.trailing_zeros())
       points[next] = (@letters[letter].origin() + at) * @scale
       next += 1
       hits &= hits - 1

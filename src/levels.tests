@@ -1,8 +1,8 @@
 import ./index
 import ./lettering { Lettering }
+import ./neighbors
 import ./newton { Effort, Goal }
 import ./samples
-import ./wrapping
 
 type Count = Int where 1 <= it <= 300
 
@@ -107,14 +107,14 @@ test "the search climbs to the highest plane from far away" {
   }
 }
 
-test "wrapping finds nearly every cell's neighbors, and the first pass finds the rest" {
+test "the hulls give nearly every cell's neighbors, and the first pass finds the rest" {
   fine = targets_for(each("Hi", "Congratulations"), 1000)
   coarse = coarsen(fine)
   solved = solved_roughly(coarse)
   guess = refine(coarse, solved, fine.points)
   sites = Sites { points: fine.points, weights: guess.weights }
   var diagram = Diagram.guess(1000, (first, size) => {
-    wrapping.guess_rings(solved.diagram, sites, guess.inside, first, size)
+    neighbors.guess_rings(solved.diagram, sites, guess.inside, first, size)
   }) else panic("a cell is empty")
 
   searched = Diagram.cut(fine.points, guess.weights)

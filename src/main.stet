@@ -123,7 +123,9 @@ fn run(options: Options) {
   }
 
   lettering = Lettering(options.message)
-  for warning in legibility.warnings(lettering, options.cells, options.optics()) { warn(warning) }
+  for warning in legibility.lettering_warnings(lettering, options.cells, options.optics()) {
+    warn(warning)
+  }
 
   (map, worst_error) = shape_tile(lettering, options)
   stock = options.stock(map)

@@ -44,21 +44,21 @@ simd fn count_strays(map: HeightMap, middles: [Middle], limit_mm: F64) -> Int {
   count
 }
 
-// Returns the percentage of patches whose ray strays. Each row is cut into equal stretches, and one
+// Returns the percentage of patches whose ray strays. Each row is cut into equal sections, and one
 // patch is tried in each, which on a small map is every patch.
 pub fn stray_percent(map: HeightMap, limit_mm: F64) -> F64 {
   patches = map.side - 1
-  stretches = min(patches, sample_size.ceil_div(patches))
+  sections = min(patches, sample_size.ceil_div(patches))
   strays = parallel.filled_by(patches, row => {
     (above, below) = (map.levels.chunk(row, map.side), map.levels.chunk(row + 1, map.side))
     var rng = random.stream(1, row)
-    var middles = List.filled(stretches, Middle { level: 0.0, rise_squared: 0.0 })
-    for stretch, edit middle in middles {
+    var middles = List.filled(sections, Middle { level: 0.0, rise_squared: 0.0 })
+    for section, edit middle in middles {
       // A regular grid could fall in step with a row of like letters.
-      column = if stretches == patches {
-        stretch
+      column = if sections == patches {
+        section
       } else {
-        (stretch * patches + rng.below(patches)) / stretches
+        (section * patches + rng.below(patches)) / sections
       }
 
       middle = Middle.between(above, below, column)
@@ -67,5 +67,5 @@ pub fn stray_percent(map: HeightMap, limit_mm: F64) -> F64 {
     count_strays(map, middles, limit_mm)
   })
 
-  F64(100 * strays.sum()) / F64(patches * stretches)
+  F64(100 * strays.sum()) / F64(patches * sections)
 }

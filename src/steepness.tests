@@ -54,7 +54,7 @@ test "a message's sample is within a percentage point of all its patches" {
 }
 
 test "the sample doesn't fall in step with stripes" {
-  // Every other patch is a cliff, and there are two patches to a stretch.
+  // Every other patch is a cliff, and there are two patches to a section.
   map = samples.map_of(513, List.filled_by(513 * 513, i => u16(i % 513 / 2 % 2 * 65535)), 1.0)
   expect stray_percent(map, 1.0).is_near(50.0, 1.0)
 }

@@ -20,9 +20,9 @@ pub inline fn Survey.place(self, column: Int, row: Int) -> Point {
   vec2(@coordinate(column), @coordinate(row))
 }
 
-// A place is in the cell of `owner`, and so is all that's below it, down to `floor`. There the cell
-// of `next` begins.
-data Stretch { owner: Int, floor: F64, next: Int }
+// One leg of the way down a column. A place is in the cell of `owner`, and so is all that's below
+// it, down to `floor`. There the cell of `next` begins.
+data Leg { owner: Int, floor: F64, next: Int }
 
 // No site's power at the place is huge or a NaN, and no site's number could be taken for a marker.
 spec fn Survey.is_usual(self, at: Point) -> Bool {
@@ -41,7 +41,7 @@ spec fn Survey.is_unbeaten(self, at: Point, site: Int, rivals: [u32]) -> Bool {
 }
 
 // Walks to the cell that holds a place, from any that isn't empty.
-inline fn Survey.locate(self, at: Point, from: Int) -> Stretch {
+inline fn Survey.locate(self, at: Point, from: Int) -> Leg {
   claim if @is_usual(at) { @is_unbeaten(at, result.owner, @diagram.ring(result.owner)) }
 
   var owner = from
@@ -49,20 +49,20 @@ inline fn Survey.locate(self, at: Point, from: Int) -> Stretch {
     ring = @diagram.short_ring(owner)
     var highest: u32 = 0
     for neighbor in ring { highest = max(highest, neighbor) }
-    stretch = if highest < @sites.points.size {
+    leg = if highest < @sites.points.size {
       @compare(at, owner, ring)
     } else {
       @compare_any(at, owner)
     }
 
-    if stretch.owner == owner { return stretch }
-    owner = stretch.owner
+    if leg.owner == owner { return leg }
+    owner = leg.owner
   }
 }
 
 // Compares a cell with some of its neighbors. If one has less power at the place, this returns that
 // one for the owner, and the rest means nothing.
-inline fn Survey.compare(self, at: Point, owner: Int, ring: Ring) -> Stretch {
+inline fn Survey.compare(self, at: Point, owner: Int, ring: Ring) -> Leg {
   claim if @is_usual(at) and result.owner == owner { @is_unbeaten(at, owner, ring) }
 
   (own_power, own_y) = (@sites.power(owner, at), @sites.points[owner].y)
@@ -88,11 +88,11 @@ inline fn Survey.compare(self, at: Point, owner: Int, ring: Ring) -> Stretch {
 
   prove if @is_usual(at) { own_power - own_power == 0.0 }
   if closer != 0 {
-    return Stretch { owner: ring[least_of(gaps)], floor: at.y, next: owner }
+    return Leg { owner: ring[least_of(gaps)], floor: at.y, next: owner }
   }
 
   soonest = least_of(drops)
-  Stretch { owner, floor: at.y - drops[soonest], next: ring[soonest] }
+  Leg { owner, floor: at.y - drops[soonest], next: ring[soonest] }
 }
 
 // Returns the position of the least, which has to be a number.
@@ -150,10 +150,10 @@ inline fn first_equal(values: [F64; slots], others: [F64; slots]) -> Int {
 }
 
 // The same for all the neighbors of a cell that touches the rim or has a long ring.
-fn Survey.compare_any(self, at: Point, owner: Int) -> Stretch {
+fn Survey.compare_any(self, at: Point, owner: Int) -> Leg {
   claim if @is_usual(at) and result.owner == owner { @is_unbeaten(at, owner, @diagram.ring(owner)) }
 
-  var best = Stretch { owner, floor: -F64.infinity(), next: owner }
+  var best = Leg { owner, floor: -F64.infinity(), next: owner }
   neighbors = @diagram.ring(owner)
   for part in 0..neighbors.size.ceil_div(slots) {
     invariant if @is_usual(at) {
@@ -166,9 +166,9 @@ fn Survey.compare_any(self, at: Point, owner: Int) -> Stretch {
       if neighbor < first_side { ring[k] = neighbor }
     }
 
-    stretch = @compare(at, owner, ring)
-    if stretch.owner != owner { return stretch }
-    if stretch.floor > best.floor { best = stretch }
+    leg = @compare(at, owner, ring)
+    if leg.owner != owner { return leg }
+    if leg.floor > best.floor { best = leg }
   }
 
   best
@@ -223,10 +223,10 @@ pub simd fn Descent.move_to(edit self, survey: Survey, row: Int) {
 
   for column in @pending[..count] {
     x = survey.coordinate(@first_column + column)
-    stretch = survey.locate(vec2(x, y), @nexts[column])
-    point = survey.sites.points[stretch.owner]
-    @bases[column] = (x - point.x) * (x - point.x) - survey.sites.weights[stretch.owner]
-    (@centers[column], @floors[column], @nexts[column]) = (point.y, stretch.floor, stretch.next)
+    leg = survey.locate(vec2(x, y), @nexts[column])
+    point = survey.sites.points[leg.owner]
+    @bases[column] = (x - point.x) * (x - point.x) - survey.sites.weights[leg.owner]
+    (@centers[column], @floors[column], @nexts[column]) = (point.y, leg.floor, leg.next)
   }
 
   (bases, centers) = (@bases[..@powers.size], @centers[..@powers.size])

@@ -6,8 +6,8 @@ import ./diagram { Diagram }
 import ./geometry { Point, Sites }
 import ./index
 import ./levels { Guess, Stretch, no_stretch }
+import ./neighbors
 import ./newton { Effort, Goal, Targets, Trial }
-import ./wrapping
 
 // So few cells are quick to solve from no weights at all.
 const coarsest_size = 32
@@ -200,7 +200,7 @@ fn blended(
     sites = Sites { points: targets.points, weights: guess.weights }
     rings = Diagram.guess(
       count,
-      (first, size) => wrapping.guess_rings(coarse, sites, guess.inside, first, size),
+      (first, size) => neighbors.guess_rings(coarse, sites, guess.inside, first, size),
     )
     trial = Trial.from_guess(targets, guess.weights, rings, edit effort)
     if (trial?.fit.smallest_area else 0.0) >= least_starting_area { return trial }

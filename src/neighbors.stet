@@ -2,7 +2,7 @@
 // k-d tree. A ring from here may lack a neighbor, which the first pass then finds.
 //
 // Seen from a place inside a cell, divide each rival's normal by its border's distance. The cell's
-// neighbors are the corners of those points' convex hull, which gift wrapping finds in order.
+// neighbors are the corners of those points' convex hull, which Jarvis's march finds in order.
 import vectors { Vec2 }
 import ./diagram { Diagram }
 import ./geometry { Point, Polygon, Sites }
@@ -38,11 +38,11 @@ pub fn guess_rings(
       }
     }
 
-    wrapped = wrap(sites, inside, start, end, rivals, edit spokes)
+    hulls = find_hulls(sites, inside, start, end, rivals, edit spokes)
     for site in start..end {
-      if wrapped.is_closed[site - start] != 0 {
+      if hulls.is_closed[site - start] != 0 {
         var ring = [u32(0); slots]
-        for slot in 0..slots { ring[slot] = wrapped.rings[slot][site - start] }
+        for slot in 0..slots { ring[slot] = hulls.rings[slot][site - start] }
         rings.set_short(site - first, ring)
         continue
       }
@@ -64,17 +64,17 @@ pub fn guess_rings(
 }
 
 // A lane's ring is only valid if it closed.
-type Wrapped { rings: [[u32; lanes]; slots], is_closed: [u32; lanes] }
+type Hulls { rings: [[u32; lanes]; slots], is_closed: [u32; lanes] }
 
-// Wraps the cells of the sites in `start..end`. `spokes` is scratch space.
-simd fn wrap(
+// Finds the hull for each of the sites in `start..end`. `spokes` is scratch space.
+simd fn find_hulls(
   sites: Sites,
   inside: [Vec2<F32>],
   start: Int,
   end: Int,
   rivals: [u32],
   edit spokes: List<Spokes>,
-) -> Wrapped {
+) -> Hulls {
   // Everything is measured from the first site, so that an F32 has enough digits.
   origin = inside[start].to_f64()
   var own_x = [F32(0); lanes], own_y = [F32(0); lanes], own_lift = [F32(0); lanes]
@@ -108,39 +108,35 @@ simd fn wrap(
 
   // The longest spoke is on the hull. From each corner, the next is the one that's farthest right.
   spokes[rivals.size] = no_spokes
-  var wrapped = Wrapped { rings: [longest.rival; slots], is_closed: [0; lanes] }, corner = longest
+  var hulls = Hulls { rings: [longest.rival; slots], is_closed: [0; lanes] }, corner = longest
   for slot in 1..=slots {
     next = next_corner(spokes[..rivals.size + 1], corner)
     var open: u32 = 0
     for k in 0..lanes {
-      is_sound[k] = if (wrapped.is_closed[k] == 0) & (next.rival[k] == nobody) {
+      is_sound[k] = if (hulls.is_closed[k] == 0) & (next.rival[k] == nobody) {
         0
       } else {
         is_sound[k]
       }
 
-      wrapped.is_closed[k] = if next.rival[k] == longest.rival[k] {
+      hulls.is_closed[k] = if next.rival[k] == longest.rival[k] {
         is_sound[k]
       } else {
-        wrapped.is_closed[k]
+        hulls.is_closed[k]
       }
 
-      open |= is_sound[k] & ~wrapped.is_closed[k] & u32(k < end - start)
+      open |= is_sound[k] & ~hulls.is_closed[k] & u32(k < end - start)
     }
 
     if open == 0 or slot == slots { break }
     for k in 0..lanes {
-      wrapped.rings[slot][k] = if wrapped.is_closed[k] == 0 {
-        next.rival[k]
-      } else {
-        longest.rival[k]
-      }
+      hulls.rings[slot][k] = if hulls.is_closed[k] == 0 { next.rival[k] } else { longest.rival[k] }
     }
 
     corner = next
   }
 
-  wrapped
+  hulls
 }
 
 // A rival's border with the site `start`, with its limit measured from `origin`.
