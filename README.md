@@ -80,7 +80,7 @@ and 4 if the tile doesn't fit the wall or the stock.
    poor to start from, or its steps stall, it starts again from a slower, careful guess.
 4. Plain code measures each cell again, and checks that it meets its neighbours (`audit`).
 5. Each cell becomes a shallow lens that's focused on its point, for small angles (`survey`,
-   `relief`). Sixteen rays go through each patch of the map to the wall (`rays`, `preview`).
+   `relief`). Sixteen rays go through each quad of the map to the wall (`rays`, `preview`).
 6. A sheet is chosen, if there's a list (`shelf`). The relief is checked against the wall and the
    stock (`fit`), and the slopes against Snell's law (`steepness`). The solid is written a triangle
    at a time (`mesh`, `solid`).
@@ -153,7 +153,7 @@ just one.
   runs at once or a move of the folder. It may be left empty. The same goes for tile.stl, which may
   also be missing. Following links, and noticing that the folder has moved, are only tested too.
 - The heights, the preview and the warnings follow the size, the distance and the index. The share
-  of stray light is within a percentage point of what a plain tracer finds in every patch.
+  of stray light is within a percentage point of what a plain tracer finds in every quad.
 - At 4096 pixels and the default cells, a run stays under 300 MB, with up to 131,000 characters.
 - The solver converges, and is quick enough at 50,000 cells and at a million. That includes a
   million cells from a spoiled guess. It keeps every point, though it reorders them.

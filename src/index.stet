@@ -83,15 +83,15 @@ fn Bound.of(sites: [Site]) -> Bound {
 // twice as many parts, so those for the powers of two form a tree.
 pub inline fn run_start(run: Int, parts: Int, count: Int) -> Int { run * count / parts }
 
-// Orders the points so that each run of that tree is a compact patch, down to runs of four. An
+// Orders the points so that each run of that tree is a compact cluster, down to runs of four. An
 // index is right in any order, but only quick in one like this.
 pub fn arrange(edit points: [Point]) {
   count = points.size
   for depth in 0..=shared_depth {
     starts = List.filled_by((1 << depth) + 1, run => run_start(run, 1 << depth, count))
-    parallel.parts(edit points, starts, (run, edit patch) => {
-      var spare = List.filled(patch.size, vec2(0.0, 0.0))
-      split(edit patch, run, depth, count, depth == shared_depth, edit spare)
+    parallel.parts(edit points, starts, (run, edit cluster) => {
+      var spare = List.filled(cluster.size, vec2(0.0, 0.0))
+      split(edit cluster, run, depth, count, depth == shared_depth, edit spare)
     })
   }
 }
@@ -101,7 +101,7 @@ const shared_depth = 5
 
 // Splits a run across its longer side, and if `is_whole`, all the runs below it too.
 fn split(
-  edit patch: [Point],
+  edit cluster: [Point],
   run: Int,
   depth: Int,
   count: Int,
@@ -110,16 +110,16 @@ fn split(
 ) {
   if count <= 4 << depth { return }
   middle = (((2 * run + 1) * count) >> (depth + 1)) - ((run * count) >> depth)
-  (low, high) = box_around(patch, point => point, every_nth: 1 + patch.size / 256)
+  (low, high) = box_around(cluster, point => point, every_nth: 1 + cluster.size / 256)
   if high.x - low.x > high.y - low.y {
-    select(edit patch, middle, low.x, high.x, edit spare, point => point.x)
+    select(edit cluster, middle, low.x, high.x, edit spare, point => point.x)
   } else {
-    select(edit patch, middle, low.y, high.y, edit spare, point => point.y)
+    select(edit cluster, middle, low.y, high.y, edit spare, point => point.y)
   }
 
   if is_whole {
-    split(edit patch[..middle], 2 * run, depth + 1, count, is_whole, edit spare)
-    split(edit patch[middle..], 2 * run + 1, depth + 1, count, is_whole, edit spare)
+    split(edit cluster[..middle], 2 * run, depth + 1, count, is_whole, edit spare)
+    split(edit cluster[middle..], 2 * run + 1, depth + 1, count, is_whole, edit spare)
   }
 }
 

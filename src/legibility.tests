@@ -58,7 +58,7 @@ test "unless there's a warning, the faintest sign among the boldest gets light" 
   expect lettering.scatter(cells).any(point => point.x / unit > 5.0 * F64(length) - 1.0)
 }
 
-// A flat map with a cliff down its first column of patches.
+// A flat map with a cliff down its first column of quads.
 fn cliff(side: Int) -> HeightMap {
   samples.map_of(
     side,

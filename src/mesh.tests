@@ -1,15 +1,15 @@
 test "each edge is used once in each direction, and each pixel is a corner" {
-  patches = each(1..=6)
+  quads = each(1..=6)
   var edges = Set<(Corner, Corner)>()
-  for number in 0..triangle_count(patches) {
-    corners = Triangle.numbered(number, patches).corners(patches)
+  for number in 0..triangle_count(quads) {
+    corners = Triangle.numbered(number, quads).corners(quads)
     for k in 0..3 { edges.add((corners[k], corners[(k + 1) % 3])) }
   }
 
-  expect edges.size == 3 * triangle_count(patches)
+  expect edges.size == 3 * triangle_count(quads)
   for (from, to) in edges { expect edges.has((to, from)) }
-  for x in 0..=patches {
-    for y in 0..=patches { expect edges.any(edge => edge.0 == :shaped(x, y)) }
+  for x in 0..=quads {
+    for y in 0..=quads { expect edges.any(edge => edge.0 == :shaped(x, y)) }
   }
 }
 

@@ -8,7 +8,7 @@ import ./relief { HeightMap }
 const view_in_tiles = 1.3
 const sun_radius = 0.00465
 const sun_samples = 128
-const rays_per_patch = 16
+const rays_per_quad = 16
 
 // Space is in millimetres. x and y are as the wall's reader sees them, and z runs toward the wall
 // from the lowest point of the shaped face.
@@ -34,7 +34,7 @@ fn refract(ray: Direction, normal: Direction, ratio: F64) -> Direction? {
   ray * ratio + normal * (out_squared.sqrt() - ratio * cosine)
 }
 
-// Follows a ray from inside the tile to the wall. It leaves through the patch between four samples,
+// Follows a ray from inside the tile to the wall. It leaves through the quad between four samples,
 // at the fractions `within` of the way across it and down it.
 pub fn landing(map: HeightMap, column: Int, row: Int, within: Point, ray: Direction) -> Point? {
   (top_left, top_right) = (map.height_mm(column, row), map.height_mm(column + 1, row))
@@ -61,7 +61,7 @@ pub fn count_rays(map: HeightMap) -> List<u32> {
   counts
 }
 
-// Lists the pixel of each ray that gets through a row of patches and lands on the picture.
+// Lists the pixel of each ray that gets through a row of quads and lands on the picture.
 pub fn pixels_lit_by(map: HeightMap, row: Int) -> List<Int> {
   inside = sunbeams().map(beam => {
     refract(beam, vec3(0.0, 0.0, 1.0), 1.0 / map.optics.index) else panic("light can always enter")
@@ -69,7 +69,7 @@ pub fn pixels_lit_by(map: HeightMap, row: Int) -> List<Int> {
 
   var pixels = List<Int>(), rng = random.stream(0, row)
   for column in 0..map.side - 1 {
-    for _ in 0..rays_per_patch {
+    for _ in 0..rays_per_quad {
       within = vec2(rng.float(), rng.float())
       spot = landing(map, column, row, within, inside[rng.below(sun_samples)]) else continue
       if pixel_at(map, spot) is some(pixel) { pixels.push(pixel) }
@@ -93,7 +93,7 @@ pub fn light_on_wall(map: HeightMap) -> List<F64> {
   view_mm = view_in_tiles * tile_mm
   counts = count_rays(map)
   pixel_mm = view_mm / F64(side)
-  ray_light = (tile_mm / F64(side - 1) / pixel_mm).powi(2) / F64(rays_per_patch)
+  ray_light = (tile_mm / F64(side - 1) / pixel_mm).powi(2) / F64(rays_per_quad)
   shifts = sunbeams().map(beam => beam.xy() * (map.optics.distance_mm / beam.z))
   List.filled_by(side * side, pixel => {
     corner = vec2(F64(pixel % side), F64(side - 1 - pixel / side))

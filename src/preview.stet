@@ -4,7 +4,7 @@ import parallel
 import ./approximate
 import ./optics { Optics }
 import ./png { Color }
-import ./rays { Hits, rays_per_patch, sun_samples, view_mm }
+import ./rays { Hits, rays_per_quad, sun_samples, view_mm }
 import ./relief { HeightMap }
 
 const rows_in_band = 16
@@ -46,7 +46,7 @@ fn Wall.new(map: HeightMap) -> Wall {
   Wall {
     hits: Hits.trace(map),
     ray_light: (optics.size_mm / F64(side - 1) / (view_mm(optics) / F64(side))).powi(2)
-      / F64(rays_per_patch),
+      / F64(rays_per_quad),
     beside_rows: beams_beside(side, optics, shifts.map(shift => shift.y)).reversed(),
     open_sun: beside_columns.map(beams => share_of_sun(beams, [0, 0])),
     beside_columns,

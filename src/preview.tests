@@ -111,7 +111,7 @@ fn expect_plain_picture(map: HeightMap) {
     expect (Int(fast_shades[pixel]) - Int(plain_shades[pixel])).abs() <= 1
   }
 
-  expect differences <= 2.0 + 2.0 * F64(rays_per_patch * (map.side - 1).pow(2)) / 10_000.0
+  expect differences <= 2.0 + 2.0 * F64(rays_per_quad * (map.side - 1).pow(2)) / 10_000.0
 }
 
 type SmallSide = Int where 2 <= it <= 36

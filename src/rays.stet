@@ -2,7 +2,7 @@
 // knows nothing of the cells or the message, and uses Snell's law in full.
 //
 // Space is in millimetres. x and y are as the wall's reader sees them, and z runs toward the wall
-// from the lowest point of the shaped face. A patch is the square between four samples of the map.
+// from the lowest point of the shaped face. A quad is the square between four samples of the map.
 import math { pi }
 import parallel
 import random
@@ -21,9 +21,9 @@ const sun_radius = 0.00465
 pub fn blur_mm(optics: Optics) -> F64 { 2.0 * sun_radius * optics.distance_mm }
 
 pub const sun_samples = 128
-pub const rays_per_patch = 16
+pub const rays_per_quad = 16
 
-// This many rows of patches are traced side by side, one in each lane of a vector.
+// This many rows of quads are traced side by side, one in each lane of a vector.
 const lanes = 16
 
 type Lanes = [F32; lanes]
@@ -114,7 +114,7 @@ spec fn total_at(counts: [u16], carries: [u32], pixel: u32) -> Int {
 spec fn rays_at(rays: [Pixels], pixel: u32) -> Int { rays.sum(pixels => pixels.count_of(pixel)) }
 
 fn Tally.add(edit self, rays: [Pixels]) {
-  require rays.size <= rays_per_patch
+  require rays.size <= rays_per_quad
 
   // Each ray is counted once, on its own pixel, however many have landed there.
   claim every pixel: u32 {
@@ -137,7 +137,7 @@ spec fn shows_every_carry(counts: [u16], bits: u16, rays: [Pixels]) -> Bool {
 
 // Returns all the bits of the counts that it changed.
 inline fn count_rays(rays: [Pixels], edit counts: [u16]) -> u16 {
-  proved require rays.size <= rays_per_patch, every count in counts { count < carry }
+  proved require rays.size <= rays_per_quad, every count in counts { count < carry }
   claim every at: u32 {
     count_at(counts, at) == count_at(old counts, at) + rays_at(rays, at)
   }
@@ -198,7 +198,7 @@ fn batches_for(optics: Optics) -> Int {
   if blur_mm(optics) < view_mm(optics) / 4.0 { 8 } else { 4 }
 }
 
-// Each row of patches has its own random numbers, and the counts are integers, so the threads can't
+// Each row of quads has its own random numbers, and the counts are integers, so the threads can't
 // change the result.
 pub fn Hits.trace(map: HeightMap) -> Hits {
   (beams, strips) = (packed_beams(), (map.side - 1).ceil_div(lanes))
@@ -243,19 +243,19 @@ fn Scales.of(map: HeightMap) -> Scales {
   }
 }
 
-// A column of a strip's patches. The level at (u, v) within one is
+// A column of a strip's quads. The level at (u, v) within one is
 // corner + along_top * u + along_left * v + twist * u * v. Its corner is at (x, y).
-type Patches { corner: Lanes, along_top: Lanes, along_left: Lanes, twist: Lanes, x: F32, y: Lanes }
+type Quads { corner: Lanes, along_top: Lanes, along_left: Lanes, twist: Lanes, x: F32, y: Lanes }
 
-// The rays of one column of a strip's patches, as they're worked on. Each has a place in its patch,
+// The rays of one column of a strip's quads, as they're worked on. Each has a place in its quad,
 // a random byte, the beam that the byte chooses, and then a pixel.
 type Volley {
-  across: [Lanes; rays_per_patch] = [[0.0; lanes]; rays_per_patch],
-  down: [Lanes; rays_per_patch] = [[0.0; lanes]; rays_per_patch],
-  beams: [[u64; lanes]; rays_per_patch] = [[0; lanes]; rays_per_patch],
+  across: [Lanes; rays_per_quad] = [[0.0; lanes]; rays_per_quad],
+  down: [Lanes; rays_per_quad] = [[0.0; lanes]; rays_per_quad],
+  beams: [[u64; lanes]; rays_per_quad] = [[0; lanes]; rays_per_quad],
   // These are lists so that the loops over them aren't unrolled, which makes them slower.
-  bytes: List<[u8; lanes]> = List.filled(rays_per_patch, [u8(0); lanes]),
-  pixels: List<Pixels> = List.filled(rays_per_patch, [u32(0); lanes]),
+  bytes: List<[u8; lanes]> = List.filled(rays_per_quad, [u8(0); lanes]),
+  pixels: List<Pixels> = List.filled(rays_per_quad, [u32(0); lanes]),
 }
 
 // The least and the most of each lane's pixels so far.
@@ -286,7 +286,7 @@ fn trace_strip(map: HeightMap, beams: [u64; 256], first_row: Int, edit tally: Ta
 
 simd fn Volley.draw(edit self, edit generators: Generators) {
   var state = copy generators
-  for ray in 0..rays_per_patch {
+  for ray in 0..rays_per_quad {
     @across[ray] = state.fractions()
     @down[ray] = state.fractions()
     drawn = state.next()
@@ -312,7 +312,7 @@ simd fn Volley.trace(
   edge = right_edge
   zeros = [F32(0); lanes]
   x = F32(scales.side + 2) - scales.margin - F32(column) * scales.pitch
-  var patches = Patches {
+  var quads = Quads {
     corner: zeros,
     along_top: zeros,
     along_left: zeros,
@@ -322,14 +322,14 @@ simd fn Volley.trace(
   }
 
   for k in 0..lanes {
-    patches.corner[k] = left_edge[k]
-    patches.along_top[k] = right_edge[k] - left_edge[k]
-    patches.along_left[k] = left_edge[k + 1] - left_edge[k]
-    patches.twist[k] = right_edge[k + 1] - left_edge[k + 1] - patches.along_top[k]
+    quads.corner[k] = left_edge[k]
+    quads.along_top[k] = right_edge[k] - left_edge[k]
+    quads.along_left[k] = left_edge[k + 1] - left_edge[k]
+    quads.twist[k] = right_edge[k + 1] - left_edge[k + 1] - quads.along_top[k]
 
     // Lanes past the map's last row send their rays to the border.
     row = i32(first_row) + i32(k)
-    patches.y[k] = if row < i32(scales.side) - 1 {
+    quads.y[k] = if row < i32(scales.side) - 1 {
       scales.margin + F32(row) * scales.pitch
     } else {
       F32.infinity()
@@ -337,8 +337,8 @@ simd fn Volley.trace(
   }
 
   var first = spread.first, last = spread.last
-  for ray in 0..rays_per_patch {
-    landed = land(scales, patches, @across[ray], @down[ray], @beams[ray])
+  for ray in 0..rays_per_quad {
+    landed = land(scales, quads, @across[ray], @down[ray], @beams[ray])
     @pixels[ray] = landed
     for k in 0..lanes {
       (first[k], last[k]) = (min(first[k], landed[k]), max(last[k], landed[k]))
@@ -348,21 +348,15 @@ simd fn Volley.trace(
   spread = Spread { first, last }
 }
 
-// Follows a ray from inside each patch to its pixel.
-inline fn land(
-  scales: Scales,
-  patches: Patches,
-  across: Lanes,
-  down: Lanes,
-  beams: [u64],
-) -> Pixels {
+// Follows a ray from inside each quad to its pixel.
+inline fn land(scales: Scales, quads: Quads, across: Lanes, down: Lanes, beams: [u64]) -> Pixels {
   (index, stride) = (scales.index, u32(row_stride(scales.side)))
   var pixels = [u32(0); lanes]
   for k in 0..lanes {
     (u, v) = (across[k], down[k])
-    rise_x = patches.twist[k].mul_add(v, patches.along_top[k])
-    rise_y = patches.twist[k].mul_add(u, patches.along_left[k])
-    height = rise_y.mul_add(v, patches.along_top[k].mul_add(u, patches.corner[k]))
+    rise_x = quads.twist[k].mul_add(v, quads.along_top[k])
+    rise_y = quads.twist[k].mul_add(u, quads.along_left[k])
+    height = rise_y.mul_add(v, quads.along_top[k].mul_add(u, quads.corner[k]))
 
     // This is Snell's law for the normal (nx, ny, 1), scaled so that it needn't be a unit vector.
     // The beam's z is the root of index² - bx² - by², to within a billionth.
@@ -375,10 +369,8 @@ inline fn land(
     // A ray that's reflected gets a NaN here. That puts it on the border, with those that miss.
     bend = cosine.mul_add(cosine, normal_squared * (1.0 - index * index)).sqrt() - cosine
     travel = height.mul_add(-scales.level, scales.distance) / bz.mul_add(normal_squared, bend)
-    x = bx.mul_add(normal_squared, nx * bend).mul_add(travel, u.mul_add(-scales.pitch, patches.x))
-    y = by
-      .mul_add(normal_squared, ny * bend)
-      .mul_add(-travel, v.mul_add(scales.pitch, patches.y[k]))
+    x = bx.mul_add(normal_squared, nx * bend).mul_add(travel, u.mul_add(-scales.pitch, quads.x))
+    y = by.mul_add(normal_squared, ny * bend).mul_add(-travel, v.mul_add(scales.pitch, quads.y[k]))
     pixels[k] = pixel_for(y, scales.side) *% stride +% pixel_for(x, scales.side)
   }
 
@@ -390,7 +382,7 @@ inline fn pixel_for(place: F32, side: Side) -> u32 {
   u32((if place < border { place } else { border }).to_int_clamped(0, 4097))
 }
 
-// The levels down one side of a column of patches.
+// The levels down one side of a column of quads.
 type Edge = [F32; lanes + 1]
 
 // Lanes past the map's last row repeat it.

@@ -13,7 +13,7 @@ test "each lane draws its own row's numbers" (first_row: u16) {
 test "a pixel can count more rays than fit in 16 bits" {
   var tally = Tally { ..Tally(2), first_lit: 0, last_lit: 999 }
   for _ in 0..500 {
-    tally.add([[u32(2 * row_stride(2) + 2); lanes]; rays_per_patch])
+    tally.add([[u32(2 * row_stride(2) + 2); lanes]; rays_per_quad])
   }
 
   hits = Hits { side: 2, tallies: [tally] }

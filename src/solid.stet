@@ -26,12 +26,12 @@ fn Solid.place(self, corner: Corner) -> Vec3<F32> {
       and (F64(result.z) - (@thickness_mm - darkness * @map.depth_mm)).abs() <= 0.0005
   }
 
-  (size_mm, patches) = (@map.optics.size_mm, @map.side - 1)
-  pitch = size_mm / F64(patches)
+  (size_mm, quads) = (@map.optics.size_mm, @map.side - 1)
+  pitch = size_mm / F64(quads)
   exact = match corner {
     // The map's rows run down.
     :shaped(x, y) =>
-      vec3(F64(x) * pitch, F64(y) * pitch, @black_mm() + @map.height_mm(x, patches - y))
+      vec3(F64(x) * pitch, F64(y) * pitch, @black_mm() + @map.height_mm(x, quads - y))
     :flat(x, y) => vec3(F64(x) * pitch, F64(y) * pitch, 0.0)
     :middle => vec3(size_mm / 2.0, size_mm / 2.0, 0.0)
   }
@@ -65,8 +65,8 @@ pub fn Solid.write<E>(self, add: fn([u8]) fails E) {
     Solid.record.calls.size == mesh.triangle_count(@map.side - 1)
   }
 
-  patches = @map.side - 1
-  count = mesh.triangle_count(patches)
+  quads = @map.side - 1
+  count = mesh.triangle_count(quads)
   add(concat([title.pad_end(title_size), u32(count).le_bytes()]))
-  for number in 0..count { add(@record(Triangle.numbered(number, patches))) }
+  for number in 0..count { add(@record(Triangle.numbered(number, quads))) }
 }

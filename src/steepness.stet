@@ -1,14 +1,15 @@
 // Measures how much light misses its aim because the map's slopes are too steep for small angles.
+// A quad is the square between four of its samples.
 import parallel
 import random
 import ./optics { Optics }
 import ./relief { HeightMap, top_level }
 
-// By Hoeffding's inequality, this many random patches miss the true share by a percentage point for
+// By Hoeffding's inequality, this many random quads miss the true share by a percentage point for
 // under five maps in a million.
 const sample_size = 65_536
 
-// The middle of a patch, in the map's levels. `rise_squared` is for a step of one pixel uphill.
+// The middle of a quad, in the map's levels. `rise_squared` is for a step of one pixel uphill.
 type Middle { level: F64, rise_squared: F64 }
 
 inline fn Middle.between(above: [u16], below: [u16], column: Int) -> Middle {
@@ -44,21 +45,21 @@ simd fn count_strays(map: HeightMap, middles: [Middle], limit_mm: F64) -> Int {
   count
 }
 
-// Returns the percentage of patches whose ray strays. Each row is cut into equal sections, and one
-// patch is tried in each, which on a small map is every patch.
+// Returns the percentage of quads whose ray strays. Each row is cut into equal sections, and one
+// quad is tried in each, which on a small map is every quad.
 pub fn stray_percent(map: HeightMap, limit_mm: F64) -> F64 {
-  patches = map.side - 1
-  sections = min(patches, sample_size.ceil_div(patches))
-  strays = parallel.filled_by(patches, row => {
+  quads = map.side - 1
+  sections = min(quads, sample_size.ceil_div(quads))
+  strays = parallel.filled_by(quads, row => {
     (above, below) = (map.levels.chunk(row, map.side), map.levels.chunk(row + 1, map.side))
     var rng = random.stream(1, row)
     var middles = List.filled(sections, Middle { level: 0.0, rise_squared: 0.0 })
     for section, edit middle in middles {
       // A regular grid could fall in step with a row of like letters.
-      column = if sections == patches {
+      column = if sections == quads {
         section
       } else {
-        (section * patches + rng.below(patches)) / sections
+        (section * quads + rng.below(quads)) / sections
       }
 
       middle = Middle.between(above, below, column)
@@ -67,5 +68,5 @@ pub fn stray_percent(map: HeightMap, limit_mm: F64) -> F64 {
     count_strays(map, middles, limit_mm)
   })
 
-  F64(100 * strays.sum()) / F64(patches * sections)
+  F64(100 * strays.sum()) / F64(quads * sections)
 }

@@ -5,14 +5,14 @@ import ./plain_preview
 import ./samples
 import ./transport
 
-// Follows every patch's ray in three dimensions, by the plain tracer.
+// Follows every quad's ray in three dimensions, by the plain tracer.
 fn plain_percent(map: HeightMap, limit_mm: F64) -> F64 {
   Optics { size_mm, distance_mm, index } = map.optics
-  (patches, middle) = (map.side - 1, vec2(0.5, 0.5))
-  pitch = size_mm / F64(patches)
+  (quads, middle) = (map.side - 1, vec2(0.5, 0.5))
+  pitch = size_mm / F64(quads)
   var strays = 0
-  for row in 0..patches {
-    for column in 0..patches {
+  for row in 0..quads {
+    for column in 0..quads {
       (a, b) = (map.height_mm(column, row), map.height_mm(column + 1, row))
       (c, d) = (map.height_mm(column, row + 1), map.height_mm(column + 1, row + 1))
       slope = vec2(a + c - b - d, a + b - c - d) / (2.0 * pitch)
@@ -23,7 +23,7 @@ fn plain_percent(map: HeightMap, limit_mm: F64) -> F64 {
     }
   }
 
-  F64(100 * strays) / F64(patches * patches)
+  F64(100 * strays) / F64(quads * quads)
 }
 
 type SmallSide = Int where 2 <= it <= 30
@@ -42,7 +42,7 @@ test "on a small map, the strays are those that the plain tracer finds" (
   expect stray_percent(map, limit_mm) == plain_percent(map, limit_mm)
 }
 
-test "a message's sample is within a percentage point of all its patches" {
+test "a message's sample is within a percentage point of all its quads" {
   lettering = Lettering(each("Love", "IIIIIIIIIIIIIIII"))
   solution = transport.solve(lettering.scatter(400), 1e-3, (_, _) => {})
   optics = Optics { ..default_optics, distance_mm: 100.0 }
@@ -54,7 +54,7 @@ test "a message's sample is within a percentage point of all its patches" {
 }
 
 test "the sample doesn't fall in step with stripes" {
-  // Every other patch is a cliff, and there are two patches to a section.
+  // Every other quad is a cliff, and there are two quads to a section.
   map = samples.map_of(513, List.filled_by(513 * 513, i => u16(i % 513 / 2 % 2 * 65535)), 1.0)
   expect stray_percent(map, 1.0).is_near(50.0, 1.0)
 }
