@@ -1,11 +1,11 @@
 // Says when a tile can't be made or used, because its relief is too high.
-import ./optics { Optics }
+import ./optics { Optics, farthest_wall_mm, nearest_wall_mm }
 import ./relief
 import ./solid { Thickness }
 
 // `least_thickness_mm` may be more than any Thickness.
 pub data ThinStock { relief_mm: F64, least_thickness_mm: F64, least_distance_mm: WholeDistance? }
-pub type WholeDistance = Int where 50 <= it <= 5000
+pub type WholeDistance = Int where nearest_wall_mm <= it <= farthest_wall_mm
 
 pub type Misfit = touches_wall(relief_mm: F64) | too_thin(ThinStock)
 
@@ -30,11 +30,13 @@ pub fn moved_to(optics: Optics, distance: WholeDistance) -> Optics {
 // This works each relief out afresh, since scaling one that's rounded could miss by a millimetre.
 fn least_distance(power_range: F64, optics: Optics, thickness_mm: Thickness) -> WholeDistance? {
   claim if result is some(least) { fits(power_range, moved_to(optics, least), thickness_mm) }
+
+  // The claim has its own numbers, so that a slip in the limits can't change it too.
   claim every nearer in 50..(result else 5001) {
     not fits(power_range, moved_to(optics, nearer), thickness_mm)
   }
 
-  for distance in 50..=5000 {
+  for distance in nearest_wall_mm..=farthest_wall_mm {
     if fits(power_range, moved_to(optics, distance), thickness_mm) { return distance }
   }
 

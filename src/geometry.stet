@@ -111,7 +111,8 @@ pub fn Polygon.enclose(edit self, edit borders: List<Border>) {
   for border in borders { @cut(border.normal, border.limit, border.neighbor) }
 }
 
-const lanes = 8
+// Nearly every cell has at most this many edges.
+pub const lanes = 8
 
 // This is `enclose` for the usual cell, with an edge in each lane of a vector. It takes a site's
 // first `count` neighbors, and the rest of `ring` has to repeat the first. It returns false, and

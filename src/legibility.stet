@@ -25,14 +25,14 @@ pub fn is_blurred(lettering: Lettering, optics: Optics) -> Bool {
 
 fn blur_advice(lettering: Lettering, optics: Optics) -> Str {
   if lettering.letter_count() == 1 { return "Try a nearer wall." }
-  if optics.distance_mm == nearest_wall_mm { return "Try fewer or shorter words." }
+  if optics.distance_mm == F64(nearest_wall_mm) { return "Try fewer or shorter words." }
   "Try fewer or shorter words, or a nearer wall."
 }
 
 // A farther wall or a smaller tile would blur the letters more.
 fn steepness_advice(lettering: Lettering, optics: Optics) -> Str {
   if is_blurred(lettering, optics) { return "Try fewer or shorter words." }
-  if optics.distance_mm == farthest_wall_mm { return "Try a smaller tile, with --size." }
+  if optics.distance_mm == F64(farthest_wall_mm) { return "Try a smaller tile, with --size." }
   "Try a farther wall, with --distance."
 }
 

@@ -1,8 +1,9 @@
 // How the solid's triangles join, whatever its heights are. A quad is the square between four
 // pixels, and the tile has `quads` of them each way. Seen from above, x counts pixels to the right,
 // and y counts them upward.
+import ./relief { max_side }
 
-pub type Quads = Int where 1 <= it <= 4095
+pub type Quads = Int where 1 <= it <= max_side - 1
 
 // A pixel on the shaped face, the place under one on the flat face, or the flat face's middle.
 pub type Corner = shaped(x: Int, y: Int) | flat(x: Int, y: Int) | middle

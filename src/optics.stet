@@ -1,10 +1,14 @@
 // The tile's size and material, and how far it is from the wall. None of them changes the cells.
 
-pub const nearest_wall_mm = 50.0
-pub const farthest_wall_mm = 5000.0
+// These are whole numbers, so that an error can suggest either one.
+pub const nearest_wall_mm = 50
+pub const farthest_wall_mm = 5000
 
 pub type TileSize = F64 where 20.0 <= it <= 1000.0, "has to be from 20 to 1000"
-pub type Distance = F64 where nearest_wall_mm <= it <= farthest_wall_mm, "has to be from 50 to 5000"
+
+pub type Distance = F64
+  where F64(nearest_wall_mm) <= it <= F64(farthest_wall_mm), "has to be from 50 to 5000"
+
 pub type RefractiveIndex = F64 where 1.3 <= it <= 2.0, "has to be from 1.3 to 2"
 
 // The distance is from the lowest point of the shaped face.

@@ -1,6 +1,8 @@
 // These tests run the real main on a simulated machine.
 import server/scenarios { run_command }
 import ./main { files_in, make_tile, small, tiny, with_tool }
+import ./optics { farthest_wall_mm, nearest_wall_mm }
+import ./solid { thickest_stock_mm, thinnest_stock_mm }
 
 // What each option takes.
 
@@ -32,6 +34,18 @@ test "a measurement takes both ends of its range, and is refused by name outside
       result = run_command("{command} {value}")
       expect result.exit_code == 2 and result.stdout == "" and result.stderr.contains(option)
     }
+  })
+}
+
+// A comment or a `where`'s message can't use a constant, so they spell the limits out.
+test "the help and the errors give the limits that have names" with scenarios {
+  with_tool(() => {
+    (option, range) = each(
+      ("--distance", "from {nearest_wall_mm} to {farthest_wall_mm}"),
+      ("--thickness", "from {thinnest_stock_mm} to {thickest_stock_mm}"),
+    )
+    expect run_command("--help").stdout.words().list().join(" ").contains("{range} ")
+    expect run_command("Hi {option} 0").stderr.contains("{range} (see --help)")
   })
 }
 

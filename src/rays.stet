@@ -9,7 +9,7 @@ import random
 import vectors { vec2 }
 import ./geometry { Point }
 import ./optics { Optics }
-import ./relief { HeightMap, Side, top_level }
+import ./relief { HeightMap, Side, max_side, top_level }
 
 // The width of the piece of wall that's shown.
 pub fn view_mm(optics: Optics) -> F64 { 1.3 * optics.size_mm }
@@ -377,9 +377,10 @@ inline fn land(scales: Scales, quads: Quads, across: Lanes, down: Lanes, beams: 
   pixels
 }
 
+// A place that's off the picture goes on its border, at 0 or at `side + 1`.
 inline fn pixel_for(place: F32, side: Side) -> u32 {
   border = F32(side + 1)
-  u32((if place < border { place } else { border }).to_int_clamped(0, 4097))
+  u32((if place < border { place } else { border }).to_int_clamped(0, max_side + 1))
 }
 
 // The levels down one side of a column of quads.

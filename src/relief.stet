@@ -14,7 +14,9 @@ import ./survey { Survey }
 pub const top_level = 65535
 
 // With more samples than this, rounding the heights to 16 bits would spoil the slopes between them.
-pub type Side = Int where 2 <= it <= 4096
+pub const max_side = 4096
+
+pub type Side = Int where 2 <= it <= max_side
 
 // The heights as they're seen by someone who looks at the shaped face, from the top row down. The
 // outer samples are on the rim. Level 0 is the lowest point, and the top level is `depth_mm`

@@ -1,8 +1,8 @@
 // The neighbors of each of a run of cells, in counterclockwise order.
 import ./geometry { Corner, first_side }
 
-// Nearly every cell has at most this many edges.
-pub const slots = 8
+// These have to be equal, since `Polygon.enclose_few` takes a short ring with a slot in each lane.
+pub const slots = geometry.lanes
 
 // Spare slots repeat the first neighbor. A ring that doesn't fit has `too_long` in every slot, and
 // a cell that's empty has `no_ring`.

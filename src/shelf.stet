@@ -1,7 +1,7 @@
 // The sheets of stock that a maker has, and which of them a tile is cut from.
 import ./fit
 import ./optics { Optics }
-import ./solid { Thickness }
+import ./solid { Thickness, thickest_stock_mm, thinnest_stock_mm }
 
 // The sheets may be in any order, and may repeat.
 pub data Shelf { sheets: List<Thickness> } where sheets.size > 0
@@ -11,7 +11,8 @@ pub Shelf is Shown {
 }
 
 pub Shelf is FromText {
-  misfit = "must be thicknesses from 2 to 200, with commas between them and no spaces"
+  misfit = "must be thicknesses from {thinnest_stock_mm} to {thickest_stock_mm}, "
+    + "with commas between them and no spaces"
 
   fn read(text: Str) -> Shelf? {
     var sheets = List<Thickness>()

@@ -3,7 +3,11 @@ import vectors { Vec3, vec3 }
 import ./mesh { Corner, Triangle }
 import ./relief { HeightMap }
 
-pub type Thickness = F64 where 2.0 <= it <= 200.0, "has to be from 2 to 200"
+pub const thinnest_stock_mm = 2.0
+pub const thickest_stock_mm = 200.0
+
+pub type Thickness = F64
+  where thinnest_stock_mm <= it <= thickest_stock_mm, "has to be from 2 to 200"
 
 // The flat face is at z = 0, and the map's white is at the stock's thickness.
 pub data Solid { map: read HeightMap, thickness_mm: Thickness } where map.depth_mm < thickness_mm

@@ -3,10 +3,10 @@ import ./fit { Misfit, ThinStock }
 import ./legibility
 import ./lettering { Lettering, MessageError }
 import ./newton { Effort }
-import ./optics { Optics }
+import ./optics { Optics, farthest_wall_mm }
 import ./options { Percent }
 import ./relief { HeightMap }
-import ./solid { Solid, Thickness }
+import ./solid { Solid, Thickness, thickest_stock_mm }
 import ./tile_file { TileFile }
 import ./transport { SolveError }
 
@@ -90,7 +90,7 @@ pub fn solve_problem(problem: SolveError, tolerance: Percent) -> Text {
 fn stock_problem(stock: ThinStock, lettering: Lettering, optics: Optics) -> Text {
   least = stock.least_thickness_mm
   thicker = if Thickness.of(least) is none {
-    "It needs {least} mm, so no thickness up to 200 would do."
+    "It needs {least} mm, so no thickness up to {thickest_stock_mm} would do."
   } else {
     "The least that would do is --thickness {least}."
   }
@@ -104,7 +104,7 @@ fn stock_problem(stock: ThinStock, lettering: Lettering, optics: Optics) -> Text
 
     "This stock would do at --distance {distance} or more.{blur}"
   } else {
-    "No distance up to 5000 would do for this stock."
+    "No distance up to {farthest_wall_mm} would do for this stock."
   }
 
   "a relief of {stock.relief_mm} mm would leave under 1 mm of stock. {thicker} {farther}"
