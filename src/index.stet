@@ -79,16 +79,21 @@ fn Bound.of(sites: [Site]) -> Bound {
   Bound { center, reach: high - center, slope, floor }
 }
 
-// Returns where one of `parts` equal runs of `count` items starts. Each run splits into two runs of
-// twice as many parts, so those for the powers of two form a tree.
-pub inline fn run_start(run: Int, parts: Int, count: Int) -> Int { run * count / parts }
+// At each depth of the tree, `count` items are cut into 2^depth equal runs, and each run splits
+// into two at the next depth. Returns where one of them starts.
+pub inline fn run_start(run: Int, depth: Int, count: Int) -> Int { (run * count) >> depth }
+
+// Returns the run that has an item.
+pub inline fn run_with(item: Int, depth: Int, count: Int) -> Int {
+  (((item + 1) << depth) - 1) / count
+}
 
 // Orders the points so that each run of that tree is a compact cluster, down to runs of four. An
 // index is right in any order, but only quick in one like this.
 pub fn arrange(edit points: [Point]) {
   count = points.size
   for depth in 0..=shared_depth {
-    starts = List.filled_by((1 << depth) + 1, run => run_start(run, 1 << depth, count))
+    starts = List.filled_by((1 << depth) + 1, run => run_start(run, depth, count))
     parallel.parts(edit points, starts, (run, edit cluster) => {
       var spare = List.filled(cluster.size, vec2(0.0, 0.0))
       split(edit cluster, run, depth, count, depth == shared_depth, edit spare)
@@ -109,7 +114,7 @@ fn split(
   edit spare: [Point],
 ) {
   if count <= 4 << depth { return }
-  middle = (((2 * run + 1) * count) >> (depth + 1)) - ((run * count) >> depth)
+  middle = run_start(2 * run + 1, depth + 1, count) - run_start(run, depth, count)
   (low, high) = box_around(cluster, point => point, every_nth: 1 + cluster.size / 256)
   if high.x - low.x > high.y - low.y {
     select(edit cluster, middle, low.x, high.x, edit spare, point => point.x)
@@ -171,9 +176,8 @@ pub fn Index.new(points: [Point], weights: [F64]) -> Index {
 
   var bounds: List<Bound> = [Bound.of(sites[..1])]  // There's no node 0.
   for level in 0..=depth {
-    parts = 1 << level
-    bounds.append(parallel.filled_by(parts, run => {
-      Bound.of(sites[run_start(run, parts, sites.size)..run_start(run + 1, parts, sites.size)])
+    bounds.append(parallel.filled_by(1 << level, run => {
+      Bound.of(sites[run_start(run, level, sites.size)..run_start(run + 1, level, sites.size)])
     }))
   }
 
@@ -182,9 +186,8 @@ pub fn Index.new(points: [Point], weights: [F64]) -> Index {
 
 inline fn Index.first_leaf(self) -> Int { 1 << @depth }
 
-// This is `run_start`, without the division.
 inline fn Index.leaf_start(self, node: Int) -> Int {
-  ((node - @first_leaf()) * @sites.size) >> @depth
+  run_start(node - @first_leaf(), @depth, @sites.size)
 }
 
 // Gives a rival the part of a site's cell where it scores higher. A site takes nothing from itself.
@@ -196,7 +199,7 @@ inline fn Index.cut_by_rival(self, rival: Int, site: Int, edit cell: Polygon) {
 // Cuts `cell` down to the part that belongs to a site.
 pub fn Index.cut_cell(self, site: Int, edit cell: Polygon) {
   // The nearest sites go first, so that little of the cell is left for the far ones to threaten.
-  var node = @first_leaf() + (((site + 1) << @depth) - 1) / @sites.size
+  var node = @first_leaf() + run_with(site, @depth, @sites.size)
   @cut_by(node, site, edit cell)
   while node > 1 {
     if @threat(node ^ 1, site, cell) > 0.0 { @cut_by(node ^ 1, site, edit cell) }

@@ -34,6 +34,18 @@ test "a cell can have any number of edges" {
   expect cell.corners.size == 300
 }
 
+test "the runs are as equal as they can be, and each item is found in its own" (count: Count) {
+  depth = each(0..=8)
+  for run in 0..=1 << depth {
+    expect run_start(run, depth, count) == run * count / (1 << depth)
+  }
+
+  for item in 0..count {
+    run = run_with(item, depth, count)
+    expect run_start(run, depth, count) <= item < run_start(run + 1, depth, count)
+  }
+}
+
 test "arranging keeps every point" (layout: Layout, count: Count, seed: u16) {
   before = samples.points(layout, count, seed)
   var points = copy before
@@ -56,8 +68,8 @@ test "arranging splits each run across one axis" (layout: Layout, count: Count, 
   arrange(edit points)
   while 4 * parts < count {
     for run in 0..parts {
-      [start, middle, end] = List.filled_by(3, k => run_start(2 * run + k, 2 * parts, count))
-        else panic("there are three")
+      [start, middle, end] =
+        List.filled_by(3, k => (2 * run + k) * count / (2 * parts)) else panic("there are three")
       (_, high) = box_around(points[start..middle], point => point)
       (low, _) = box_around(points[middle..end], point => point)
       expect high.x <= low.x or high.y <= low.y

@@ -5,7 +5,7 @@ import vectors { Vec2, vec2 }
 import ./approximate
 import ./diagram { Diagram }
 import ./geometry { Point, Sites, first_side }
-import ./index { Index, box_around }
+import ./index { Index, box_around, run_start }
 import ./nearby { Search, lanes }
 import ./newton { Targets, Trial }
 import ./patch { Workbench }
@@ -18,10 +18,10 @@ pub fn coarsen(fine: Targets) -> Targets {
   while 4 * runs < count { runs *= 2 }
 
   var points = List.filled(runs, vec2(0.0, 0.0)), shares = List.filled(runs, 0.0)
-  bits = runs.trailing_zeros()
+  depth = runs.trailing_zeros()
   parallel.each_index(runs, run => {
     var share = 0.0, moment = vec2(0.0, 0.0)
-    for i in (run * count) >> bits..((run + 1) * count) >> bits {
+    for i in run_start(run, depth, count)..run_start(run + 1, depth, count) {
       share += fine.share(i)
       moment += fine.points[i] * fine.share(i)
     }

@@ -3,6 +3,7 @@
 // around it. So a search starts at a point's own node and spreads, and needn't climb the tree.
 import ./diagram { Diagram }
 import ./geometry { first_side }
+import ./index { run_start, run_with }
 import ./rings { slots }
 
 // A family is the points below this many nodes in a row. They're searched for together, with one
@@ -14,7 +15,7 @@ pub const lanes = 4 * nodes_in_family
 pub type Search {
   coarse: read Diagram,
   point_count: Int,
-  node_bits: Int,
+  depth: Int,
   pub readonly found: List<u32>,
   is_found: List<u8>,
 }
@@ -26,18 +27,17 @@ pub fn Search.new(coarse: read Diagram, point_count: Int) -> Search {
 
   nodes = coarse.areas.size
   is_found = List.filled(nodes, u8(0))
-  Search { coarse, point_count, node_bits: nodes.trailing_zeros(), found: [], is_found }
+  Search { coarse, point_count, depth: nodes.trailing_zeros(), found: [], is_found }
 }
 
-// This is `index.run_start`, without the division.
-pub inline fn Search.first_point(self, node: Int) -> Int { (node * @point_count) >> @node_bits }
+pub inline fn Search.first_point(self, node: Int) -> Int { run_start(node, @depth, @point_count) }
 
 // Begins a search at the nodes of a point's family, and returns where that family ends.
 pub fn Search.begin(edit self, point: Int) -> Int {
   for node in @found { @is_found[node] = 0 }
   @found.clear()
-  first = (((point + 1) << @node_bits) - 1) / @point_count / nodes_in_family * nodes_in_family
-  end = min(first + nodes_in_family, 1 << @node_bits)
+  first = run_with(point, @depth, @point_count) / nodes_in_family * nodes_in_family
+  end = min(first + nodes_in_family, 1 << @depth)
   for node in first..end {
     @found.push(u32(node))
     @is_found[node] = 1
