@@ -51,6 +51,17 @@ pub data Guess { weights: List<F64>, inside: List<Vec2<F32>> }
 // `anchor`, whose cell is within `reach` of the slope along each axis.
 type Plane { slope: Point, drop: F64, anchor: Vec2<F32>, reach: Vec2<F32> }
 
+// A plane for each coarse point. One that's `softness` below the highest counts for 1/e as much.
+type Surface { planes: List<Plane>, softness: F64 }
+
+fn Surface.new(coarse: Targets, solved: Trial) -> Surface {
+  require coarse.points.size >= 2, solved.fit.smallest_area > 0.0
+
+  planes = planes_of(coarse.points, solved)
+  softness = smoothing * typical_drop(coarse.points, planes, solved.diagram)
+  Surface { planes, softness }
+}
+
 // Guesses weights for finer points from a coarse solution.
 //
 // Lifts that lie on a strictly convex function, whose slope stays inside the tile, leave no cell
@@ -58,10 +69,7 @@ type Plane { slope: Point, drop: F64, anchor: Vec2<F32>, reach: Vec2<F32> }
 // coarse point doesn't give that. So this gives each coarse point a plane, which passes through its
 // lift and has its cell's centroid for a slope, and takes a soft maximum of the planes.
 pub fn refine(coarse: Targets, solved: Trial, points: [Point]) -> Guess {
-  require coarse.points.size >= 2, solved.fit.smallest_area > 0.0
-
-  planes = planes_of(coarse.points, solved)
-  softness = smoothing * typical_drop(coarse.points, planes, solved.diagram)
+  Surface { planes, softness } = Surface(coarse, solved)
   var weights = List.filled(points.size, 0.0), inside = List.filled(points.size, Vec2<F32>.zero())
   size = max(points.size.ceil_div(parts), 256)
   parallel.each_index(points.size.ceil_div(size), part => {
@@ -83,10 +91,7 @@ pub fn refine(coarse: Targets, solved: Trial, points: [Point]) -> Guess {
 // This is `refine` without its shortcuts, and takes longer than a whole solve usually does. It
 // searches a tree of all the planes for each point, so it can't miss one.
 pub fn refine_carefully(coarse: Targets, solved: Trial, points: [Point]) -> Guess {
-  require coarse.points.size >= 2, solved.fit.smallest_area > 0.0
-
-  planes = planes_of(coarse.points, solved)
-  softness = smoothing * typical_drop(coarse.points, planes, solved.diagram)
+  Surface { planes, softness } = Surface(coarse, solved)
 
   // A plane's height is the score of a site that's at its slope, and whose lift is its drop.
   tree = Index(

@@ -55,8 +55,7 @@ test "the search finds the planes that matter" {
   fine = targets_for(each("Hi", "I love you", ". ."), each(300, 500))
   coarse = coarsen(fine)
   solved = solved_roughly(coarse)
-  softness =
-    smoothing * typical_drop(coarse.points, planes_of(coarse.points, solved), solved.diagram)
+  softness = Surface(coarse, solved).softness
   guess = refine(coarse, solved, fine.points)
   for i, weight in plain_refine(coarse, solved, fine.points, softness) {
     expect guess.weights[i].is_near(weight, 0.01 * softness)
@@ -67,8 +66,7 @@ test "the careful search finds every plane that has any say, from anywhere" {
   fine = targets_for(each("Hi", "I love you", ". ."), 500)
   coarse = coarsen(fine)
   solved = solved_roughly(coarse)
-  softness =
-    smoothing * typical_drop(coarse.points, planes_of(coarse.points, solved), solved.diagram)
+  softness = Surface(coarse, solved).softness
   points = fine.points.reversed()
   guess = refine_carefully(coarse, solved, points)
   for i, weight in plain_refine(coarse, solved, points, softness) {
@@ -96,8 +94,7 @@ test "the search climbs to the highest plane from far away" {
   fine = targets_for("I love you", 1000)
   coarse = coarsen(fine)
   solved = solved_roughly(coarse)
-  softness =
-    smoothing * typical_drop(coarse.points, planes_of(coarse.points, solved), solved.diagram)
+  softness = Surface(coarse, solved).softness
 
   // Each family now starts from nodes in another part of the message.
   points = fine.points.reversed()
