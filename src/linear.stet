@@ -13,6 +13,21 @@ const max_iterations = 200
 // A matrix this small isn't shrunk any further.
 const smallest_size = 24
 
+// A smaller layer only has to correct a guess, so it stops once its residual is down to this
+// fraction, or after one of these numbers of iterations.
+const correction_accuracy = 0.25
+
+// Two make this a K-cycle. Each layer has about a quarter of the nodes of the one above, so two
+// iterations there are about half the work of one above, and the total stays in proportion.
+const usual_iterations = 2
+
+// The visits would double with each layer, and a small one's cost is mostly that of the visit. So a
+// layer with fewer nodes than this gets one iteration.
+const small_layer_size = 1000
+
+// The last layer has no other to deal with its smooth error, so its own iterations have to.
+const last_layer_iterations = 8
+
 // A matrix, and the vectors of a search for an x whose product with it is `residual`. `inflows` has
 // strength * guess at the far end of each bridge.
 type Layer {
@@ -179,23 +194,35 @@ simd fn add_multiple(edit total: [F32], values: [F32], times: F32) {
 // to node, and the next layer deals with the smooth rest.
 fn estimate(edit layer: Layer, edit below: [Layer], groupings: [Grouping]) {
   if below.is_empty() {
-    none_below = Grouping {
-      groups: List.filled(layer.matrix.blocks.size, List.filled(layer.matrix.block_size, u16(0))),
-      stride: 1,
-    }
-
-    var unused = List.filled(layer.matrix.blocks.size, F32(0))
-    layer.go_down(none_below, edit unused)
-    unused.fill(0.0)
-    layer.come_up(none_below, unused)
+    layer.sweep_alone()
     return
   }
 
   layer.go_down(groupings[0], edit below[0].residual)
+
+  // Rounding leaves a mean that no x can meet, and the last layer's many iterations would chase it.
   if below.size == 1 { below[0].center() }
-  iterations = if below.size == 1 { 8 } else if below[0].matrix.size() < 1000 { 1 } else { 2 }
-  _ = iterate(edit below[0], edit below[1..], groupings[1..], 0.25, iterations)
+  iterations = iterations_for(below)
+  _ = iterate(edit below[0], edit below[1..], groupings[1..], correction_accuracy, iterations)
   layer.come_up(groupings[0], below[0].x)
+}
+
+// The most iterations for the first of these layers.
+fn iterations_for(layers: [Layer]) -> Int {
+  if layers.size == 1 { return last_layer_iterations }
+  if layers[0].matrix.size() < small_layer_size { 1 } else { usual_iterations }
+}
+
+// Makes both sweeps, with no correction between them. Each sweep deals with the groups in the same
+// loop, while a block is in the cache. So in place of a second copy of the sweeps, this gives them
+// one group for each block, drops what those want, and corrects them by nothing.
+fn Layer.sweep_alone(edit self) {
+  (blocks, size) = (@matrix.blocks.size, @matrix.block_size)
+  whole_blocks = Grouping { groups: List.filled(blocks, List.filled(size, u16(0))), stride: 1 }
+  var for_groups = List.filled(blocks, F32(0))
+  @go_down(whole_blocks, edit for_groups)
+  for_groups.fill(0.0)
+  @come_up(whole_blocks, for_groups)
 }
 
 // Sweeps forward, and sets `left_over` to what each group then still wants.

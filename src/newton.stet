@@ -18,7 +18,9 @@ const curvature = 0.5
 const roughest_direction = 0.1
 const finest_direction = 0.002
 
-// Steps that have to be shortened much are decided by the smallest cells, which need this.
+// Steps that have to be shortened to less than `short_step` are decided by the smallest cells,
+// which need a direction this exact.
+const short_step = 0.5
 const careful_direction = 0.01
 
 // A linear solve that takes more iterations than this needs its layers made again.
@@ -136,7 +138,7 @@ pub fn balance(targets: Targets, edit trial: Trial, goal: Goal, edit effort: Eff
   if trial.fit.meets(goal) { return }
   (count, least_area) = (targets.points.size, trial.fit.smallest_area / 2.0)
   var solver = Solver(trial.diagram.rates(trial.sites(targets)))
-  var length = 1.0, iterations = 0
+  var longest = 1.0, needs_care = false, iterations = 0
   for step in 0..max_steps {
     while not trial.fit.meets(goal) and trial.polish(targets, goal, least_area, edit effort) {}
     if trial.fit.meets(goal) { return }
@@ -146,15 +148,17 @@ pub fn balance(targets: Targets, edit trial: Trial, goal: Goal, edit effort: Eff
       solver.update(block => trial.diagram.block_of_rates(block, trial.sites(targets)))
     }
 
-    accuracy = if length < 0.5 { careful_direction } else { accuracy_for(trial.fit, goal) }
+    accuracy = if needs_care { careful_direction } else { accuracy_for(trial.fit, goal) }
     iterations =
       solver.solve(count, i => (targets.share(i) - trial.diagram.areas[i]) * F64(count), accuracy)
-
-    // Each try costs a pass, so start near the length that worked last time.
-    length = trial.step(targets, solver.answer(), min(2.0 * length, 1.0), least_area, edit effort)
-    if length == 0.0 {
+    length = trial.step(targets, solver.answer(), longest, least_area, edit effort)
+    if length > 0.0 {
+      // Each try costs a pass, so the next step starts near the length that worked.
+      (longest, needs_care) = (min(2.0 * length, 1.0), length < short_step)
+    } else {
+      // Nothing helped. If the direction was rough, a careful one still might.
       if accuracy <= careful_direction { return }
-      length = 0.25
+      (longest, needs_care) = (short_step, true)
     }
   }
 }

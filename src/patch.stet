@@ -155,19 +155,21 @@ fn Patch.keep(edit self, sites: Sites, cell: Int, bench: Workbench, edit areas: 
 
   (site, known, corners) = (@first + cell, bench.known[..], bench.shape.corners[..])
   @rings.set(cell, corners)
+
+  // A neighbor's place is where it was in the known ring, or none if it's new. A corner is no news
+  // if its two neighbors had places in a row.
   var before = corners[corners.size - 1].neighbor
-  var place_before = known.find(before) else -2, kept = 0
+  var place = known.find(before), kept = 0
   for corner in corners {
-    expected = if place_before + 1 == known.size { 0 } else { place_before + 1 }
-    if expected >= 0 and known[expected] == corner.neighbor {
-      place_before = expected
+    if place is some(last) and known[next_place(last, known)] == corner.neighbor {
+      place = next_place(last, known)
+      kept += 1
     } else {
-      place_before = known.find(corner.neighbor) else -2
-      if place_before < 0 { @tip(corner.neighbor, u32(site), is_claim: true) }
+      place = known.find(corner.neighbor)
+      if place is none { @tip(corner.neighbor, u32(site), is_claim: true) } else { kept += 1 }
       @tip_each_other(before, corner.neighbor)
     }
 
-    kept += Int(place_before >= 0)
     before = corner.neighbor
   }
 
@@ -177,6 +179,10 @@ fn Patch.keep(edit self, sites: Sites, cell: Int, bench: Workbench, edit areas: 
       @turn_away(sites.border(site, neighbor), bench.shape)
     }
   }
+}
+
+inline fn next_place(place: Int, ring: [u32]) -> Int {
+  if place + 1 == ring.size { 0 } else { place + 1 }
 }
 
 // Tells a rival of the two neighbors that keep it from touching a cell. They're those at the corner
