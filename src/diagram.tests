@@ -1,5 +1,5 @@
 import vectors { vec2 }
-import ./geometry { Corner, Polygon }
+import ./geometry { Polygon }
 import ./samples { Layout }
 
 type Count = Int where 1 <= it <= 600
@@ -113,7 +113,7 @@ test "a pass that found an empty cell doesn't spoil the next" {
 test "the index finds the neighbors that no tip can" {
   points = samples.points(:scattered, 200, 1)
   weights = List.filled(200, 0.0)
-  var diagram = Diagram.guess(200, (_, size) => Rings(size)) else panic("it didn't give up")
+  var diagram = samples.diagram_with(List.filled(200, List<u32>()))
   expect diagram.recut(Sites { points, weights })
   for i, area in diagram.areas {
     expect area.is_near(samples.plain_cell(points, weights, i).area(), 1e-11)
@@ -126,16 +126,9 @@ test "a cell that nobody lists finds its way from the far side of the tile" {
   (weights, lost) = (List.filled(600, 0.0), 599)
   sites = Sites { points, weights }
   others = Diagram.cut(points[..lost], weights[..lost])
-  var diagram = Diagram.guess(600, (first, size) => {
-    var rings = Rings(size)
-    for cell in 0..size {
-      ring: List<u32> = if first + cell == lost { [0] } else { others.ring(first + cell).list() }
-      rings.set(cell, ring.map(neighbor => Corner { at: vec2(0.0, 0.0), neighbor }))
-    }
-
-    rings
-  }) else panic("it didn't give up")
-
+  var rings = List.filled_by(lost, site => others.ring(site).list())
+  rings.push([0])
+  var diagram = samples.diagram_with(rings)
   expect diagram.recut(sites) and diagram.rings_agree
   expect diagram.areas[lost].is_near(samples.plain_cell(points, weights, lost).area(), 1e-11)
 }

@@ -1,7 +1,7 @@
 import ./index
 import ./lettering { Lettering }
 import ./neighbors
-import ./newton { Effort, Goal }
+import ./newton { Effort }
 import ./samples
 
 type Count = Int where 1 <= it <= 300
@@ -26,11 +26,13 @@ test "coarsening keeps all the light, and its center" (count: Count) {
   expect (center_of_light(coarse) - center_of_light(fine)).length() < 1e-12
 }
 
-fn solved_roughly(targets: Targets) -> Trial {
-  var effort = Effort {}
-  var solved = Trial(targets, List.filled(targets.points.size, 0.0), edit effort)
-  newton.balance(targets, edit solved, Goal { worst_error: 0.01 }, edit effort)
-  solved
+// A message's points, and a rough solution of the level that's next coarser.
+data Levels { fine: Targets, coarse: Targets, solved: Trial }
+
+fn Levels.new(message: Str, count: Int) -> Levels {
+  fine = targets_for(message, count)
+  coarse = coarsen(fine)
+  Levels { solved: samples.balanced(coarse, 0.01), fine, coarse }
 }
 
 // Takes the soft maximum of every plane, with no search.
@@ -51,27 +53,34 @@ fn plain_refine(coarse: Targets, solved: Trial, points: [Point], softness: F64) 
   })
 }
 
-test "the search finds the planes that matter" {
-  fine = targets_for(each("Hi", "I love you", ". ."), each(300, 500))
-  coarse = coarsen(fine)
-  solved = solved_roughly(coarse)
-  softness = Surface(coarse, solved).softness
-  guess = refine(coarse, solved, fine.points)
-  for i, weight in plain_refine(coarse, solved, fine.points, softness) {
-    expect guess.weights[i].is_near(weight, 0.01 * softness)
+// `tolerance` is a fraction of the softness.
+fn Levels.expect_plain_guess(
+  self,
+  make_guess: fn(Targets, Trial, [Point]) -> Guess,
+  points: [Point],
+  tolerance: F64,
+) {
+  softness = Surface(@coarse, @solved).softness
+  guess = make_guess(@coarse, @solved, points)
+  for i, weight in plain_refine(@coarse, @solved, points, softness) {
+    expect guess.weights[i].is_near(weight, tolerance * softness)
   }
 }
 
+test "the search finds the planes that matter" {
+  levels = Levels(each("Hi", "I love you", ". ."), each(300, 500))
+  levels.expect_plain_guess(refine, levels.fine.points, 0.01)
+}
+
+test "the search climbs to the highest plane from far away" {
+  // Each family starts from nodes in another part of the message.
+  levels = Levels("I love you", 1000)
+  levels.expect_plain_guess(refine, levels.fine.points.reversed(), 0.01)
+}
+
 test "the careful search finds every plane that has any say, from anywhere" {
-  fine = targets_for(each("Hi", "I love you", ". ."), 500)
-  coarse = coarsen(fine)
-  solved = solved_roughly(coarse)
-  softness = Surface(coarse, solved).softness
-  points = fine.points.reversed()
-  guess = refine_carefully(coarse, solved, points)
-  for i, weight in plain_refine(coarse, solved, points, softness) {
-    expect guess.weights[i].is_near(weight, 1e-6 * softness)
-  }
+  levels = Levels(each("Hi", "I love you", ". ."), 500)
+  levels.expect_plain_guess(refine_carefully, levels.fine.points.reversed(), 1e-6)
 }
 
 test "after a whole blend, each cell holds its stretched place" {
@@ -90,24 +99,8 @@ test "after a whole blend, each cell holds its stretched place" {
   expect (low + vec2(0.45, 0.45)).length() < 1e-6 and (high - vec2(0.45, 0.45)).length() < 1e-6
 }
 
-test "the search climbs to the highest plane from far away" {
-  fine = targets_for("I love you", 1000)
-  coarse = coarsen(fine)
-  solved = solved_roughly(coarse)
-  softness = Surface(coarse, solved).softness
-
-  // Each family now starts from nodes in another part of the message.
-  points = fine.points.reversed()
-  guess = refine(coarse, solved, points)
-  for i, weight in plain_refine(coarse, solved, points, softness) {
-    expect guess.weights[i].is_near(weight, 0.01 * softness)
-  }
-}
-
 test "the hulls give nearly every cell's neighbors, and the first pass finds the rest" {
-  fine = targets_for(each("Hi", "Congratulations"), 1000)
-  coarse = coarsen(fine)
-  solved = solved_roughly(coarse)
+  Levels { fine, coarse, solved } = Levels(each("Hi", "Congratulations"), 1000)
   guess = refine(coarse, solved, fine.points)
   sites = Sites { points: fine.points, weights: guess.weights }
   var diagram = Diagram.guess(1000, (first, size) => {
@@ -122,9 +115,7 @@ test "the hulls give nearly every cell's neighbors, and the first pass finds the
 }
 
 test "a refined guess leaves no cell empty, and is far closer than no weights" {
-  fine = targets_for(each("Hi", "I love you", ". ."), 1000)
-  coarse = coarsen(fine)
-  solved = solved_roughly(coarse)
+  Levels { fine, coarse, solved } = Levels(each("Hi", "I love you", ". ."), 1000)
   var effort = Effort {}
   guessed = Trial(fine, refine(coarse, solved, fine.points).weights, edit effort).fit
   unweighted = Trial(fine, List.filled(1000, 0.0), edit effort).fit

@@ -3,13 +3,6 @@ import ./samples { Layout }
 
 type Count = Int where 1 <= it <= 60
 
-fn balanced_from_zero(targets: Targets, tolerance: F64) -> Trial {
-  var effort = Effort {}
-  var trial = Trial(targets, List.filled(targets.points.size, 0.0), edit effort)
-  balance(targets, edit trial, Goal { worst_error: tolerance }, edit effort)
-  trial
-}
-
 test "every cell gets its share, even if the shares differ" (
   layout: Layout,
   count: Count,
@@ -22,7 +15,7 @@ test "every cell gets its share, even if the shares differ" (
     shares: parts.map(part => F64(part) / total),
   }
 
-  trial = balanced_from_zero(targets, 1e-6)
+  trial = samples.balanced(targets, 1e-6)
   for i in 0..count {
     share = targets.share(i)
     area = samples.plain_cell(targets.points, trial.weights, i).extent().area
@@ -32,7 +25,7 @@ test "every cell gets its share, even if the shares differ" (
 
 test "two sites split the tile where their shares say" {
   targets = Targets { points: [vec2(0.1, 0.0), vec2(0.3, 0.0)], shares: [0.25, 0.75] }
-  trial = balanced_from_zero(targets, 1e-9)
+  trial = samples.balanced(targets, 1e-9)
   left =
     samples.plain_cell(targets.points, trial.weights, 0).extent().centroid else panic("it's empty")
   expect left.x.is_near(-0.375, 1e-9)
@@ -40,5 +33,5 @@ test "two sites split the tile where their shares say" {
 
 test "it stops when rounding is all that's left" {
   targets = Targets { points: samples.points(:scattered, 50, 1), shares: List.filled(50, 0.02) }
-  expect 0.0 < balanced_from_zero(targets, 0.0).fit.worst_error < 1e-12
+  expect 0.0 < samples.balanced(targets, 0.0).fit.worst_error < 1e-12
 }

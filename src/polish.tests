@@ -1,14 +1,10 @@
-import ./newton { Effort, Goal, Trial }
 import ./samples { Layout }
 
 const count = 400
 
 // Returns weights that give equal shares, apart from a nudge to one of them.
 fn nudged_weights(targets: Targets, site: Int, nudge: F64) -> List<F64> {
-  var effort = Effort {}
-  var trial = Trial(targets, List.filled(count, 0.0), edit effort)
-  newton.balance(targets, edit trial, Goal { worst_error: 1e-7 }, edit effort)
-  var weights = copy trial.weights
+  var weights = samples.balanced(targets, 1e-7).weights
   weights[site] += nudge / F64(count)
   weights
 }

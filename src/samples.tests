@@ -1,9 +1,10 @@
-// Sites for the tests, and a plain power diagram to compare with.
+// Sites, tiles and matrices for the tests, and a plain power diagram to compare with.
 import random
 import vectors { vec2 }
 import ./diagram { Diagram }
 import ./geometry { Corner, Point, Polygon, Sites }
 import ./laplacian { Block, Bridge, Laplacian, Link }
+import ./newton { Effort, Goal, Targets, Trial }
 import ./optics { Optics, default_optics }
 import ./relief { HeightMap, Side }
 import ./rings { Rings }
@@ -64,6 +65,14 @@ pub fn plain_rings(sites: [Point], site_weights: [F64]) -> List<List<u32>> {
   List.filled_by(sites.size, site => {
     plain_cell(sites, site_weights, site).corners.map(corner => corner.neighbor)
   })
+}
+
+// Solves one level by itself, starting from no weights.
+pub fn balanced(targets: Targets, worst_error: F64) -> Trial {
+  var effort = Effort {}
+  var trial = Trial(targets, List.filled(targets.points.size, 0.0), edit effort)
+  newton.balance(targets, edit trial, Goal { worst_error }, edit effort)
+  trial
 }
 
 // Each byte chooses from its option's whole range, with as many small values as large ones.
