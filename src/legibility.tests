@@ -1,6 +1,5 @@
 import ./optics { default_optics }
 import ./samples
-import ./transport
 
 expect lettering_warnings(Lettering("Happy birthday"), 50_000, default_optics).is_empty()
 expect lettering_warnings(Lettering("Hi"), 400, default_optics).is_empty()
@@ -92,8 +91,7 @@ test "advice can be followed, and never adds to a blur that was warned of" {
   }
 
   lettering = Lettering(message)
-  solution = transport.solve(lettering.scatter(each(1, 16)), 1e-3, (_, _) => {})
-  map = HeightMap.carve(solution.diagram, solution.sites(), 8, optics)
+  map = samples.tile_for(message, cells: each(1, 16), side: 8, optics: optics).map
   said = lettering_warnings(lettering, 50_000, optics).join("")
     + (steepness_warning(lettering, map) else "")
   has_blur = said.contains("the sun blurs")

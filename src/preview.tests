@@ -1,11 +1,8 @@
 import random
 import vectors { vec2, vec3 }
 import ./geometry { Point }
-import ./lettering { Lettering }
-import ./optics { default_optics }
 import ./plain_preview
-import ./samples
-import ./transport
+import ./samples { Tile }
 
 const tile_mm = 100.0
 const side = 65  // A pixel of the wall is then 2 mm wide.
@@ -77,8 +74,8 @@ test "a lens gathers the whole tile's light at its point" {
 }
 
 test "a solved tile lights its lettering, and each part of it equally" {
-  solution = transport.solve(Lettering("F4\nJ").scatter(400), 1e-3, (_, _) => {})
-  light = light_on_wall(HeightMap.carve(solution.diagram, solution.sites(), side, default_optics))
+  Tile { solution, map } = samples.tile_for("F4\nJ", cells: 400, side: side)
+  light = light_on_wall(map)
   spots = solution.points.map(point => point * tile_mm)
   expect light_where(light, at => spots.any(spot => (spot - at).length() < 3.0)) > 8500.0
 
@@ -123,8 +120,7 @@ test "any map gives the plain version's picture" (size: SmallSide, depth: u8, se
 }
 
 test "a message's tile gives the plain version's picture" {
-  solution = transport.solve(Lettering("I ♥ you").scatter(400), 1e-3, (_, _) => {})
-  expect_plain_picture(HeightMap.carve(solution.diagram, solution.sites(), 150, default_optics))
+  expect_plain_picture(samples.tile_for("I ♥ you", cells: 400, side: 150).map)
 }
 
 test "any size, distance and index give the plain version's picture" (

@@ -1,9 +1,6 @@
 import vectors { vec2 }
 import ./geometry { Point }
-import ./lettering { Lettering }
-import ./optics { default_optics }
-import ./samples { Layout }
-import ./transport
+import ./samples { Layout, Tile }
 
 type Count = Int where 1 <= it <= 12
 
@@ -94,8 +91,7 @@ test "the walk finds the heights that trying every site does" (
 }
 
 test "a message's heights are those that trying every site gives" {
-  solution = transport.solve(Lettering(each("I ♥ you", "Hello")).scatter(300), 1e-3, (_, _) => {})
-  map = HeightMap.carve(solution.diagram, solution.sites(), 140, default_optics)
+  Tile { solution, map } = samples.tile_for(each("I ♥ you", "Hello"), cells: 300, side: 140)
   expect_plain_heights(map, solution.points, solution.weights)
 }
 
@@ -105,8 +101,7 @@ test "a tile is within a level of the one that the first, plain solver made" {
     59702, 58278, 51491, 46010, 60521, 64721, 65534, 63979, 58151, 50737, 57976, 60990, 61728,
     59773, 53371, 46021, 44920, 47360, 47613, 45814, 38486, 31393,
   ]
-  solution = transport.solve(Lettering("Hi there").scatter(3000), 1e-4, (_, _) => {})
-  map = HeightMap.carve(solution.diagram, solution.sites(), 6, default_optics)
+  map = samples.tile_for("Hi there", cells: 3000, side: 6, tolerance: 1e-4).map
   expect map.depth_mm == 13.143
   for i, level in first_levels { expect (Int(map.levels[i]) - level).abs() <= 1 }
 }

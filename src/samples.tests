@@ -4,10 +4,12 @@ import vectors { vec2 }
 import ./diagram { Diagram }
 import ./geometry { Corner, Point, Polygon, Sites }
 import ./laplacian { Block, Bridge, Laplacian, Link }
+import ./lettering { Lettering }
 import ./newton { Effort, Goal, Targets, Trial }
 import ./optics { Optics, default_optics }
 import ./relief { HeightMap, Side }
 import ./rings { Rings }
+import ./transport { Solution, Tolerance }
 
 // Grids and lines are here for their ties, and islands for their long, thin cells.
 pub table Layout {
@@ -84,6 +86,12 @@ pub fn optics_for(size: u8, distance: u8, index: u8) -> Optics {
   }
 }
 
+// For these optics, a millimetre of relief is a hundredth of power.
+pub const round_optics = Optics { size_mm: 100.0, distance_mm: 100.0, index: 1.5 }
+
+// A range of power that those optics round up to a relief of this many micrometres.
+pub fn range_for(micrometres: Int) -> F64 { (F64(micrometres) - 0.5) / 100_000.0 }
+
 // A map that wasn't carved from any cells.
 pub fn map_of(
   side: Side,
@@ -106,6 +114,21 @@ pub fn carve(
     side,
     optics,
   )
+}
+
+pub data Tile { solution: Solution, map: HeightMap }
+
+// Solves a message, and carves it as the command does.
+pub fn tile_for(
+  message: Str,
+  cells: Size,
+  side: Side,
+  optics: Optics = default_optics,
+  tolerance: Tolerance = 1e-3,
+) -> Tile {
+  solution = transport.solve(Lettering(message).scatter(cells), tolerance, (_, _) => {})
+  map = HeightMap.carve(solution.diagram, solution.sites(), side, optics)
+  Tile { solution, map }
 }
 
 // Makes a matrix from each link's two nodes and its strength. They're sorted by the lower node.

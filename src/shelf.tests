@@ -1,8 +1,7 @@
-// For these optics, a millimetre of relief is a hundredth of power.
-const round_optics = Optics { size_mm: 100.0, distance_mm: 100.0, index: 1.5 }
+import ./samples { range_for, round_optics }
 
 fn chosen(sheets: List<Thickness>, relief_um: Int) -> Thickness {
-  Shelf { sheets }.choose((F64(relief_um) - 0.5) / 100_000.0, round_optics)
+  Shelf { sheets }.choose(range_for(relief_um), round_optics)
 }
 
 expect chosen([6.0], 1000) == 6.0

@@ -3,7 +3,6 @@ import ./lettering { Lettering }
 import ./optics { default_optics }
 import ./plain_preview
 import ./samples
-import ./transport
 
 // Follows every quad's ray in three dimensions, by the plain tracer.
 fn plain_percent(map: HeightMap, limit_mm: F64) -> F64 {
@@ -43,11 +42,10 @@ test "on a small map, the strays are those that the plain tracer finds" (
 }
 
 test "a message's sample is within a percentage point of all its quads" {
-  lettering = Lettering(each("Love", "IIIIIIIIIIIIIIII"))
-  solution = transport.solve(lettering.scatter(400), 1e-3, (_, _) => {})
+  message = each("Love", "IIIIIIIIIIIIIIII")
   optics = Optics { ..default_optics, distance_mm: 100.0 }
-  map = HeightMap.carve(solution.diagram, solution.sites(), 513, optics)
-  limit_mm = lettering.letter_height() * 10.0
+  map = samples.tile_for(message, cells: 400, side: 513, optics: optics).map
+  limit_mm = Lettering(message).letter_height() * 10.0
   percent = plain_percent(map, limit_mm)
   expect 5.0 < percent < 95.0
   expect stray_percent(map, limit_mm).is_near(percent, 1.0)
