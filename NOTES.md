@@ -24,8 +24,7 @@
 
 ## Other rules
 ### The message
-- A character that the lettering lacks, such as é, is refused by name. So is a blank message.
-- A line break starts a new line. Blank lines are dropped, and a run of spaces counts as one.
+- Blank lines are dropped, and a run of spaces counts as one.
 - Lines are centred, and wrap where that makes the letters largest. A word is never split.
 - Curly quotes are drawn as straight ones, and ❤ and ♡ as ♥.
 
